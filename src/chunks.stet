@@ -1,0 +1,36 @@
+// A tree of chunks is kept as a flat list in file order, in which each chunk has its depth. A
+// group's descendants are the deeper chunks that come right after it. So nothing recurses, and
+// chunks can nest to any depth.
+
+pub const tag_characters = ascii_set_where(c => c is 'A'..='Z' | 'a'..='z' | '0'..='9' | '_')
+
+pub data Tag { bytes: [u8; 4] } where bytes.all(byte => tag_characters.has(byte))
+
+pub fn Tag.from_bytes(bytes: [u8]) -> Tag? {
+  [a, b, c, d] = bytes else return none
+  if bytes.all(byte => tag_characters.has(byte)) { Tag { bytes: [a, b, c, d] } } else { none }
+}
+
+pub Tag is Shown {
+  fn text(self) -> Text { @bytes.utf8_lossy() }
+}
+
+pub type Body = group | bytes(List<u8>)
+
+pub data Chunk {
+  tag: Tag,
+  depth: Size,  // the number of groups around it
+  is_required: Bool,
+  depends_on: List<Tag>,
+  body: Body,
+}
+
+// Returns the greatest depth that a chunk which comes right after these may have.
+pub fn deepest_after(chunks: [Chunk]) -> Int {
+  last = chunks.last() else return 0
+  if last.body is :group { last.depth + 1 } else { last.depth }
+}
+
+pub fn is_tree(chunks: [Chunk]) -> Bool {
+  every at in 0..chunks.size { chunks[at].depth <= deepest_after(chunks[..at]) }
+}

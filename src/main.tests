@@ -1,0 +1,45 @@
+// These tests run the real main on a simulated machine.
+import server/scenarios {
+  CommandResult, check_all_or_nothing, read_file, read_file_bytes, run_command, write_file,
+}
+
+fn tiny_file() -> List<u8> {
+  concat([[0x89], "CHNK1\r\n", [0, 0, 0, 0, 0, 0, 0, 17], "HEAD", [1], [0; 12]])
+}
+
+fn with_tool(scene: fn()) {
+  scenarios.run(main, autostart: false, files: [("text", "hello\n")], () => {
+    write_file("tiny", tiny_file())
+    scene()
+  })
+}
+
+fn failure(exit_code: u8, message: Str) -> CommandResult {
+  CommandResult { exit_code, stderr: "chunks: {message}\n" }
+}
+
+test "a file saved without edits is identical" with scenarios {
+  with_tool(() => {
+    expect run_command("save tiny -o new") == CommandResult {}
+    expect read_file_bytes("new") == tiny_file()
+  })
+}
+
+test "a missing or damaged file is reported, and nothing is written" with scenarios {
+  with_tool(() => {
+    expect run_command("save gone -o new") == failure(2, "gone: no such file or folder")
+    expect run_command("save text -o new") == failure(2, "text: byte 0: this isn't a chunk file")
+    expect read_file_bytes("new") is none
+  })
+}
+
+test "a file that exists is never overwritten" with scenarios {
+  with_tool(() => {
+    expect run_command("save tiny -o text") == failure(3, "text: it already exists")
+    expect read_file("text") == "hello\n"
+  })
+}
+
+test "whatever fails, a saved file is whole or missing" with scenarios {
+  with_tool(() => check_all_or_nothing("save tiny -o new"))
+}
