@@ -15,6 +15,8 @@ pub Tag is Shown {
   fn text(self) -> Text { @bytes.utf8_lossy() }
 }
 
+pub fn join_tags(tags: [Tag]) -> Text { tags.map(tag => "{tag}").join(",") }
+
 pub type Body = group | bytes(List<u8>)
 
 pub data Chunk {

@@ -4,10 +4,13 @@ import io
 import system
 import ./binary
 import ./chunks { Chunk }
+import ./outline
 
 // Builds, prints and edits files of nested, tagged chunks.
 type Command =
-  | save(file: cli.File, SaveOptions)  // check a file, and save it with no edits
+  | build(outline: cli.FileOrDash, SaveOptions)  // make a file from a text outline
+  | outline(file: cli.File)                      // print a file as an outline, with all its bytes
+  | save(file: cli.File, SaveOptions)            // check a file, and save it with no edits
 
 data SaveOptions {
   out: cli.File,  // the new file, which mustn't exist yet
@@ -26,12 +29,32 @@ fn load(file: cli.File) -> List<Chunk> {
   }
 }
 
+fn read_outline(source: cli.FileOrDash) -> List<Chunk> {
+  contents = io.reader_or_stdin(source.path()).read_all() catch e {
+    fail Failure.bad_input("{e.unquoted()}")
+  }
+
+  text = contents.utf8() else fail Failure.bad_input("{source.text()}: the outline isn't UTF-8")
+  outline.parse(text) catch e {
+    fail Failure.bad_input("{source.text()}: line {e.line}: {e.mistake.message}")
+  }
+}
+
+fn print(write: fn(fn([u8]) fails io.Error) fails io.Error) {
+  io.with_stdout(write) catch e { fail Failure.write_failed("the output is incomplete: {e}") }
+}
+
 fn save(out: Path, tree: [Chunk]) {
   io.save_new(out, binary.encode(tree)) catch e { fail Failure.write_failed("{e.unquoted()}") }
 }
 
 fn run(command: Command) {
   match command {
+    :build(source, options) => save(options.out.path(), read_outline(source))
+    :outline(file) => {
+      tree = load(file)
+      print(add => for chunk in tree { add(outline.line_for(chunk)) })
+    }
     :save(file, options) => save(options.out.path(), load(file))
   }
 }

@@ -7,9 +7,22 @@ fn tiny_file() -> List<u8> {
   concat([[0x89], "CHNK1\r\n", [0, 0, 0, 0, 0, 0, 0, 17], "HEAD", [1], [0; 12]])
 }
 
+const project = """
+  HEAD required = "v1"
+  SCEN required:
+    MESH = "cube"
+    MESH = "cone"
+    LITE = 00ff
+  THMB depends MESH = "picture"
+  INDX depends THMB = "index"
+  NOTE = "hello"
+
+  """
+
 fn with_tool(scene: fn()) {
   scenarios.run(main, autostart: false, files: [("text", "hello\n")], () => {
     write_file("tiny", tiny_file())
+    expect run_command("build - -o project", input: project) == CommandResult {}
     scene()
   })
 }
@@ -42,4 +55,22 @@ test "a file that exists is never overwritten" with scenarios {
 
 test "whatever fails, a saved file is whole or missing" with scenarios {
   with_tool(() => check_all_or_nothing("save tiny -o new"))
+}
+
+test "a file is built from an outline, and prints as that outline" with scenarios {
+  with_tool(() => {
+    write_file("tiny.txt", "HEAD required =")
+    expect run_command("build tiny.txt -o new") == CommandResult {}
+    expect read_file_bytes("new") == tiny_file()
+    expect run_command("outline project") == CommandResult { stdout: project }
+  })
+}
+
+test "a bad outline builds nothing" with scenarios {
+  with_tool(() => {
+    expect run_command("build text -o new")
+      == failure(2, "text: line 1: expected a tag of four letters, digits or underscores")
+    expect run_command("build tiny -o new") == failure(2, "tiny: the outline isn't UTF-8")
+    expect read_file_bytes("new") is none
+  })
 }

@@ -1,0 +1,52 @@
+import ./chunks { is_tree }
+import ./samples { Seed, grow }
+
+fn tidied(text: Str) -> Text { parse(text).map(line_for).join("") }
+
+test "comments, blank lines, spacing and the width of an indent don't matter" {
+  text =
+    "# a scene\n SCEN required :\r\n\n      MESH depends AAAA , BBBB=00 FF # two\n NOTE=\"#\" # one"
+  expect tidied(text) == "SCEN required:\n  MESH depends AAAA,BBBB = 00ff\nNOTE = \"#\"\n"
+}
+
+test "a group, a chunk's bytes and a whole outline may be empty" {
+  expect tidied("AAAA:\nBBBB =") == "AAAA:\nBBBB = \"\"\n"
+  expect parse("").is_empty()
+}
+
+test "text is stored as UTF-8, with its escapes" {
+  expect parse(`TEXT = "é\n\r\t\\\"\'\xfF"`)[0].body
+    == :bytes([0xc3, 0xa9, '\n', '\r', '\t', '\\', '"', '\'', 0xff])
+}
+
+test "each mistake is reported, with its line" {
+  (text, line, mistake) = each(
+    ("AAAA =\n  BBBB =", 2, Mistake.bad_indent),
+    ("AAAA:\n    BBBB:\n\n  CCCC =", 4, Mistake.bad_indent),
+    ("  AAAA:\nBBBB:", 2, Mistake.bad_indent),
+    ("AAAA:\n\tBBBB:", 2, Mistake.tab_indent),
+    ("AAA:", 1, Mistake.bad_tag),
+    ("AAAA depends BBBB,:", 1, Mistake.bad_tag),
+    ("AAAA", 1, Mistake.no_body),
+    ("AAAA needed:", 1, Mistake.no_body),
+    ("AAAA = 0 0", 1, Mistake.bad_hex),
+    ("AAAA = hello", 1, Mistake.bad_hex),
+    (`AAAA = "\q"`, 1, Mistake.bad_escape),
+    (`AAAA = "\x4"`, 1, Mistake.bad_escape),
+    (`AAAA = "a`, 1, Mistake.unclosed_quote),
+    (`AAAA: "a"`, 1, Mistake.extra_text),
+  )
+  expect parse(text) fails BadLine { line, mistake }
+}
+
+test "a tree's outline reads back" (seeds: List<Seed>) {
+  tree = grow(seeds)
+  expect parse(tree.map(line_for).join("")) == tree
+}
+
+test "with any character added, an outline is refused or gives a tree" (place: u8, added: Char) {
+  var text = "AAAA required:\n BBBB depends AAAA,CCCC = \"a\\x00\"\n CCCC = 00\nDDDD:\n"
+  text.insert(Int(place) % text.size, "{added}")
+  tree = parse(text) catch _ { return }
+  expect is_tree(tree)
+}
