@@ -36,3 +36,27 @@ pub fn deepest_after(chunks: [Chunk]) -> Int {
 pub fn is_tree(chunks: [Chunk]) -> Bool {
   every at in 0..chunks.size { chunks[at].depth <= deepest_after(chunks[..at]) }
 }
+
+// Returns the position just past the chunk at `at` and all that's inside it.
+pub fn end_of(chunks: [Chunk], at: Size) -> Size {
+  require at < chunks.size
+
+  var end = at + 1
+  while end < chunks.size and chunks[end].depth > chunks[at].depth { end += 1 }
+  end
+}
+
+// Returns the position of the group that holds each chunk, or none for one at the top level.
+pub fn parents_of(chunks: [Chunk]) -> List<Size?> {
+  var parents = List<Size?>()
+  for at, chunk in chunks {
+    var parent = Size.of(at - 1)
+    while parent is some(earlier) and chunks[earlier].depth >= chunk.depth {
+      parent = parents[earlier]
+    }
+
+    parents.push(parent)
+  }
+
+  parents
+}

@@ -3,12 +3,14 @@ import cli
 import io
 import system
 import ./binary
-import ./chunks { Chunk }
+import ./chunks { Chunk, Tag, join_tags }
+import ./listing
 import ./outline
 
 // Builds, prints and edits files of nested, tagged chunks.
 type Command =
   | build(outline: cli.FileOrDash, SaveOptions)  // make a file from a text outline
+  | tree(file: cli.File, TreeOptions)            // print a file's tree
   | outline(file: cli.File)                      // print a file as an outline, with all its bytes
   | save(file: cli.File, SaveOptions)            // check a file, and save it with no edits
 
@@ -16,8 +18,31 @@ data SaveOptions {
   out: cli.File,  // the new file, which mustn't exist yet
 }
 
+data TreeOptions {
+  known: List<TagList>,  // mark the chunks that have any other tag as unfamiliar
+}
+
 Command is cli.Cli
+TreeOptions is cli.Cli { known as "-k --known TAG,..." }
 SaveOptions is cli.Cli { out as "-o --out NEW" }
+
+type TagList { tags: List<Tag> }
+
+TagList is Shown {
+  fn text(self) -> Text { join_tags(@tags) }
+}
+
+TagList is FromText {
+  misfit = "must be tags of four characters with commas between them, such as HEAD,MESH"
+
+  fn read(text: Str) -> TagList? {
+    var tags = List<Tag>()
+    for name in text.split(',') { tags.push(try Tag.from_bytes(name.trim())) }
+    TagList { tags }
+  }
+}
+
+fn tag_set(lists: [TagList]) -> Set<Tag> { Set.of(lists.flat_map(list => list.tags)) }
 
 // Why a run stopped. Each case holds the message for the user.
 type Failure = bad_input(Text) | write_failed(Text)
@@ -51,6 +76,10 @@ fn save(out: Path, tree: [Chunk]) {
 fn run(command: Command) {
   match command {
     :build(source, options) => save(options.out.path(), read_outline(source))
+    :tree(file, options) => {
+      tree = load(file)
+      print(add => listing.write_tree(tree, tag_set(options.known), add))
+    }
     :outline(file) => {
       tree = load(file)
       print(add => for chunk in tree { add(outline.line_for(chunk)) })

@@ -74,3 +74,24 @@ test "a bad outline builds nothing" with scenarios {
     expect read_file_bytes("new") is none
   })
 }
+
+test "the tree shows each chunk's name, length and declarations" with scenarios {
+  expected = """
+    HEAD (2 bytes, required, unfamiliar)
+    SCEN (group, 61 bytes, required)
+      MESH:1 (4 bytes)
+      MESH:2 (4 bytes)
+      LITE (2 bytes)
+    THMB (7 bytes, unfamiliar, depends on MESH)
+    INDX (5 bytes, unfamiliar, depends on THMB)
+    NOTE (5 bytes, unfamiliar)
+
+    """
+  with_tool(() => {
+    expect run_command("tree project -k SCEN,MESH --known LITE")
+      == CommandResult { stdout: expected }
+    expect run_command("tree project")
+      == CommandResult { stdout: expected.replace(", unfamiliar", "") }
+    expect run_command("tree project -k SCENE").exit_code == 2
+  })
+}

@@ -1,0 +1,110 @@
+// A path names one chunk by the tags that lead to it, as in SCEN/MESH. Where siblings share a tag,
+// they're numbered from 1, as in SCEN/MESH:2. The path / is the top level of the file.
+import ./chunks { Chunk, Tag, end_of, parents_of }
+
+data Step { tag: Tag, number: Int? }
+
+fn Step.parse(text: Str) -> Step? {
+  (name, suffix) = text.cut(':')
+  tag = try Tag.from_bytes(name)
+  digits = suffix else return Step { tag, number: none }
+  number = try digits.parse_digits(10)
+  if number >= 1 { Step { tag, number } } else { none }
+}
+
+fn Step.text(self) -> Text {
+  if @number is some(number) { "{@tag}:{number}" } else { "{@tag}" }
+}
+
+pub type ChunkPath { steps: List<Step> }
+
+pub ChunkPath is Shown {
+  fn text(self) -> Text {
+    if @steps.is_empty() { "/" } else { @steps.map(step => step.text()).join("/") }
+  }
+}
+
+pub ChunkPath is FromText {
+  misfit = "must be a path such as SCEN/MESH:2"
+
+  fn read(text: Str) -> ChunkPath? {
+    var steps = List<Step>()
+    if text != "/" {
+      for part in text.trim_prefix("/").split('/') { steps.push(try Step.parse(part)) }
+    }
+
+    ChunkPath { steps }
+  }
+}
+
+pub table Mismatch | message: Str {
+  missing          | "there's no such chunk"
+  ambiguous        | "several chunks have this path, so add a number such as :1"
+  top_level        | "this is the whole file, and not a chunk"
+}
+
+// `path` stops at the step that went wrong.
+pub data BadPath { path: ChunkPath, mismatch: Mismatch }
+
+pub fn ChunkPath.is_top_level(self) -> Bool { @steps.is_empty() }
+
+// Returns the one of `siblings` that a step's number names. They all have that step's tag.
+fn choose(siblings: [Size], number: Int?) -> Size {
+  if number is none and siblings.size > 1 { fail Mismatch.ambiguous }
+  siblings.get((number else 1) - 1) else fail Mismatch.missing
+}
+
+// Returns the position of the chunk that this path names.
+pub fn ChunkPath.find(self, tree: [Chunk]) -> Size {
+  var found: Size? = none
+  for depth, step in @steps {
+    (start, end) = if found is some(group) {
+      (group + 1, end_of(tree, group))
+    } else {
+      (0, tree.size)
+    }
+
+    var siblings = List<Size>()
+    for at in start..end {
+      if tree[at].depth == depth and tree[at].tag == step.tag { siblings.push(at) }
+    }
+
+    found = choose(siblings, step.number) catch mismatch {
+      fail BadPath { path: ChunkPath { steps: @steps[..depth + 1] }, mismatch }
+    }
+  }
+
+  found else fail BadPath { path: self, mismatch: :top_level }
+}
+
+// The paths of all the chunks in a tree, by position.
+pub type Names { parents: List<Size?>, steps: List<Step> }
+
+pub fn Names.new(tree: [Chunk]) -> Names {
+  parents = parents_of(tree)
+  var counts = Map<(Size?, Tag), Int>(), steps = List<Step>()
+  for at, chunk in tree {
+    edit count = counts.get_or_insert((parents[at], chunk.tag), 0)
+    count += 1
+    steps.push(Step { tag: chunk.tag, number: count })
+  }
+
+  for at, edit step in steps {
+    if counts[(parents[at], step.tag)] == 1 { step.number = none }
+  }
+
+  Names { parents, steps }
+}
+
+// Returns the last step of a chunk's path.
+pub fn Names.name(self, at: Size) -> Text { @steps[at].text() }
+
+pub fn Names.path(self, at: Size) -> ChunkPath {
+  var steps = List<Step>(), next: Size? = at
+  while next is some(inner) {
+    steps.push(@steps[inner])
+    next = @parents[inner]
+  }
+
+  ChunkPath { steps: steps.reversed() }
+}

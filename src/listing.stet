@@ -1,0 +1,19 @@
+// What the commands print about chunks.
+import ./binary
+import ./chunk_paths { Names }
+import ./chunks { Chunk, Tag, join_tags }
+
+// Writes a line for each chunk. The unfamiliar ones are marked only if some tags are known.
+pub fn write_tree<E>(tree: [Chunk], known: Set<Tag>, add: fn([u8]) fails E) {
+  names = Names(tree)
+  lengths = binary.lengths(tree)
+  for at, chunk in tree {
+    var facts = List<Text>()
+    if chunk.body is :group { facts.push("group") }
+    facts.push(lengths[at].with_noun("byte", "bytes"))
+    if chunk.is_required { facts.push("required") }
+    if not known.is_empty() and not known.has(chunk.tag) { facts.push("unfamiliar") }
+    if not chunk.depends_on.is_empty() { facts.push("depends on {join_tags(chunk.depends_on)}") }
+    add("{"  ".repeat(chunk.depth)}{names.name(at)} ({facts.join(", ")})\n")
+  }
+}
