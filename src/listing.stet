@@ -2,6 +2,7 @@
 import ./binary
 import ./chunk_paths { Names }
 import ./chunks { Chunk, Tag, join_tags }
+import ./editor { Stale }
 
 // Writes a line for each chunk. The unfamiliar ones are marked only if some tags are known.
 pub fn write_tree<E>(tree: [Chunk], known: Set<Tag>, add: fn([u8]) fails E) {
@@ -15,5 +16,14 @@ pub fn write_tree<E>(tree: [Chunk], known: Set<Tag>, add: fn([u8]) fails E) {
     if not known.is_empty() and not known.has(chunk.tag) { facts.push("unfamiliar") }
     if not chunk.depends_on.is_empty() { facts.push("depends on {join_tags(chunk.depends_on)}") }
     add("{"  ".repeat(chunk.depth)}{names.name(at)} ({facts.join(", ")})\n")
+  }
+}
+
+// Writes a line for each dropped chunk, with its path in the original file, which still has it.
+pub fn write_stale<E>(original: [Chunk], stale: [Stale], add: fn([u8]) fails E) {
+  names = Names(original)
+  for chunk in stale {
+    reason = if chunk.cause is some(tag) { "depends on {tag}" } else { "in a stale group" }
+    add("dropped {names.path(chunk.origin)} ({reason})\n")
   }
 }

@@ -3,16 +3,20 @@ import cli
 import io
 import system
 import ./binary
+import ./chunk_paths { BadPath, ChunkPath }
 import ./chunks { Chunk, Tag, join_tags }
+import ./editor
+import ./edits { Edit }
 import ./listing
 import ./outline
 
 // Builds, prints and edits files of nested, tagged chunks.
 type Command =
   | build(outline: cli.FileOrDash, SaveOptions)  // make a file from a text outline
-  | tree(file: cli.File, TreeOptions)            // print a file's tree
-  | outline(file: cli.File)                      // print a file as an outline, with all its bytes
-  | save(file: cli.File, SaveOptions)            // check a file, and save it with no edits
+  | tree(file: cli.File, TreeOptions)  // print a file's tree
+  | outline(file: cli.File)  // print a file as an outline, with all its bytes
+  | save(file: cli.File, SaveOptions)  // check a file, and save it with no edits
+  | remove(file: cli.File, path: ChunkPath, EditOptions)  // remove a chunk
 
 data SaveOptions {
   out: cli.File,  // the new file, which mustn't exist yet
@@ -22,7 +26,13 @@ data TreeOptions {
   known: List<TagList>,  // mark the chunks that have any other tag as unfamiliar
 }
 
+data EditOptions {
+  known: List<TagList>,  // the familiar tags
+  out: cli.File,         // the new file, which mustn't exist yet
+}
+
 Command is cli.Cli
+EditOptions is cli.Cli { known as "-k --known TAG,...", out as "-o --out NEW" }
 TreeOptions is cli.Cli { known as "-k --known TAG,..." }
 SaveOptions is cli.Cli { out as "-o --out NEW" }
 
@@ -45,7 +55,7 @@ TagList is FromText {
 fn tag_set(lists: [TagList]) -> Set<Tag> { Set.of(lists.flat_map(list => list.tags)) }
 
 // Why a run stopped. Each case holds the message for the user.
-type Failure = bad_input(Text) | write_failed(Text)
+type Failure = refused(Text) | bad_input(Text) | write_failed(Text)
 
 fn load(file: cli.File) -> List<Chunk> {
   contents = io.read(file.path()) catch e { fail Failure.bad_input("{e.unquoted()}") }
@@ -73,6 +83,19 @@ fn save(out: Path, tree: [Chunk]) {
   io.save_new(out, binary.encode(tree)) catch e { fail Failure.write_failed("{e.unquoted()}") }
 }
 
+fn edit_file(file: cli.File, request: Edit, options: EditOptions) {
+  tree = load(file)
+  outcome = editor.apply(tree, tag_set(options.known), request) catch e {
+    fail match e {
+      editor.Refusal(refusal) => Failure.refused("{refusal}")
+      BadPath(bad) => Failure.bad_input("{bad.path}: {bad.mismatch.message}")
+    }
+  }
+
+  save(options.out.path(), outcome.tree)
+  print(add => listing.write_stale(tree, outcome.stale, add))
+}
+
 fn run(command: Command) {
   match command {
     :build(source, options) => save(options.out.path(), read_outline(source))
@@ -85,6 +108,7 @@ fn run(command: Command) {
       print(add => for chunk in tree { add(outline.line_for(chunk)) })
     }
     :save(file, options) => save(options.out.path(), load(file))
+    :remove(file, path, options) => edit_file(file, :remove(path), options)
   }
 }
 
@@ -96,6 +120,7 @@ fn main() -> u8 {
   command = cli.read<Command>("chunks") catch e { return cli.report(e) }
   run(command) catch failure {
     return match failure {
+      :refused(message) => report_error(1, message)
       :bad_input(message) => report_error(2, message)
       :write_failed(message) => report_error(3, message)
     }

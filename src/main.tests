@@ -1,6 +1,7 @@
 // These tests run the real main on a simulated machine.
 import server/scenarios {
-  CommandResult, check_all_or_nothing, read_file, read_file_bytes, run_command, write_file,
+  CommandResult, check_all_or_nothing, check_concurrent, read_file, read_file_bytes, run_command,
+  write_file,
 }
 
 fn tiny_file() -> List<u8> {
@@ -94,4 +95,78 @@ test "the tree shows each chunk's name, length and declarations" with scenarios 
       == CommandResult { stdout: expected.replace(", unfamiliar", "") }
     expect run_command("tree project -k SCENE").exit_code == 2
   })
+}
+
+const to_new = "-k HEAD,SCEN,MESH,LITE -o new"
+const mesh_drops = "dropped THMB (depends on MESH)\ndropped INDX (depends on THMB)\n"
+
+// Returns the project's outline with these lines in SCEN, and without what depends on MESH.
+fn after_mesh_edit(scene: [Str]) -> Text {
+  "HEAD required = \"v1\"\nSCEN required:\n  {scene.join("\n  ")}\nNOTE = \"hello\"\n"
+}
+
+test "removing a chunk drops and lists what went stale, and leaves the original" with scenarios {
+  with_tool(() => {
+    expect run_command("remove project SCEN/MESH:1 {to_new}")
+      == CommandResult { stdout: mesh_drops }
+    expect run_command("outline new").stdout == after_mesh_edit([`MESH = "cone"`, "LITE = 00ff"])
+    expect run_command("outline project").stdout == project
+  })
+}
+
+test "unfamiliar chunks are carried through an edit that they don't depend on" with scenarios {
+  with_tool(() => {
+    expect run_command("remove project SCEN/LITE {to_new}") == CommandResult {}
+    expect run_command("outline new").stdout == project.replace("  LITE = 00ff\n", "")
+  })
+}
+
+test "a dropped chunk is listed by its path in the original file" with scenarios {
+  with_tool(() => {
+    _ = run_command("build - -o two", input: "SCEN:\n MESH =\nSCEN:\n CACH depends MESH:\n  BLOB =")
+    expect run_command("remove two SCEN:1 {to_new}").stdout
+      == "dropped SCEN:2/CACH (depends on MESH)\ndropped SCEN:2/CACH/BLOB (in a stale group)\n"
+  })
+}
+
+test "a file with an unfamiliar required chunk is inspected, but not edited" with scenarios {
+  command = each("remove locked MESH", "remove locked PACK/RIGS", "remove locked PACK")
+  with_tool(() => {
+    text = "MESH = 00\nPACK:\n  RIGS required = 01\n"
+    _ = run_command("build - -o locked", input: text)
+    expect run_command("{command} {to_new}", input: "MESH = 02")
+      == failure(1, "PACK/RIGS is required and unfamiliar, so this file can't be edited")
+    expect read_file_bytes("new") is none
+    expect run_command("outline locked") == CommandResult { stdout: text }
+    expect run_command("tree locked -k MESH").stdout.contains("RIGS (1 byte, required, unfamiliar)")
+  })
+}
+
+test "an edit that would lose a familiar chunk is refused" with scenarios {
+  with_tool(() => {
+    _ = run_command("build - -o packed", input: "MESH =\nPACK depends MESH:\n LITE =")
+    expect run_command("remove packed MESH {to_new}") == failure(
+      1,
+      "PACK/LITE would be lost with a stale unfamiliar group, so move it out first, or remove the group",
+    )
+    expect read_file_bytes("new") is none
+  })
+}
+
+test "a path that doesn't name one chunk edits nothing" with scenarios {
+  with_tool(() => {
+    expect run_command("remove project GONE/MESH {to_new}")
+      == failure(2, "GONE: there's no such chunk")
+    expect run_command("remove project SCEN/MESH {to_new}")
+      == failure(2, "SCEN/MESH: several chunks have this path, so add a number such as :1")
+    expect read_file_bytes("new") is none
+  })
+}
+
+test "whatever fails, an edited file is whole or missing" with scenarios {
+  with_tool(() => check_all_or_nothing("remove project SCEN/MESH:1 {to_new}"))
+}
+
+test "of two edits that write the same file at once, only one succeeds" with scenarios {
+  with_tool(() => check_concurrent("remove project NOTE {to_new}", "remove project SCEN {to_new}"))
 }
