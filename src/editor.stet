@@ -5,13 +5,16 @@ import ./edits { Draft, Edit }
 import ./staleness { Effect }
 
 pub type Refusal =
-  | locked(ChunkPath)      // this chunk is required and unfamiliar
-  | would_lose(ChunkPath)  // this familiar chunk is in a group that has to be dropped
+  | locked(ChunkPath)         // this chunk is required and unfamiliar
+  | unfamiliar_addition(Tag)  // the edit would write a chunk with this tag
+  | would_lose(ChunkPath)     // this familiar chunk is in a group that has to be dropped
 
 pub Refusal is Shown {
   fn text(self) -> Text {
     match self {
       :locked(path) => "{path} is required and unfamiliar, so this file can't be edited"
+      :unfamiliar_addition(tag) =>
+        "an edit only adds familiar chunks, and --known doesn't list {tag}"
       :would_lose(path) => "{path} would be lost with a stale unfamiliar group, so move it out first, or remove the group"
     }
   }
@@ -29,7 +32,7 @@ fn drop_stale(draft: Draft, effects: Set<Effect>) -> Outcome {
   var outcome = Outcome {}
   for at, chunk in draft.tree {
     if effects.has(:dropped(at)) {
-      origin = draft.origins[at] else panic("a new chunk is never dropped")
+      origin = draft.origins[at] else panic("a new chunk is familiar, so it's never dropped")
       outcome.stale.push(Stale { origin, cause: staleness.cause_of_drop(effects, draft.tree, at) })
     } else {
       outcome.tree.push(chunk)
@@ -42,6 +45,11 @@ fn drop_stale(draft: Draft, effects: Set<Effect>) -> Outcome {
 pub fn apply(tree: [Chunk], known: Set<Tag>, request: Edit) -> Outcome {
   if tree.find_where(chunk => chunk.is_required and not known.has(chunk.tag)) is some(at) {
     fail Refusal.locked(Names(tree).path(at))
+  }
+
+  // Nothing could tell us whether a new unfamiliar chunk fits this file.
+  if request.new_chunks().first_where(chunk => not known.has(chunk.tag)) is some(chunk) {
+    fail Refusal.unfamiliar_addition(chunk.tag)
   }
 
   draft = request.draft(tree)

@@ -1,8 +1,19 @@
 // Makes the change that was asked for and no other, and says which tags it changed.
-import ./chunk_paths { ChunkPath }
+import ./chunk_paths { BadPath, ChunkPath }
 import ./chunks { Chunk, Tag, end_of }
 
-pub type Edit = | remove(ChunkPath)
+pub type Relation = before | after | into
+
+pub data Place { relation: Relation, target: ChunkPath }
+
+pub type Edit = remove(ChunkPath) | insert(List<Chunk>, Place) | replace(ChunkPath, List<Chunk>)
+
+pub fn Edit.new_chunks(self) -> [Chunk] {
+  match self {
+    :insert(chunks, _) | :replace(_, chunks) => chunks
+    :remove(_) => []
+  }
+}
 
 // An edited tree that still has its stale chunks.
 pub data Draft {
@@ -19,10 +30,30 @@ fn Draft.carry(edit self, original: [Chunk], start: Size, end: Size) {
   }
 }
 
+// Appends new chunks, inside `depth` groups.
+fn Draft.add(edit self, chunks: [Chunk], depth: Size) {
+  for chunk in chunks {
+    @tree.push(Chunk { ..chunk, depth: chunk.depth + depth })
+    @origins.push(none)
+  }
+}
+
 // A place for a chunk: just before position `at`, inside `depth` groups.
 data Slot { at: Size, depth: Size }
 
 fn slot_of(tree: [Chunk], at: Size) -> Slot { Slot { at, depth: tree[at].depth } }
+
+fn Place.slot(self, tree: [Chunk]) -> Slot {
+  if @relation is :into and @target.is_top_level() { return Slot { at: tree.size, depth: 0 } }
+
+  at = @target.find(tree)
+  match @relation {
+    :before => slot_of(tree, at)
+    :after => Slot { at: end_of(tree, at), depth: tree[at].depth }
+    :into if tree[at].body is :group => Slot { at: end_of(tree, at), depth: tree[at].depth + 1 }
+    :into => fail BadPath { path: @target, mismatch: :not_a_group }
+  }
+}
 
 fn groups_around(tree: [Chunk], slot: Slot) -> List<Size> {
   var groups = List<Size>(), depth = slot.depth
@@ -42,7 +73,7 @@ fn tags_around(tree: [Chunk], slot: Slot) -> List<Tag> {
 
 fn tags_of(chunks: [Chunk]) -> List<Tag> { chunks.map(chunk => chunk.tag) }
 
-fn remove(tree: [Chunk], start: Size) -> Draft {
+fn draft_removal(tree: [Chunk], start: Size) -> Draft {
   end = end_of(tree, start)
   var draft = Draft { changed: tags_of(tree[start..end]) + tags_around(tree, slot_of(tree, start)) }
   draft.carry(tree, 0, start)
@@ -50,8 +81,55 @@ fn remove(tree: [Chunk], start: Size) -> Draft {
   draft
 }
 
+fn draft_insertion(tree: [Chunk], chunks: [Chunk], slot: Slot) -> Draft {
+  require not chunks.is_empty()
+
+  var draft = Draft { changed: tags_of(chunks) + tags_around(tree, slot) }
+  draft.carry(tree, 0, slot.at)
+  draft.add(chunks, slot.depth)
+  draft.carry(tree, slot.at, tree.size)
+  draft
+}
+
+fn positions_by_tag(chunks: [Chunk]) -> Map<Tag, List<Size>> {
+  var positions = Map<Tag, List<Size>>()
+  for at, chunk in chunks { positions.get_or_insert(chunk.tag, []).push(at) }
+  positions
+}
+
+fn subtree(chunks: [Chunk], at: Size) -> [Chunk] { chunks[at..end_of(chunks, at)] }
+
+// Returns each tag whose chunks, taken in order and with all that's inside them, aren't the same in
+// both lists.
+fn differing_tags(was: [Chunk], now: [Chunk]) -> List<Tag> {
+  (in_was, in_now) = (positions_by_tag(was), positions_by_tag(now))
+  Set.of(in_was.keys() + in_now.keys()).keys().filter(tag => {
+    first = in_was.get(tag) else return true
+    second = in_now.get(tag) else return true
+    first.size != second.size
+      or any n in 0..first.size { subtree(was, first[n]) != subtree(now, second[n]) }
+  })
+}
+
+// A replacement may repeat much of what was there, and only the differences count as changes.
+fn draft_replacement(tree: [Chunk], start: Size, chunks: [Chunk]) -> Draft {
+  end = end_of(tree, start)
+  var draft = Draft { changed: [] }
+  draft.carry(tree, 0, start)
+  draft.add(chunks, tree[start].depth)
+  differing = differing_tags(tree[start..end], draft.tree[start..])
+  draft.carry(tree, end, tree.size)
+  if not differing.is_empty() {
+    draft.changed = differing + tags_around(tree, slot_of(tree, start))
+  }
+
+  draft
+}
+
 pub fn Edit.draft(self, tree: [Chunk]) -> Draft {
   match self {
-    :remove(path) => remove(tree, path.find(tree))
+    :remove(path) => draft_removal(tree, path.find(tree))
+    :insert(chunks, place) => draft_insertion(tree, chunks, place.slot(tree))
+    :replace(path, chunks) => draft_replacement(tree, path.find(tree), chunks)
   }
 }

@@ -6,17 +6,26 @@ import ./binary
 import ./chunk_paths { BadPath, ChunkPath }
 import ./chunks { Chunk, Tag, join_tags }
 import ./editor
-import ./edits { Edit }
+import ./edits { Edit, Place, Relation }
 import ./listing
 import ./outline
 
 // Builds, prints and edits files of nested, tagged chunks.
 type Command =
-  | build(outline: cli.FileOrDash, SaveOptions)  // make a file from a text outline
-  | tree(file: cli.File, TreeOptions)  // print a file's tree
-  | outline(file: cli.File)  // print a file as an outline, with all its bytes
-  | save(file: cli.File, SaveOptions)  // check a file, and save it with no edits
-  | remove(file: cli.File, path: ChunkPath, EditOptions)  // remove a chunk
+  // make a file from a text outline
+  | build(outline: cli.FileOrDash, SaveOptions)
+  // print a file's tree
+  | tree(file: cli.File, TreeOptions)
+  // print a file as an outline, with all its bytes
+  | outline(file: cli.File)
+  // check a file, and save it with no edits
+  | save(file: cli.File, SaveOptions)
+  // add an outline's chunks before, after or into a chunk
+  | insert(file: cli.File, outline: cli.FileOrDash, place: Relation, target: ChunkPath, EditOptions)
+  // put an outline's chunks in place of a chunk
+  | replace(file: cli.File, path: ChunkPath, outline: cli.FileOrDash, EditOptions)
+  // remove a chunk
+  | remove(file: cli.File, path: ChunkPath, EditOptions)
 
 data SaveOptions {
   out: cli.File,  // the new file, which mustn't exist yet
@@ -75,6 +84,16 @@ fn read_outline(source: cli.FileOrDash) -> List<Chunk> {
   }
 }
 
+// An empty outline is likelier to come from a broken pipe than to be meant.
+fn read_new_chunks(source: cli.FileOrDash) -> List<Chunk> {
+  added = read_outline(source)
+  if added.is_empty() {
+    fail Failure.bad_input("{source.text()}: the outline has no chunks")
+  }
+
+  added
+}
+
 fn print(write: fn(fn([u8]) fails io.Error) fails io.Error) {
   io.with_stdout(write) catch e { fail Failure.write_failed("the output is incomplete: {e}") }
 }
@@ -108,6 +127,12 @@ fn run(command: Command) {
       print(add => for chunk in tree { add(outline.line_for(chunk)) })
     }
     :save(file, options) => save(options.out.path(), load(file))
+    :insert(file, source, relation, target, options) => {
+      edit_file(file, :insert(read_new_chunks(source), Place { relation, target }), options)
+    }
+    :replace(file, path, source, options) => {
+      edit_file(file, :replace(path, read_new_chunks(source)), options)
+    }
     :remove(file, path, options) => edit_file(file, :remove(path), options)
   }
 }

@@ -130,7 +130,13 @@ test "a dropped chunk is listed by its path in the original file" with scenarios
 }
 
 test "a file with an unfamiliar required chunk is inspected, but not edited" with scenarios {
-  command = each("remove locked MESH", "remove locked PACK/RIGS", "remove locked PACK")
+  command = each(
+    "remove locked MESH",
+    "remove locked PACK/RIGS",
+    "remove locked PACK",
+    "insert locked - into /",
+    "replace locked MESH -",
+  )
   with_tool(() => {
     text = "MESH = 00\nPACK:\n  RIGS required = 01\n"
     _ = run_command("build - -o locked", input: text)
@@ -169,4 +175,48 @@ test "whatever fails, an edited file is whole or missing" with scenarios {
 
 test "of two edits that write the same file at once, only one succeeds" with scenarios {
   with_tool(() => check_concurrent("remove project NOTE {to_new}", "remove project SCEN {to_new}"))
+}
+
+test "chunks are inserted before, after or into another" with scenarios {
+  (cube, cone, ball, lite) = (`MESH = "cube"`, `MESH = "cone"`, `MESH = "ball"`, "LITE = 00ff")
+  (place, scene) = each(
+    ("before SCEN/MESH:1", [ball, cube, cone, lite]),
+    ("after SCEN/MESH:1", [cube, ball, cone, lite]),
+    ("into SCEN", [cube, cone, lite, ball]),
+  )
+  with_tool(() => {
+    expect run_command("insert project - {place} {to_new}", input: ball)
+      == CommandResult { stdout: mesh_drops }
+    expect run_command("outline new").stdout == after_mesh_edit(scene)
+  })
+}
+
+test "a replacement changes only what's different in it" with scenarios {
+  scene = "SCEN required:\n MESH = \"cube\"\n MESH = \"cone\"\n LITE = 01"
+  with_tool(() => {
+    expect run_command("replace project SCEN - {to_new}", input: scene) == CommandResult {}
+    expect run_command("outline new").stdout == project.replace("00ff", "01")
+  })
+}
+
+test "replacing a chunk's bytes or its declarations changes it" with scenarios {
+  mesh = each(`MESH = "ball"`, `MESH required = "cone"`, `MESH depends LITE = "cone"`)
+  with_tool(() => {
+    expect run_command("replace project SCEN/MESH:2 - {to_new}", input: mesh)
+      == CommandResult { stdout: mesh_drops }
+    expect run_command("outline new").stdout
+      == after_mesh_edit([`MESH = "cube"`, mesh, "LITE = 00ff"])
+  })
+}
+
+test "an insertion needs some chunks, all familiar, and a place that can hold them" with scenarios {
+  with_tool(() => {
+    expect run_command("insert project - into / {to_new}")
+      == failure(2, "-: the outline has no chunks")
+    expect run_command("insert project - into / {to_new}", input: "SCEN:\n RIGS =")
+      == failure(1, "an edit only adds familiar chunks, and --known doesn't list RIGS")
+    expect run_command("insert project - into HEAD {to_new}", input: "MESH =")
+      == failure(2, "HEAD: this chunk holds bytes, so no chunk can go into it")
+    expect read_file_bytes("new") is none
+  })
 }
