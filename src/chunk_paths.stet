@@ -42,6 +42,7 @@ pub table Mismatch | message: Str {
   ambiguous        | "several chunks have this path, so add a number such as :1"
   top_level        | "this is the whole file, and not a chunk"
   not_a_group      | "this chunk holds bytes, so no chunk can go into it"
+  into_itself      | "a group can't be moved into itself"
 }
 
 // `path` stops at the step that went wrong.

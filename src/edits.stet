@@ -6,12 +6,16 @@ pub type Relation = before | after | into
 
 pub data Place { relation: Relation, target: ChunkPath }
 
-pub type Edit = remove(ChunkPath) | insert(List<Chunk>, Place) | replace(ChunkPath, List<Chunk>)
+pub type Edit =
+  | remove(ChunkPath)
+  | insert(List<Chunk>, Place)
+  | replace(ChunkPath, List<Chunk>)
+  | move(ChunkPath, Place)
 
 pub fn Edit.new_chunks(self) -> [Chunk] {
   match self {
     :insert(chunks, _) | :replace(_, chunks) => chunks
-    :remove(_) => []
+    :remove(_) | :move(_, _) => []
   }
 }
 
@@ -22,10 +26,10 @@ pub data Draft {
   changed: List<Tag>,
 }
 
-// Appends a run of the original tree's chunks.
-fn Draft.carry(edit self, original: [Chunk], start: Size, end: Size) {
+// Appends a run of the original tree's chunks, `shift` levels deeper than they were.
+fn Draft.carry(edit self, original: [Chunk], start: Size, end: Size, shift: Int = 0) {
   for at in start..end {
-    @tree.push(original[at])
+    @tree.push(Chunk { ..original[at], depth: original[at].depth + shift })
     @origins.push(at)
   }
 }
@@ -126,10 +130,38 @@ fn draft_replacement(tree: [Chunk], start: Size, chunks: [Chunk]) -> Draft {
   draft
 }
 
+fn draft_move(tree: [Chunk], path: ChunkPath, place: Place) -> Draft {
+  start = path.find(tree)
+  end = end_of(tree, start)
+  (from, to) = (slot_of(tree, start), place.slot(tree))
+  if groups_around(tree, to).has(start) { fail BadPath { path, mismatch: :into_itself } }
+
+  shift = to.depth - from.depth
+  var draft = Draft {
+    changed: tags_of(tree[start..end]) + tags_around(tree, from) + tags_around(tree, to),
+  }
+
+  if to.at <= start {
+    draft.carry(tree, 0, to.at)
+    draft.carry(tree, start, end, shift)
+    draft.carry(tree, to.at, start)
+    draft.carry(tree, end, tree.size)
+  } else {
+    draft.carry(tree, 0, start)
+    draft.carry(tree, end, to.at)
+    draft.carry(tree, start, end, shift)
+    draft.carry(tree, to.at, tree.size)
+  }
+
+  if draft.tree == tree { draft.changed.clear() }
+  draft
+}
+
 pub fn Edit.draft(self, tree: [Chunk]) -> Draft {
   match self {
     :remove(path) => draft_removal(tree, path.find(tree))
     :insert(chunks, place) => draft_insertion(tree, chunks, place.slot(tree))
     :replace(path, chunks) => draft_replacement(tree, path.find(tree), chunks)
+    :move(path, place) => draft_move(tree, path, place)
   }
 }

@@ -22,6 +22,8 @@ type Command =
   | save(file: cli.File, SaveOptions)
   // add an outline's chunks before, after or into a chunk
   | insert(file: cli.File, outline: cli.FileOrDash, place: Relation, target: ChunkPath, EditOptions)
+  // move a chunk before, after or into another
+  | move(file: cli.File, path: ChunkPath, place: Relation, target: ChunkPath, EditOptions)
   // put an outline's chunks in place of a chunk
   | replace(file: cli.File, path: ChunkPath, outline: cli.FileOrDash, EditOptions)
   // remove a chunk
@@ -129,6 +131,9 @@ fn run(command: Command) {
     :save(file, options) => save(options.out.path(), load(file))
     :insert(file, source, relation, target, options) => {
       edit_file(file, :insert(read_new_chunks(source), Place { relation, target }), options)
+    }
+    :move(file, path, relation, target, options) => {
+      edit_file(file, :move(path, Place { relation, target }), options)
     }
     :replace(file, path, source, options) => {
       edit_file(file, :replace(path, read_new_chunks(source)), options)

@@ -136,6 +136,7 @@ test "a file with an unfamiliar required chunk is inspected, but not edited" wit
     "remove locked PACK",
     "insert locked - into /",
     "replace locked MESH -",
+    "move locked MESH after PACK",
   )
   with_tool(() => {
     text = "MESH = 00\nPACK:\n  RIGS required = 01\n"
@@ -218,5 +219,34 @@ test "an insertion needs some chunks, all familiar, and a place that can hold th
     expect run_command("insert project - into HEAD {to_new}", input: "MESH =")
       == failure(2, "HEAD: this chunk holds bytes, so no chunk can go into it")
     expect read_file_bytes("new") is none
+  })
+}
+
+test "a moved chunk has changed" with scenarios {
+  with_tool(() => {
+    expect run_command("move project SCEN/MESH:2 after SCEN/LITE {to_new}")
+      == CommandResult { stdout: mesh_drops }
+    expect run_command("outline new").stdout
+      == after_mesh_edit([`MESH = "cube"`, "LITE = 00ff", `MESH = "cone"`])
+  })
+}
+
+test "a group can't be moved into itself" with scenarios {
+  place = each("into SCEN", "before SCEN/MESH:1", "after SCEN/LITE")
+  with_tool(() => {
+    expect run_command("move project SCEN {place} {to_new}")
+      == failure(2, "SCEN: a group can't be moved into itself")
+  })
+}
+
+test "an edit that changes nothing drops nothing" with scenarios {
+  command = each(
+    "move project SCEN after HEAD",
+    "move project SCEN before SCEN",
+    "replace project SCEN/MESH:1 -",
+  )
+  with_tool(() => {
+    expect run_command("{command} {to_new}", input: `MESH = "cube"`) == CommandResult {}
+    expect read_file_bytes("new") == read_file_bytes("project")
   })
 }
