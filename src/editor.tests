@@ -1,0 +1,109 @@
+// Tries every edit of many small random trees.
+import random
+import ./chunks { Body, deepest_after }
+import ./edits { Place, Relation }
+import ./model
+import ./samples { Name, tag }
+
+fn known_tags() -> Set<Tag> { Set.of([tag("AAAA"), tag("BBBB")]) }
+
+// Uses the first `names` tags. Only familiar chunks are required, so the tree can be edited.
+fn random_tree(edit rng: random.Rng, size: Int, names: Int) -> List<Chunk> {
+  tags = Name.all.map(name => tag(name.text))
+  var tree = List<Chunk>()
+  for _ in 0..size {
+    name = tags[rng.below(names)]
+    deepest = deepest_after(tree)
+    tree.push(Chunk {
+      tag: name,
+      depth: if rng.below(2) == 0 { deepest } else { rng.below(deepest + 1) },
+      is_required: known_tags().has(name) and rng.below(4) == 0,
+      depends_on: tags.filter(_ => rng.below(6) == 0),
+      body: if rng.below(2) == 0 { Body.group } else { Body.bytes([u8(rng.below(2))]) },
+    })
+  }
+
+  tree
+}
+
+// `expected` is none if the edit makes no sense.
+fn check_edit(tree: [Chunk], request: Edit, expected: model.Edited?) {
+  edited = expected else {
+    expect apply(tree, known_tags(), request) fails chunk_paths.BadPath { .. }
+    return
+  }
+
+  (kept, lost) = edited.settle(known_tags())
+  if lost.any(node => known_tags().has(node.chunk.tag)) {
+    expect apply(tree, known_tags(), request) fails Refusal.would_lose(_)
+    return
+  }
+
+  outcome = apply(tree, known_tags(), request)
+  expect outcome.tree == model.flatten(kept)
+  expect outcome.stale.map(stale => Int(stale.origin)) == lost.filter_map(node => node.origin)
+  check_nothing_stale_is_kept(tree, outcome.tree)
+}
+
+// This doesn't go by the rules for what an edit changes. It just compares the two files.
+fn check_nothing_stale_is_kept(was: [Chunk], now: [Chunk]) {
+  (was_nested, now_nested) = (model.nest(was), model.nest(now))
+  for chunk in now {
+    if known_tags().has(chunk.tag) { continue }
+    for name in chunk.depends_on {
+      expect model.chunks_tagged(was_nested, name) == model.chunks_tagged(now_nested, name)
+    }
+  }
+}
+
+fn check_every_edit(tree: [Chunk], added: [Chunk]) {
+  names = Names(tree)
+  (nodes, new_nodes) = (model.nest(tree), model.nest(added, is_new: true))
+  top_level = ChunkPath.read("/") else panic("/ is a path")
+  var places: List<(Place, Int?)> = [(Place { relation: :into, target: top_level }, none)]
+  for at in 0..tree.size {
+    check_edit(tree, :remove(names.path(at)), model.removed(nodes, at))
+    check_edit(tree, :replace(names.path(at), added), model.replaced(nodes, at, new_nodes))
+    for relation in Relation.all {
+      places.push((Place { relation, target: names.path(at) }, at))
+    }
+  }
+
+  for (place, target) in places {
+    check_edit(
+      tree,
+      :insert(added, place),
+      model.inserted(nodes, new_nodes, place.relation, target),
+    )
+    for at in 0..tree.size {
+      check_edit(tree, :move(names.path(at), place), model.moved(nodes, at, place.relation, target))
+    }
+  }
+}
+
+test "every edit matches the model" {
+  seed = each(0..200)
+  var rng = random.new(u64(seed))
+  tree = random_tree(edit rng, seed % 10, names: 5)
+  check_every_edit(tree, random_tree(edit rng, 1 + seed % 3, names: 2))
+}
+
+test "a replacement that's nearly the same matches the model" {
+  var rng = random.new(u64(each(0..300)))
+  var tree = random_tree(edit rng, 6, names: 2)
+  at = rng.below(tree.size)
+  var added = model.flatten([model.node_at(model.nest(tree), at)])
+  added[rng.below(added.size)].is_required = true
+  for name in known_tags() {
+    tree.push(Chunk {
+      tag: tag("CCCC"),
+      depth: 0,
+      is_required: false,
+      depends_on: [name],
+      body: :group,
+    })
+  }
+
+  expected = model.replaced(model.nest(tree), at, model.nest(added, is_new: true))
+  check_edit(tree, :replace(Names(tree).path(at), added), expected)
+}

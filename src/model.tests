@@ -1,0 +1,136 @@
+// A slow, plain editor that works on real trees. It's written from the rules, and
+// shares only types with the program.
+import ./chunks { Body, Chunk, Tag }
+import ./edits { Relation }
+
+// `origin` is the node's position in the original file, or none if it's new.
+pub data Node { origin: Int?, chunk: Chunk, children: List<Node> }
+
+pub fn nest(chunks: [Chunk], is_new: Bool = false) -> List<Node> {
+  var nodes = List<Node>()
+  for at, chunk in chunks {
+    origin: Int? = if is_new { none } else { at }
+    push_at_depth(edit nodes, Node { origin, chunk, children: [] }, chunk.depth)
+  }
+
+  nodes
+}
+
+fn push_at_depth(edit nodes: List<Node>, node: Node, depth: Int) {
+  if depth == 0 { return nodes.push(node) }
+  push_at_depth(edit nodes[nodes.size - 1].children, node, depth - 1)
+}
+
+pub fn flatten(nodes: [Node], depth: Size = 0) -> List<Chunk> {
+  nodes.flat_map(node => [Chunk { ..node.chunk, depth }] + flatten(node.children, depth + 1))
+}
+
+pub fn all_nodes(nodes: [Node]) -> List<Node> {
+  nodes.flat_map(node => [node] + all_nodes(node.children))
+}
+
+pub fn node_at(nodes: [Node], origin: Int) -> Node {
+  all_nodes(nodes).first_where(node => node.origin == origin) else panic("no such node")
+}
+
+fn tags_in(nodes: [Node]) -> List<Tag> { all_nodes(nodes).map(node => node.chunk.tag) }
+
+fn holds(node: Node, origin: Int) -> Bool {
+  all_nodes(node.children).any(inner => inner.origin == origin)
+}
+
+fn tags_above(nodes: [Node], origin: Int) -> List<Tag> {
+  all_nodes(nodes).filter(node => holds(node, origin)).map(node => node.chunk.tag)
+}
+
+fn substitute(nodes: [Node], origin: Int, others: [Node]) -> List<Node> {
+  nodes.flat_map(node => {
+    if node.origin == origin { return copy others }
+    [Node { ..node, children: substitute(node.children, origin, others) }]
+  })
+}
+
+// Returns each chunk that has this tag, with all that's inside it.
+pub fn chunks_tagged(nodes: [Node], tag: Tag, depth: Size = 0) -> List<List<Chunk>> {
+  var found = List<List<Chunk>>()
+  for node in nodes {
+    if node.chunk.tag == tag { found.push(flatten([node], depth)) }
+    found.append(chunks_tagged(node.children, tag, depth + 1))
+  }
+
+  found
+}
+
+pub data Edited { nodes: List<Node>, changed: List<Tag> }
+
+pub fn removed(nodes: [Node], origin: Int) -> Edited {
+  changed = tags_in([node_at(nodes, origin)]) + tags_above(nodes, origin)
+  Edited { nodes: substitute(nodes, origin, []), changed }
+}
+
+// With no target, this adds to the end of the file.
+pub fn inserted(nodes: [Node], added: [Node], relation: Relation, target: Int?) -> Edited? {
+  origin = target else return Edited { nodes: nodes + added, changed: tags_in(added) }
+  node = node_at(nodes, origin)
+  var changed = tags_in(added) + tags_above(nodes, origin)
+  others: List<Node> = match relation {
+    :before => added + [node]
+    :after => [node] + added
+    :into => {
+      if node.chunk.body is not :group { return none }
+      changed.push(node.chunk.tag)
+      [Node { ..node, children: node.children + added }]
+    }
+  }
+
+  Edited { nodes: substitute(nodes, origin, others), changed }
+}
+
+pub fn replaced(nodes: [Node], origin: Int, added: [Node]) -> Edited {
+  after = substitute(nodes, origin, added)
+  changed =
+    tags_in(nodes + added).filter(tag => chunks_tagged(nodes, tag) != chunks_tagged(after, tag))
+  Edited { nodes: after, changed }
+}
+
+pub fn moved(nodes: [Node], origin: Int, relation: Relation, target: Int?) -> Edited? {
+  node = node_at(nodes, origin)
+  if target == origin and relation is not :into { return Edited { nodes, changed: [] } }
+  if target is some(other) and (other == origin or holds(node, other)) { return none }
+
+  without = removed(nodes, origin)
+  after = try inserted(without.nodes, [node], relation, target)
+  if flatten(after.nodes) == flatten(nodes) { return Edited { nodes, changed: [] } }
+  Edited { nodes: after.nodes, changed: without.changed + after.changed }
+}
+
+fn is_stale(node: Node, affected: Set<Tag>) -> Bool {
+  node.chunk.depends_on.any(tag => affected.has(tag))
+}
+
+fn prune(nodes: [Node], known: Set<Tag>, affected: Set<Tag>, edit lost: List<Node>) -> List<Node> {
+  var kept = List<Node>()
+  for node in nodes {
+    if is_stale(node, affected) and not known.has(node.chunk.tag) {
+      lost.append(all_nodes([node]))
+    } else {
+      kept.push(Node { ..node, children: prune(node.children, known, affected, edit lost) })
+    }
+  }
+
+  kept
+}
+
+// Returns the final tree and the nodes that were dropped.
+pub fn Edited.settle(self, known: Set<Tag>) -> (List<Node>, List<Node>) {
+  var affected = Set.of(@changed)
+  loop {
+    var lost = List<Node>()
+    kept = prune(@nodes, known, affected, edit lost)
+    spoiled =
+      all_nodes(@nodes).filter(node => all_nodes([node]).any(inner => is_stale(inner, affected)))
+    next = Set.of(@changed + (lost + spoiled).map(node => node.chunk.tag))
+    if next == affected { return (kept, lost) }
+    affected = next
+  }
+}
