@@ -5,8 +5,10 @@
 //
 // A length counts the bytes of what follows it: a chunk's own bytes, or the chunks in a group or in
 // the file. A tree has only one encoding, and the reader accepts no other.
+part proofs/binary
+
 import cursor { Cursor }
-import ./chunks { Body, Chunk, Tag, is_tree }
+import ./chunks { Body, Chunk, Tag, deepest_after, is_tree }
 
 const signature: [u8; 8] = [0x89, 'C', 'H', 'N', 'K', '1', '\r', '\n']
 const required_flag: u8 = 1
@@ -22,6 +24,62 @@ pub table Damage | message: Str {
 }
 
 pub data Damaged { offset: Int, damage: Damage }
+
+// A file that's saved without edits is identical, byte for byte.
+pub proof fn saves_unchanged(file: [u8]) {
+  claim if decode(file) returns tree {
+    if encode(tree) returns saved { saved == file }
+  }
+}
+
+// ## The format, for proofs
+
+spec fn payload(chunk: Chunk) -> List<u8> {
+  if chunk.body is :bytes(bytes) { bytes } else { [] }
+}
+
+spec fn tags_bytes(tags: [Tag]) -> List<u8> {
+  claim result.size == 4 * tags.size
+
+  last = tags.last() else return []
+  tags_bytes(tags[..tags.size - 1]) + last.bytes[..]
+}
+
+spec fn chunk_size(chunk: Chunk) -> Int { 17 + 4 * chunk.depends_on.size + payload(chunk).size }
+
+spec fn chunk_bytes(chunk: Chunk, length: Int) -> List<u8> {
+  require length >= 0
+  claim result.size == chunk_size(chunk)
+
+  chunk.tag.bytes[..]
+    + [flags_of(chunk)]
+    + big_endian_bytes(chunk.depends_on.size, 4)
+    + tags_bytes(chunk.depends_on)
+    + big_endian_bytes(length, 8)
+    + payload(chunk)
+}
+
+// The size of the chunks that a group at `depth` holds, if `rest` comes after it.
+spec fn held_size(rest: [Chunk], depth: Int) -> Int {
+  claim result >= 0
+
+  if rest.size == 0 or rest[0].depth <= depth { return 0 }
+  chunk_size(rest[0]) + held_size(rest[1..], depth)
+}
+
+spec fn tree_bytes(tree: [Chunk]) -> List<u8> {
+  claim result.size == tree.sum(chunk_size)
+
+  if tree.size == 0 { return [] }
+  length = payload(tree[0]).size + held_size(tree[1..], tree[0].depth)
+  chunk_bytes(tree[0], length) + tree_bytes(tree[1..])
+}
+
+spec fn file_bytes(tree: [Chunk]) -> List<u8> {
+  signature[..] + big_endian_bytes(tree_bytes(tree).size, 8) + tree_bytes(tree)
+}
+
+// ## Writing
 
 fn flags_of(chunk: Chunk) -> u8 {
   (if chunk.is_required { required_flag } else { 0 })
@@ -40,12 +98,26 @@ fn own_size(chunk: Chunk) -> Int { 17 + 4 * chunk.depends_on.size + own_bytes(ch
 
 // Returns the length that the file gives for each chunk.
 pub fn lengths(chunks: [Chunk]) -> List<Int> {
+  claim result.size == chunks.size
+  claim every at, chunk in chunks {
+    result[at] == payload(chunk).size + held_size(chunks[at + 1..], chunk.depth)
+  }
+
   var found = List.filled(chunks.size, 0)
 
   // Going backward, `passed` counts bytes from the end of the file, and `ends[depth]` is what it
   // was at the end of the group that we're in at that depth.
   var passed = 0, ends = List<Int>()
   for at, chunk in reverse chunks {
+    invariant found.size == chunks.size
+    invariant every i in at..chunks.size {
+      found[i] == payload(chunks[i]).size + held_size(chunks[i + 1..], chunks[i].depth)
+    }
+
+    invariant every depth: Size {
+      held_size(chunks[at..], depth) == if depth < ends.size { passed - ends[depth] } else { 0 }
+    }
+
     inside = if ends.get(chunk.depth) is some(end) { passed - end } else { 0 }
     found[at] = own_bytes(chunk).size + inside
     ends.truncate(chunk.depth)
@@ -56,40 +128,85 @@ pub fn lengths(chunks: [Chunk]) -> List<Int> {
   found
 }
 
+fn put_dependencies(edit out: List<u8>, tags: [Tag]) {
+  claim out == old out + big_endian_bytes(tags.size, 4) + tags_bytes(tags)
+
+  out.put_be32(u32(tags.size))
+  for at, tag in tags {
+    invariant out == old out + big_endian_bytes(tags.size, 4) + tags_bytes(tags[..at])
+
+    out.extend(tag.bytes)
+  }
+}
+
 fn put_chunk(edit out: List<u8>, chunk: Chunk, length: Int) {
+  require length >= 0
+  claim out == old out + chunk_bytes(chunk, length)
+
   out.extend(chunk.tag.bytes)
   out.push(flags_of(chunk))
-  out.put_be32(u32(chunk.depends_on.size))
-  for tag in chunk.depends_on { out.extend(tag.bytes) }
+  put_dependencies(edit out, chunk.depends_on)
   out.put_be64(u64(length))
   out.extend(own_bytes(chunk))
 }
 
 pub fn encode(chunks: [Chunk]) -> List<u8> {
   require is_tree(chunks)
+  claim result == file_bytes(chunks)
 
   var out = List<u8>()
   out.extend(signature)
   out.put_be64(u64(chunks.sum(own_size)))
-  for at, length in lengths(chunks) { put_chunk(edit out, chunks[at], length) }
+  for at, length in lengths(chunks) {
+    invariant out + tree_bytes(chunks[at..]) == file_bytes(chunks)
+
+    put_chunk(edit out, chunks[at], length)
+  }
+
   out
 }
 
+// ## Reading
+
 fn read_tag(edit input: Cursor) -> Tag {
+  claim if succeeds { old input.rest == result.bytes[..] + input.rest }
+
   offset = input.position()
   Tag.from_bytes(input.bytes(4)) else fail Damaged { offset, damage: :bad_tag }
 }
 
 fn read_dependencies(edit input: Cursor) -> List<Tag> {
+  claim if succeeds {
+    old input.rest == big_endian_bytes(result.size, 4) + tags_bytes(result) + input.rest
+  }
+
   count = Int(input.be32())
   var tags = List<Tag>()
-  for _ in 0..count { tags.push(read_tag(edit input)) }
+  for at in 0..count {
+    invariant tags.size == at
+    invariant old input.rest == big_endian_bytes(count, 4) + tags_bytes(tags) + input.rest
+
+    tags.push(read_tag(edit input))
+  }
+
   tags
 }
 
 // Reads a chunk, but not the chunks inside it, and returns it with its length. The last `reserved`
 // bytes of the input are outside the group that holds it.
 fn read_chunk(edit input: Cursor, depth: Size, reserved: Size) -> (Chunk, Size) {
+  claim if succeeds {
+    old input.rest == chunk_bytes(result.0, result.1) + input.rest
+  }
+
+  claim if succeeds {
+    result.0.body is :group or result.1 == payload(result.0).size
+  }
+
+  claim if succeeds {
+    result.1 - payload(result.0).size <= input.rest.size - reserved
+  }
+
   offset = input.position()
   tag = read_tag(edit input)
   flags = input.u8()
@@ -105,24 +222,46 @@ fn read_chunk(edit input: Cursor, depth: Size, reserved: Size) -> (Chunk, Size) 
 }
 
 fn read_chunks(edit input: Cursor) -> List<Chunk> {
+  claim if succeeds { is_tree(result) and old input.rest == tree_bytes(result) }
+
   // For each group that's open, `ends` has how many bytes of the file come after it.
   var chunks = List<Chunk>(), ends = List<Size>()
+  spec var done: List<u8> = []
   while not input.is_at_end() {
+    invariant is_tree(chunks) and ends.size <= deepest_after(chunks)
+    invariant every end in ends { end <= input.rest.size }
+    invariant every j in 0..ends.size {
+      every i in 0..j { ends[i] <= ends[j] }
+    }
+
+    invariant old input.rest == done + input.rest
+    invariant accounts_for(done, chunks, ends, input.rest.size)
+
     if ends.last() == input.remaining() {
+      proof closing_a_group(done, chunks, ends, input.rest.size)
       _ = ends.pop()
       continue
     }
 
+    spec left = input.rest.size
+    spec outer = ends
     (chunk, length) = read_chunk(edit input, ends.size, ends.last() else 0)
     if chunk.body is :group { ends.push(input.remaining() - length) }
+    proof adding_a_chunk(done, chunks, outer, left, chunk, length, ends)
+    spec done += chunk_bytes(chunk, length)
     chunks.push(chunk)
   }
 
+  proof reaching_the_end(done, chunks, ends)
   chunks
 }
 
 // The file has a length of its own, so that one that's cut between two chunks is noticed.
 fn read_file_header(edit input: Cursor) {
+  claim if succeeds {
+    old input.rest == signature[..] + big_endian_bytes(input.rest.size, 8) + input.rest
+  }
+
   if not input.rest.starts_with(signature) { fail Damaged { offset: 0, damage: :no_signature } }
   _ = input.bytes(signature.size)
 
@@ -137,6 +276,8 @@ fn read_file_header(edit input: Cursor) {
 }
 
 pub fn decode(file: [u8]) -> List<Chunk> {
+  claim if succeeds { is_tree(result) and file_bytes(result) == file }
+
   var input = cursor.new(file)
   {
     read_file_header(edit input)

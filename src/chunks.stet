@@ -7,6 +7,8 @@ pub const tag_characters = ascii_set_where(c => c is 'A'..='Z' | 'a'..='z' | '0'
 pub data Tag { bytes: [u8; 4] } where bytes.all(byte => tag_characters.has(byte))
 
 pub fn Tag.from_bytes(bytes: [u8]) -> Tag? {
+  claim if result is some(tag) { tag.bytes[..] == bytes }
+
   [a, b, c, d] = bytes else return none
   if bytes.all(byte => tag_characters.has(byte)) { Tag { bytes: [a, b, c, d] } } else { none }
 }
