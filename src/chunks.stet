@@ -48,12 +48,38 @@ pub fn end_of(chunks: [Chunk], at: Size) -> Size {
   end
 }
 
+// A chunk's parent is the nearest one before it that's less deep.
+pub spec fn is_parent(chunks: [Chunk], parent: Int, child: Int) -> Bool {
+  0 <= parent < child < chunks.size
+    and chunks[parent].depth < chunks[child].depth
+    and every between in parent + 1..child { chunks[between].depth >= chunks[child].depth }
+}
+
+spec fn has_parent(chunks: [Chunk], child: Int, parent: Size?) -> Bool {
+  if parent is some(group) { return is_parent(chunks, group, child) }
+  0 <= child < chunks.size
+    and every earlier in 0..child { chunks[earlier].depth >= chunks[child].depth }
+}
+
 // Returns the position of the group that holds each chunk, or none for one at the top level.
 pub fn parents_of(chunks: [Chunk]) -> List<Size?> {
+  claim result.size == chunks.size
+  claim every at in 0..chunks.size {
+    every group: Size { (result[at] == group) == is_parent(chunks, group, at) }
+  }
+
   var parents = List<Size?>()
   for at, chunk in chunks {
+    invariant parents.size == at
+    invariant every child in 0..at { has_parent(chunks, child, parents[child]) }
+
     var parent = Size.of(at - 1)
     while parent is some(earlier) and chunks[earlier].depth >= chunk.depth {
+      invariant if parent is some(candidate) { candidate < at }
+      invariant every passed in 0..at {
+        (parent is some(candidate) and passed <= candidate) or chunks[passed].depth >= chunk.depth
+      }
+
       parent = parents[earlier]
     }
 

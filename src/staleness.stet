@@ -1,6 +1,5 @@
 // Follows a change through a tree's dependencies, to find the chunks that can't be carried over.
-import graph
-import ./chunks { Chunk, Tag, parents_of }
+import ./chunks { Chunk, Tag, is_parent, parents_of }
 
 // Something that follows from an edit. A chunk is named by its position in the edited tree.
 pub type Effect =
@@ -8,47 +7,202 @@ pub type Effect =
   | chunk_affected(Size)  // this chunk, or one inside it, is stale or dropped
   | dropped(Size)
 
+// The rules: whether one effect leads directly to another.
+pub spec fn leads_to(tree: [Chunk], known: Set<Tag>, cause: Effect, effect: Effect) -> Bool {
+  match (cause, effect) {
+    // A stale chunk is dropped if it's unfamiliar. A familiar one stays, for its owner to update.
+    (:tag_affected(tag), :dropped(at)) => depends(tree, at, tag) and not known.has(tree[at].tag)
+    (:tag_affected(tag), :chunk_affected(at)) => depends(tree, at, tag) and known.has(tree[at].tag)
+    (:dropped(group), :dropped(at)) => is_parent(tree, group, at)
+    (:dropped(at), :chunk_affected(same)) => at == same and at < tree.size
+    (:chunk_affected(at), :chunk_affected(group)) => is_parent(tree, group, at)
+    (:chunk_affected(at), :tag_affected(tag)) => at < tree.size and tree[at].tag == tag
+    else => false
+  }
+}
+
+spec fn depends(tree: [Chunk], at: Size, tag: Tag) -> Bool {
+  at < tree.size and tree[at].depends_on.has(tag)
+}
+
+// Each effect is a change, or follows from an earlier effect. So a chain leads to it from a change.
+pub spec fn are_all_caused(
+  effects: Set<Effect>,
+  changed: [Tag],
+  tree: [Chunk],
+  known: Set<Tag>,
+) -> Bool {
+  every at, effect in effects.keys() {
+    (effect is :tag_affected(tag) and changed.has(tag))
+      or any earlier in 0..at { leads_to(tree, known, effects.keys()[earlier], effect) }
+  }
+}
+
+// Nothing that follows from a change is left out.
+pub spec fn are_complete(
+  effects: Set<Effect>,
+  changed: [Tag],
+  tree: [Chunk],
+  known: Set<Tag>,
+) -> Bool {
+  changed.all(tag => effects.has(:tag_affected(tag)))
+    and every cause in effects.keys() { has_consequences(effects, cause, tree, known) }
+}
+
+spec fn has_consequences(
+  effects: Set<Effect>,
+  cause: Effect,
+  tree: [Chunk],
+  known: Set<Tag>,
+) -> Bool {
+  every effect: Effect {
+    if leads_to(tree, known, cause, effect) { effects.has(effect) }
+  }
+}
+
 // Returns the positions of the chunks that depend on each tag.
 fn dependents_by_tag(tree: [Chunk]) -> Map<Tag, List<Size>> {
+  claim every tag: Tag {
+    every at: Size { lists(result, tag, at) == depends(tree, at, tag) }
+  }
+
   var dependents = Map<Tag, List<Size>>()
   for at, chunk in tree {
-    for tag in chunk.depends_on { dependents.get_or_insert(tag, []).push(at) }
+    invariant every tag: Tag {
+      every other: Size {
+        lists(dependents, tag, other) == (other < at and depends(tree, other, tag))
+      }
+    }
+
+    add_dependent(edit dependents, at, chunk.depends_on)
   }
 
   dependents
 }
 
+spec fn lists(dependents: Map<Tag, List<Size>>, tag: Tag, at: Size) -> Bool {
+  dependents.get(tag) is some(positions) and positions.has(at)
+}
+
+fn add_dependent(edit dependents: Map<Tag, List<Size>>, at: Size, depends_on: [Tag]) {
+  claim every tag: Tag {
+    every other: Size {
+      lists(dependents, tag, other)
+        == (lists(old dependents, tag, other) or (other == at and depends_on.has(tag)))
+    }
+  }
+
+  for done, dependency in depends_on {
+    invariant every tag: Tag {
+      every other: Size {
+        lists(dependents, tag, other)
+          == (lists(old dependents, tag, other) or (other == at and depends_on[..done].has(tag)))
+      }
+    }
+
+    dependents.get_or_insert(dependency, []).push(at)
+  }
+}
+
 // Returns the positions of each chunk's children.
 fn children_of(parents: [Size?]) -> List<List<Size>> {
+  claim result.size == parents.size
+  claim every group in 0..parents.size {
+    every child: Size {
+      result[group].has(child) == (child < parents.size and parents[child] == group)
+    }
+  }
+
   var children = List.filled(parents.size, List<Size>())
   for at, parent in parents {
+    invariant children.size == parents.size
+    invariant every group in 0..parents.size {
+      every child: Size {
+        children[group].has(child) == (child < at and parents[child] == group)
+      }
+    }
+
     if parent is some(group) { children[group].push(at) }
   }
 
   children
 }
 
-// A familiar chunk is its owner's to bring up to date, so it stays even when it's stale.
-fn when_stale(chunk: Chunk, at: Size, known: Set<Tag>) -> Effect {
-  if known.has(chunk.tag) { :chunk_affected(at) } else { :dropped(at) }
+// A tree, with indexes that let each effect be followed without a search.
+type Links {
+  tree: [Chunk],
+  dependents: Map<Tag, List<Size>>,
+  parents: List<Size?>,
+  children: List<List<Size>>,
+}
+  claim @parents.size == @tree.size and @children.size == @tree.size
+  claim every tag: Tag {
+    every at: Size { lists(@dependents, tag, at) == depends(@tree, at, tag) }
+  }
+  claim every at in 0..@tree.size {
+    every group: Size { (@parents[at] == group) == is_parent(@tree, group, at) }
+  }
+  claim every group in 0..@tree.size {
+    every at: Size { @children[group].has(at) == is_parent(@tree, group, at) }
+  }
+
+fn Links.new(tree: [Chunk]) -> Links {
+  claim result.tree == tree
+
+  parents = parents_of(tree)
+  Links { tree, dependents: dependents_by_tag(tree), children: children_of(parents), parents }
+}
+
+fn Links.consequences(self, cause: Effect, known: Set<Tag>) -> List<Effect> {
+  claim every effect: Effect { result.has(effect) == leads_to(@tree, known, cause, effect) }
+
+  match cause {
+    :tag_affected(tag) => {
+      stale = @dependents.get(tag) else return []
+      stale.map(at => if known.has(@tree[at].tag) {
+        Effect.chunk_affected(at)
+      } else {
+        Effect.dropped(at)
+      })
+    }
+    :chunk_affected(at) => {
+      group = @parents[at] else return [:tag_affected(@tree[at].tag)]
+      [:tag_affected(@tree[at].tag), :chunk_affected(group)]
+    }
+    :dropped(at) => @children[at].map(child => Effect.dropped(child)) + [:chunk_affected(at)]
+  }
 }
 
 // Returns all that follows from a change to some tags, with each effect after its cause.
 pub fn effects_of(changed: [Tag], tree: [Chunk], known: Set<Tag>) -> Set<Effect> {
-  dependents = dependents_by_tag(tree)
-  parents = parents_of(tree)
-  children = children_of(parents)
-  graph.reachable(changed.map(tag => Effect.tag_affected(tag)), effect => match effect {
-    :tag_affected(tag) => {
-      stale = dependents.get(tag) else return []
-      stale.map(at => when_stale(tree[at], at, known))
+  claim are_all_caused(result, changed, tree, known)
+  claim are_complete(result, changed, tree, known)
+
+  links = Links(tree)
+
+  // A Set keeps its order, so it's also the queue of the effects that we haven't followed yet.
+  var effects = Set.of(changed.map(tag => Effect.tag_affected(tag))), followed: Size = 0
+  while followed < effects.size {
+    invariant followed <= effects.size
+    invariant every tag in changed { effects.has(:tag_affected(tag)) }
+    invariant are_all_caused(effects, changed, tree, known)
+    invariant every at in 0..followed { has_consequences(effects, effects.keys()[at], tree, known) }
+
+    next = links.consequences(effects.key_at(followed), known)
+    spec before = effects
+    effects.extend(next)
+    prove effects.size >= before.size
+    prove every at in 0..before.size { effects.keys()[at] == before.keys()[at] }
+    prove every at in before.size..effects.size { next.has(effects.keys()[at]) }
+    prove every at in before.size..effects.size {
+      leads_to(tree, known, effects.keys()[followed], effects.keys()[at])
     }
-    :chunk_affected(at) => {
-      group = parents[at] else return [:tag_affected(tree[at].tag)]
-      [:tag_affected(tree[at].tag), :chunk_affected(group)]
-    }
-    :dropped(at) => children[at].map(child => Effect.dropped(child)) + [:chunk_affected(at)]
-  })
+
+    prove has_consequences(effects, effects.keys()[followed], tree, known)
+    followed += 1
+  }
+
+  effects
 }
 
 // Returns the dependency that a chunk was dropped for, or none if it was dropped with its group.
