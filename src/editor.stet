@@ -1,4 +1,6 @@
 // Decides whether an edit is allowed, and which chunks are carried through it.
+part proofs/editor
+
 import ./chunk_paths { ChunkPath, Names }
 import ./chunks { Chunk, Tag }
 import ./edits { Draft, Edit }
@@ -15,7 +17,8 @@ pub Refusal is Shown {
       :locked(path) => "{path} is required and unfamiliar, so this file can't be edited"
       :unfamiliar_addition(tag) =>
         "an edit only adds familiar chunks, and --known doesn't list {tag}"
-      :would_lose(path) => "{path} would be lost with a stale unfamiliar group, so move it out first, or remove the group"
+      :would_lose(path) =>
+        "{path} would be lost with a stale unfamiliar group, so move it out or remove it first"
     }
   }
 }
@@ -28,9 +31,41 @@ pub data Stale {
 
 pub data Outcome { tree: List<Chunk> = [], stale: List<Stale> = [] }
 
+pub spec fn is_locked(tree: [Chunk], known: Set<Tag>) -> Bool {
+  any chunk in tree { chunk.is_required and not known.has(chunk.tag) }
+}
+
+// The first `count` chunks of a draft, without those that are dropped.
+spec fn survivors(draft: Draft, effects: Set<Effect>, count: Int) -> List<Chunk> {
+  if count <= 0 or count > draft.tree.size { return [] }
+  earlier = survivors(draft, effects, count - 1)
+  if effects.has(:dropped(count - 1)) { earlier } else { earlier + [draft.tree[count - 1]] }
+}
+
+spec fn lists_drops(stale: [Stale], draft: Draft, effects: Set<Effect>, count: Int) -> Bool {
+  every at: Size {
+    if at < count and effects.has(:dropped(at)) {
+      at < draft.origins.size and any listed in stale { draft.origins[at] == listed.origin }
+    }
+  }
+}
+
+// Whether an outcome lists the dropped chunks, and keeps all the others as they are.
+spec fn is_outcome(outcome: Outcome, draft: Draft, effects: Set<Effect>) -> Bool {
+  outcome.tree == survivors(draft, effects, draft.tree.size)
+    and lists_drops(outcome.stale, draft, effects, draft.tree.size)
+    and outcome.tree.size + outcome.stale.size == draft.tree.size
+}
+
 fn drop_stale(draft: Draft, effects: Set<Effect>) -> Outcome {
+  claim is_outcome(result, draft, effects)
+
   var outcome = Outcome {}
   for at, chunk in draft.tree {
+    invariant outcome.tree == survivors(draft, effects, at)
+    invariant lists_drops(outcome.stale, draft, effects, at)
+    invariant outcome.tree.size + outcome.stale.size == at
+
     if effects.has(:dropped(at)) {
       origin = draft.origins[at] else panic("a new chunk is familiar, so it's never dropped")
       outcome.stale.push(Stale { origin, cause: staleness.cause_of_drop(effects, draft.tree, at) })
@@ -42,7 +77,45 @@ fn drop_stale(draft: Draft, effects: Set<Effect>) -> Outcome {
   outcome
 }
 
+spec fn familiar(tree: [Chunk], known: Set<Tag>) -> List<Chunk> {
+  tree.filter(chunk => known.has(chunk.tag))
+}
+
+fn settle(draft: Draft, known: Set<Tag>) -> Outcome {
+  claim if succeeds {
+    is_outcome(result, draft, staleness.effects_of(draft.changed, draft.tree, known))
+  }
+
+  // No familiar chunk is lost, altered or reordered.
+  claim if succeeds { familiar(result.tree, known) == familiar(draft.tree, known) }
+
+  // No unfamiliar chunk that's kept depends on a tag that changed.
+  claim if succeeds {
+    every chunk in result.tree {
+      known.has(chunk.tag) or not chunk.depends_on.any(tag => draft.changed.has(tag))
+    }
+  }
+
+  // If nothing changed, nothing is dropped.
+  claim if draft.changed.is_empty() { succeeds and result.tree == draft.tree }
+
+  effects = staleness.effects_of(draft.changed, draft.tree, known)
+  for at, chunk in draft.tree {
+    if known.has(chunk.tag) and effects.has(:dropped(at)) {
+      fail Refusal.would_lose(Names(draft.tree).path(at))
+    }
+  }
+
+  proof familiar_chunks_survive(draft, effects, known, draft.tree.size)
+  proof survivors_are_fresh(draft, effects, known, draft.tree.size)
+  proof all_survive(draft, effects, draft.tree.size)
+  drop_stale(draft, effects)
+}
+
 pub fn apply(tree: [Chunk], known: Set<Tag>, request: Edit) -> Outcome {
+  claim is_locked(tree, known) == (fails Refusal.locked(_))
+  claim if succeeds { result == settle(request.draft(tree), known) }
+
   if tree.find_where(chunk => chunk.is_required and not known.has(chunk.tag)) is some(at) {
     fail Refusal.locked(Names(tree).path(at))
   }
@@ -52,13 +125,5 @@ pub fn apply(tree: [Chunk], known: Set<Tag>, request: Edit) -> Outcome {
     fail Refusal.unfamiliar_addition(chunk.tag)
   }
 
-  draft = request.draft(tree)
-  effects = staleness.effects_of(draft.changed, draft.tree, known)
-  for at, chunk in draft.tree {
-    if known.has(chunk.tag) and effects.has(:dropped(at)) {
-      fail Refusal.would_lose(Names(draft.tree).path(at))
-    }
-  }
-
-  drop_stale(draft, effects)
+  settle(request.draft(tree), known)
 }

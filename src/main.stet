@@ -10,6 +10,9 @@ import ./edits { Edit, Place, Relation }
 import ./listing
 import ./outline
 
+// The only way that we write is one that refuses a name that's taken.
+claim never uses files except [files.read, io.save_new]
+
 // Builds, prints and edits files of nested, tagged chunks.
 type Command =
   // make a file from a text outline
@@ -105,6 +108,11 @@ fn save(out: Path, tree: [Chunk]) {
 }
 
 fn edit_file(file: cli.File, request: Edit, options: EditOptions) {
+  // Nothing is saved if the file has an unfamiliar required chunk.
+  claim before io.save_new(_, _, _) {
+    last load returned original and not editor.is_locked(original, tag_set(options.known))
+  }
+
   tree = load(file)
   outcome = editor.apply(tree, tag_set(options.known), request) catch e {
     fail match e {

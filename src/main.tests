@@ -154,7 +154,7 @@ test "an edit that would lose a familiar chunk is refused" with scenarios {
     _ = run_command("build - -o packed", input: "MESH =\nPACK depends MESH:\n LITE =")
     expect run_command("remove packed MESH {to_new}") == failure(
       1,
-      "PACK/LITE would be lost with a stale unfamiliar group, so move it out first, or remove the group",
+      "PACK/LITE would be lost with a stale unfamiliar group, so move it out or remove it first",
     )
     expect read_file_bytes("new") is none
   })

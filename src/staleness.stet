@@ -177,6 +177,7 @@ fn Links.consequences(self, cause: Effect, known: Set<Tag>) -> List<Effect> {
 pub fn effects_of(changed: [Tag], tree: [Chunk], known: Set<Tag>) -> Set<Effect> {
   claim are_all_caused(result, changed, tree, known)
   claim are_complete(result, changed, tree, known)
+  claim if changed.is_empty() { result.is_empty() }
 
   links = Links(tree)
 
