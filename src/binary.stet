@@ -109,11 +109,6 @@ pub fn lengths(chunks: [Chunk]) -> List<Int> {
   // was at the end of the group that we're in at that depth.
   var passed = 0, ends = List<Int>()
   for at, chunk in reverse chunks {
-    invariant found.size == chunks.size
-    invariant every i in at..chunks.size {
-      found[i] == payload(chunks[i]).size + held_size(chunks[i + 1..], chunks[i].depth)
-    }
-
     invariant every depth: Size {
       held_size(chunks[at..], depth) == if depth < ends.size { passed - ends[depth] } else { 0 }
     }
@@ -132,11 +127,7 @@ fn put_dependencies(edit out: List<u8>, tags: [Tag]) {
   claim out == old out + big_endian_bytes(tags.size, 4) + tags_bytes(tags)
 
   out.put_be32(u32(tags.size))
-  for at, tag in tags {
-    invariant out == old out + big_endian_bytes(tags.size, 4) + tags_bytes(tags[..at])
-
-    out.extend(tag.bytes)
-  }
+  for tag in tags { out.extend(tag.bytes) }
 }
 
 fn put_chunk(edit out: List<u8>, chunk: Chunk, length: Int) {
@@ -238,7 +229,6 @@ fn read_chunks(edit input: Cursor) -> List<Chunk> {
     invariant accounts_for(done, chunks, ends, input.rest.size)
 
     if ends.last() == input.remaining() {
-      proof closing_a_group(done, chunks, ends, input.rest.size)
       _ = ends.pop()
       continue
     }

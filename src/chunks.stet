@@ -55,12 +55,6 @@ pub spec fn is_parent(chunks: [Chunk], parent: Int, child: Int) -> Bool {
     and every between in parent + 1..child { chunks[between].depth >= chunks[child].depth }
 }
 
-spec fn has_parent(chunks: [Chunk], child: Int, parent: Size?) -> Bool {
-  if parent is some(group) { return is_parent(chunks, group, child) }
-  0 <= child < chunks.size
-    and every earlier in 0..child { chunks[earlier].depth >= chunks[child].depth }
-}
-
 // Returns the position of the group that holds each chunk, or none for one at the top level.
 pub fn parents_of(chunks: [Chunk]) -> List<Size?> {
   claim result.size == chunks.size
@@ -71,7 +65,6 @@ pub fn parents_of(chunks: [Chunk]) -> List<Size?> {
   var parents = List<Size?>()
   for at, chunk in chunks {
     invariant parents.size == at
-    invariant every child in 0..at { has_parent(chunks, child, parents[child]) }
 
     var parent = Size.of(at - 1)
     while parent is some(earlier) and chunks[earlier].depth >= chunk.depth {

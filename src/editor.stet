@@ -62,10 +62,6 @@ fn drop_stale(draft: Draft, effects: Set<Effect>) -> Outcome {
 
   var outcome = Outcome {}
   for at, chunk in draft.tree {
-    invariant outcome.tree == survivors(draft, effects, at)
-    invariant lists_drops(outcome.stale, draft, effects, at)
-    invariant outcome.tree.size + outcome.stale.size == at
-
     if effects.has(:dropped(at)) {
       origin = draft.origins[at] else panic("a new chunk is familiar, so it's never dropped")
       outcome.stale.push(Stale { origin, cause: staleness.cause_of_drop(effects, draft.tree, at) })

@@ -67,15 +67,7 @@ fn dependents_by_tag(tree: [Chunk]) -> Map<Tag, List<Size>> {
   }
 
   var dependents = Map<Tag, List<Size>>()
-  for at, chunk in tree {
-    invariant every tag: Tag {
-      every other: Size {
-        lists(dependents, tag, other) == (other < at and depends(tree, other, tag))
-      }
-    }
-
-    add_dependent(edit dependents, at, chunk.depends_on)
-  }
+  for at, chunk in tree { add_dependent(edit dependents, at, chunk.depends_on) }
 
   dependents
 }
@@ -115,13 +107,6 @@ fn children_of(parents: [Size?]) -> List<List<Size>> {
 
   var children = List.filled(parents.size, List<Size>())
   for at, parent in parents {
-    invariant children.size == parents.size
-    invariant every group in 0..parents.size {
-      every child: Size {
-        children[group].has(child) == (child < at and parents[child] == group)
-      }
-    }
-
     if parent is some(group) { children[group].push(at) }
   }
 

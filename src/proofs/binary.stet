@@ -20,15 +20,6 @@ spec fn accounts_for(done: [u8], chunks: [Chunk], ends: [Size], left: Int) -> Bo
   }
 }
 
-proof fn closing_a_group(done: [u8], chunks: [Chunk], ends: [Size], left: Int) {
-  require accounts_for(done, chunks, ends, left), ends.size > 0, ends[ends.size - 1] == left
-  claim accounts_for(done, chunks, ends[..ends.size - 1], left)
-
-  prove every rest: Rest {
-    if fills(rest.chunks, ends[..ends.size - 1], left) { fills(rest.chunks, ends, left) }
-  }
-}
-
 proof fn adding_a_chunk(
   done: [u8],
   chunks: [Chunk],
@@ -61,11 +52,10 @@ proof fn adding_a_chunk(
     }
   } by {
     one_more_in_front(chunk, rest.chunks)
+
+    // This chunk and the rest are one of the ways that the file could have gone on.
     longer = Rest { chunks: [chunk] + rest.chunks }
     prove fills(longer.chunks, outer, left)
-    prove length == payload(chunk).size + held_size(rest.chunks, chunk.depth)
-    prove tree_bytes(chunks + longer.chunks) == done + tree_bytes(longer.chunks)
-    prove chunks + [chunk] + rest.chunks == chunks + ([chunk] + rest.chunks)
   }
 }
 
@@ -75,8 +65,6 @@ proof fn one_more_in_front(chunk: Chunk, rest: [Chunk]) {
   claim every depth in 0..chunk.depth {
     held_size([chunk] + rest, depth) == chunk_size(chunk) + held_size(rest, depth)
   }
-
-  prove ([chunk] + rest)[1..] == rest
 }
 
 proof fn reaching_the_end(done: [u8], chunks: [Chunk], ends: [Size]) {
@@ -85,5 +73,4 @@ proof fn reaching_the_end(done: [u8], chunks: [Chunk], ends: [Size]) {
 
   rest = Rest { chunks: [] }
   prove fills(rest.chunks, ends, 0)
-  prove tree_bytes(chunks + rest.chunks) == done + tree_bytes(rest.chunks)
 }

@@ -16,14 +16,7 @@ proof fn survivors_are_fresh(draft: Draft, effects: Set<Effect>, known: Set<Tag>
     known.has(chunk.tag) or not chunk.depends_on.any(tag => effects.has(:tag_affected(tag)))
   }
 
-  if count > 0 {
-    survivors_are_fresh(draft, effects, known, count - 1)
-    last = draft.tree[count - 1]
-    prove every tag in last.depends_on {
-      known.has(last.tag)
-        or staleness.leads_to(draft.tree, known, :tag_affected(tag), :dropped(count - 1))
-    }
-  }
+  if count > 0 { survivors_are_fresh(draft, effects, known, count - 1) }
 }
 
 proof fn all_survive(draft: Draft, effects: Set<Effect>, count: Size) {
