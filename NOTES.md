@@ -19,3 +19,22 @@
 5. Apart from what I asked to remove or replace, I lose no familiar chunk, and I'm told of every
    unfamiliar one that I lose.
 6. No file that I already have is ever changed, and a new one is either whole or not there.
+
+## Other rules
+- An edit only adds familiar chunks, since nothing could tell whether a new unfamiliar one fits the
+  file. To keep a group's unfamiliar chunks, edit its children, and don't replace the whole group.
+- An optional unfamiliar chunk may be moved, replaced or removed by its path. What you remove or
+  replace yourself isn't listed as dropped.
+- You may edit inside an unfamiliar group. It stays, unless something that it depends on changed.
+- A dependency is on all the chunks that have a tag, anywhere in the file. There may be none, and
+  adding the first is a change. A chunk may name its own tag, and dependencies may form cycles.
+- A chunk hasn't changed just because an edit elsewhere shifted its offset or the numbers in its path.
+- A replacement compares each tag's chunks in order, by their declarations, contents and depth.
+- A stale familiar chunk isn't listed.
+- A dropped chunk is listed by its path in the original file. The list is printed after the new file
+  is saved, so if printing fails, the file stays, and the exit code isn't 0.
+- `save` isn't an edit, so it also works on a file with an unfamiliar required chunk.
+- `insert` and `replace` refuse an empty outline, and `build` makes an empty file from one.
+- Every command refuses a file whose structure is damaged, and says at which byte. There's no
+  checksum, so damage to a chunk's own bytes isn't noticed.
+- Tags are case-sensitive.
