@@ -72,6 +72,10 @@ fn tag_set(lists: [TagList]) -> Set<Tag> { Set.of(lists.flat_map(list => list.ta
 type Failure = refused(Text) | bad_input(Text) | write_failed(Text)
 
 fn load(file: cli.File) -> List<Chunk> {
+  claim if succeeds {
+    last io.read returned bytes and result == binary.decode(bytes)
+  }
+
   contents = io.read(file.path()) catch e { fail Failure.bad_input("{e.unquoted()}") }
   binary.decode(contents) catch e {
     fail Failure.bad_input("{file.text()}: byte {e.offset}: {e.damage.message}")
@@ -104,6 +108,8 @@ fn print(write: fn(fn([u8]) fails io.Error) fails io.Error) {
 }
 
 fn save(out: Path, tree: [Chunk]) {
+  claim before io.save_new(_, bytes, _) { bytes == binary.encode(tree) }
+
   io.save_new(out, binary.encode(tree)) catch e { fail Failure.write_failed("{e.unquoted()}") }
 }
 
@@ -112,6 +118,8 @@ fn edit_file(file: cli.File, request: Edit, options: EditOptions) {
   claim before io.save_new(_, _, _) {
     last load returned original and not editor.is_locked(original, tag_set(options.known))
   }
+
+  claim before save(_, saved) { last editor.apply returned edited and saved == edited.tree }
 
   tree = load(file)
   outcome = editor.apply(tree, tag_set(options.known), request) catch e {
