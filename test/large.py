@@ -8,10 +8,15 @@ from pathlib import Path
 COUNT = 500_000
 DIGITS = b"abcdefghijklmnopqrstuvwxyz012345"
 GROUP = 2
+TIME_LIMIT = 30  # seconds for one command, which should take about one
 
 
 def header(tag, length=0, flags=0, depends=()):
     return struct.pack(f">4sBI{4 * len(depends)}sQ", tag, flags, len(depends), b"".join(depends), length)
+
+
+def group(tag, chunks, depends=()):
+    return header(tag, len(chunks), GROUP, depends) + chunks
 
 
 def file_of(chunks):
@@ -20,11 +25,11 @@ def file_of(chunks):
 
 def run(arguments, stdin=b""):
     command = [os.environ["PROGRAM"], *arguments.split()]
-    return subprocess.run(command, input=stdin, stdout=subprocess.PIPE, check=True).stdout
+    return subprocess.run(command, input=stdin, stdout=subprocess.PIPE, check=True, timeout=TIME_LIMIT).stdout
 
 
-def check(arguments, chunks, dropped=0, stdin=b""):
-    assert run(f"{arguments} -o new", stdin).count(b"\n") == dropped, arguments
+def check(arguments, chunks, dropped=b"", stdin=b""):
+    assert run(f"{arguments} -o new", stdin) == dropped, arguments
     assert Path("new").read_bytes() == file_of(chunks), arguments
     Path("new").unlink()
 
@@ -40,18 +45,70 @@ def check_edits(chunks, kept, dropped):
     check("replace old MESH - -k MESH", header(b"MESH", 1) + b"\1" + kept, dropped, b"MESH = 01")
 
 
-def nested(inner):
-    lengths = (17 * below + len(inner) for below in reversed(range(COUNT)))
+def check_group_edits(inside):
+    """Edits a BULK group that holds `inside`, which has a MESH somewhere in it."""
+    bulk, lite = group(b"BULK", inside), header(b"LITE")
+    thumbnail, glow = header(b"THMB", depends=[b"MESH"]), header(b"GLOW", depends=[b"LITE"])
+    scene = group(b"SCEN", lite)
+    dropped = b"dropped THMB (depends on MESH)\n"
+
+    Path("old").write_bytes(file_of(bulk + scene + thumbnail + glow))
+    check("remove old BULK", scene + glow, dropped)
+    check("replace old BULK - -k BULK", group(b"BULK", b"") + scene + glow, dropped, b"BULK:")
+    check("move old BULK after SCEN", scene + bulk + glow, dropped)
+    check("move old BULK before SCEN/LITE", group(b"SCEN", bulk + lite) + glow, dropped)
+    check("move old BULK before SCEN", bulk + scene + thumbnail + glow)
+
+    Path("old").write_bytes(file_of(group(b"SCEN", lite + bulk) + thumbnail + glow))
+    check("remove old SCEN/BULK", scene + glow, dropped)
+    check("move old SCEN/BULK before SCEN", bulk + scene + glow, dropped)
+    check("move old SCEN/BULK into /", scene + glow + bulk, dropped)
+
+
+def check_new_group(inside):
+    """Adds a BULK group that holds `inside`, and replaces it with one that's the same or nearly."""
+    bulk, thumbnail = group(b"BULK", inside), header(b"THMB", depends=[b"MESH"])
+    Path("old").write_bytes(file_of(bulk))
+    outline = run("outline old")
+    known, dropped = "-k SCEN,BULK,PACK,MESH,LITE", b"dropped THMB (depends on MESH)\n"
+
+    Path("old").write_bytes(file_of(group(b"SCEN", b"") + thumbnail))
+    check(f"insert old - into SCEN {known}", group(b"SCEN", bulk), dropped, outline)
+
+    Path("old").write_bytes(file_of(bulk + thumbnail))
+    check(f"replace old BULK - {known}", bulk + thumbnail, stdin=outline)
+    for tag, kept, listed in [(b"LITE", thumbnail, b""), (b"MESH", b"", dropped)]:
+        longer = group(b"BULK", inside + header(tag))
+        check(f"replace old BULK - {known}", longer + kept, listed, outline + b"  " + tag + b" =")
+
+
+def nested(inner, depth=COUNT):
+    lengths = (17 * below + len(inner) for below in reversed(range(depth)))
     return b"".join(header(b"PACK", length, GROUP) for length in lengths) + inner
 
 
 # A stale chunk at the bottom of very deep groups.
-check_edits(nested(header(b"THMB", depends=[b"MESH"])), nested(b""), 1)
+bottom = b"dropped " + b"PACK/" * COUNT + b"THMB (depends on MESH)\n"
+check_edits(nested(header(b"THMB", depends=[b"MESH"])), nested(b""), bottom)
 
 # A long chain of dependencies that runs backward through the file, and one large chunk.
 tags = [bytes(DIGITS[n >> shift & 31] for shift in (0, 5, 10, 15)) for n in range(COUNT)] + [b"MESH"]
 chain = b"".join(header(tags[n], depends=[tags[n + 1]]) for n in range(COUNT))
 blob = header(b"BLOB", 1 << 25) + bytes(range(256)) * (1 << 17)
-check_edits(chain + blob, blob, COUNT)
+links = b"".join(b"dropped %s (depends on %s)\n" % (tags[n], tags[n + 1]) for n in range(COUNT))
+check_edits(chain + blob, blob, links)
 assert run("tree old").count(b"\n") == COUNT + 2
 check("build -", header(b"MESH") + chain + blob, stdin=run("outline old"))
+
+# Very deep, very wide and very large groups. An outline indents each level, so it can't be as deep.
+mesh = header(b"MESH")
+check_group_edits(nested(mesh))
+check_group_edits(mesh * COUNT)
+check_group_edits(blob + mesh)
+check_new_group(nested(mesh, 3_000))
+check_new_group(mesh * COUNT)
+
+# A very wide group that goes stale.
+Path("old").write_bytes(file_of(mesh + group(b"CACH", header(b"PAGE") * COUNT, [b"MESH"]) + blob))
+pages = b"".join(b"dropped CACH/PAGE:%d (in a stale group)\n" % (n + 1) for n in range(COUNT))
+check("remove old MESH", blob, b"dropped CACH (depends on MESH)\n" + pages)
