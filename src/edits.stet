@@ -103,6 +103,13 @@ fn positions_by_tag(chunks: [Chunk]) -> Map<Tag, List<Size>> {
 
 fn subtree(chunks: [Chunk], at: Size) -> [Chunk] { chunks[at..end_of(chunks, at)] }
 
+// Whether `expected` is the chunk at `at` and all that's inside it. This reads no further than the
+// size of `expected`, so a huge group isn't walked again for each small one that it's compared
+// with.
+fn is_subtree_at(chunks: [Chunk], at: Size, expected: [Chunk]) -> Bool {
+  subtree(chunks[at..].first_items(expected.size + 1), 0) == expected
+}
+
 // Returns each tag whose chunks, taken in order and with all that's inside them, aren't the same in
 // both lists.
 fn differing_tags(was: [Chunk], now: [Chunk]) -> List<Tag> {
@@ -111,7 +118,7 @@ fn differing_tags(was: [Chunk], now: [Chunk]) -> List<Tag> {
     first = in_was.get(tag) else return true
     second = in_now.get(tag) else return true
     first.size != second.size
-      or any n in 0..first.size { subtree(was, first[n]) != subtree(now, second[n]) }
+      or any n in 0..first.size { not is_subtree_at(was, first[n], subtree(now, second[n])) }
   })
 }
 

@@ -82,9 +82,9 @@ def check_new_group(inside):
         check(f"replace old BULK - {known}", longer + kept, listed, outline + b"  " + tag + b" =")
 
 
-def nested(inner, depth=COUNT):
-    lengths = (17 * below + len(inner) for below in reversed(range(depth)))
-    return b"".join(header(b"PACK", length, GROUP) for length in lengths) + inner
+def nested(inner, tags=(b"PACK",) * COUNT):
+    lengths = (17 * below + len(inner) for below in reversed(range(len(tags))))
+    return b"".join(header(tag, length, GROUP) for tag, length in zip(tags, lengths)) + inner
 
 
 # A stale chunk at the bottom of very deep groups.
@@ -105,10 +105,17 @@ mesh = header(b"MESH")
 check_group_edits(nested(mesh))
 check_group_edits(mesh * COUNT)
 check_group_edits(blob + mesh)
-check_new_group(nested(mesh, 3_000))
+check_new_group(nested(mesh, [b"PACK"] * 3_000))
 check_new_group(mesh * COUNT)
 
 # A very wide group that goes stale.
 Path("old").write_bytes(file_of(mesh + group(b"CACH", header(b"PAGE") * COUNT, [b"MESH"]) + blob))
 pages = b"".join(b"dropped CACH/PAGE:%d (in a stale group)\n" % (n + 1) for n in range(COUNT))
 check("remove old MESH", blob, b"dropped CACH (depends on MESH)\n" + pages)
+
+# Very deep groups that all have different tags, replaced by the outer ones side by side.
+outer = tags[:50_000]
+known = " ".join("-k " + b",".join(outer[n : n + 10_000]).decode() for n in range(0, len(outer), 10_000))
+Path("old").write_bytes(file_of(nested(b"", tags)))
+flat = b"".join(group(tag, b"") for tag in outer)
+check(f"replace old aaaa - {known}", flat, stdin=b"".join(tag + b":\n" for tag in outer))
