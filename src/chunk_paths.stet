@@ -1,6 +1,6 @@
 // A path names one chunk by the tags that lead to it, as in SCEN/MESH. Where siblings share a tag,
 // they're numbered from 1, as in SCEN/MESH:2. The path / is the top level of the file.
-import ./chunks { Chunk, Tag, end_of, parents_of }
+import ./chunks { Chunk, Tag, parents_of }
 
 data Step { tag: Tag, number: Int? }
 
@@ -56,21 +56,25 @@ fn choose(siblings: [Size], number: Int?) -> Size {
   siblings.get((number else 1) - 1) else fail Mismatch.missing
 }
 
+// Returns, for each step, the positions of the chunks that are at its depth and have its tag. One
+// pass finds them all, so a long path doesn't cost a pass for each step.
+fn candidates_for(steps: [Step], tree: [Chunk]) -> List<List<Size>> {
+  var candidates = List.filled(steps.size, List<Size>())
+  for at, chunk in tree {
+    if chunk.depth < steps.size and steps[chunk.depth].tag == chunk.tag {
+      candidates[chunk.depth].push(at)
+    }
+  }
+
+  candidates
+}
+
 // Returns the position of the chunk that this path names.
 pub fn ChunkPath.find(self, tree: [Chunk]) -> Size {
+  (parents, candidates) = (parents_of(tree), candidates_for(@steps, tree))
   var found: Size? = none
   for depth, step in @steps {
-    (start, end) = if found is some(group) {
-      (group + 1, end_of(tree, group))
-    } else {
-      (0, tree.size)
-    }
-
-    var siblings = List<Size>()
-    for at in start..end {
-      if tree[at].depth == depth and tree[at].tag == step.tag { siblings.push(at) }
-    }
-
+    siblings = candidates[depth].filter(at => parents[at] == found)
     found = choose(siblings, step.number) catch mismatch {
       fail BadPath { path: ChunkPath { steps: @steps[..depth + 1] }, mismatch }
     }

@@ -119,3 +119,7 @@ known = " ".join("-k " + b",".join(outer[n : n + 10_000]).decode() for n in rang
 Path("old").write_bytes(file_of(nested(b"", tags)))
 flat = b"".join(group(tag, b"") for tag in outer)
 check(f"replace old aaaa - {known}", flat, stdin=b"".join(tag + b":\n" for tag in outer))
+
+# A path that's nearly as long as an argument may be, into very deep groups.
+Path("old").write_bytes(file_of(nested(mesh)))
+check("remove old " + "/".join(["PACK"] * 20_000), nested(b"", [b"PACK"] * 19_999))
