@@ -33,6 +33,8 @@
 - A stale familiar chunk isn't listed.
 - A dropped chunk is listed by its path in the original file. The list is printed after the new file
   is saved, so if printing fails, the file stays, and the exit code isn't 0.
+- A refusal names a chunk by its path in the original file too, or a new one by the path that it
+  would have.
 - `save` isn't an edit, so it also works on a file with an unfamiliar required chunk.
 - `insert` and `replace` refuse an empty outline, and `build` makes an empty file from one.
 - Every command refuses a file whose structure is damaged, and says at which byte. There's no

@@ -77,7 +77,13 @@ spec fn familiar(tree: [Chunk], known: Set<Tag>) -> List<Chunk> {
   tree.filter(chunk => known.has(chunk.tag))
 }
 
-fn settle(draft: Draft, known: Set<Tag>) -> Outcome {
+// The user has only the original file, so a chunk that's in it is named by its path there.
+fn path_for_user(original: [Chunk], draft: Draft, at: Size) -> ChunkPath {
+  origin = draft.origins[at] else return Names(draft.tree).path(at)
+  Names(original).path(origin)
+}
+
+fn settle(original: [Chunk], draft: Draft, known: Set<Tag>) -> Outcome {
   claim if succeeds {
     is_outcome(result, draft, staleness.effects_of(draft.changed, draft.tree, known))
   }
@@ -98,7 +104,7 @@ fn settle(draft: Draft, known: Set<Tag>) -> Outcome {
   effects = staleness.effects_of(draft.changed, draft.tree, known)
   for at, chunk in draft.tree {
     if known.has(chunk.tag) and effects.has(:dropped(at)) {
-      fail Refusal.would_lose(Names(draft.tree).path(at))
+      fail Refusal.would_lose(path_for_user(original, draft, at))
     }
   }
 
@@ -110,7 +116,7 @@ fn settle(draft: Draft, known: Set<Tag>) -> Outcome {
 
 pub fn apply(tree: [Chunk], known: Set<Tag>, request: Edit) -> Outcome {
   claim is_locked(tree, known) == (fails Refusal.locked(_))
-  claim if succeeds { result == settle(request.draft(tree), known) }
+  claim if succeeds { result == settle(tree, request.draft(tree), known) }
 
   if tree.find_where(chunk => chunk.is_required and not known.has(chunk.tag)) is some(at) {
     fail Refusal.locked(Names(tree).path(at))
@@ -121,5 +127,5 @@ pub fn apply(tree: [Chunk], known: Set<Tag>, request: Edit) -> Outcome {
     fail Refusal.unfamiliar_addition(chunk.tag)
   }
 
-  settle(request.draft(tree), known)
+  settle(tree, request.draft(tree), known)
 }

@@ -160,6 +160,24 @@ test "an edit that would lose a familiar chunk is refused" with scenarios {
   })
 }
 
+test "a chunk that would be lost is named by its path in the original file" with scenarios {
+  with_tool(() => {
+    text = "PACK:\n MESH =\nPACK depends MESH:\n LITE = 01\nPACK:\n LITE = 02"
+    _ = run_command("build - -o packed", input: text)
+
+    // After the edit it would be PACK:1/LITE, and the other one would be PACK:2/LITE.
+    expect run_command("remove packed PACK:1 {to_new}").stderr.starts_with("chunks: PACK:2/LITE ")
+  })
+}
+
+test "a new chunk that would be lost is named by the path that it would have" with scenarios {
+  with_tool(() => {
+    _ = run_command("build - -o packed", input: "PACK depends MESH:")
+    expect run_command("insert packed - into PACK {to_new}", input: "MESH =").stderr
+      .starts_with("chunks: PACK/MESH would be lost")
+  })
+}
+
 test "a path that doesn't name one chunk edits nothing" with scenarios {
   with_tool(() => {
     expect run_command("remove project GONE/MESH {to_new}")
