@@ -5,10 +5,10 @@
 //
 // A length counts the bytes of what follows it: a chunk's own bytes, or the chunks in a group or in
 // the file. A tree has only one encoding, and the reader accepts no other.
-part proofs/binary
+part proofs/binary, proofs/reading_back
 
 import cursor { Cursor }
-import ./chunks { Body, Chunk, Tag, deepest_after, is_tree }
+import ./chunks { Body, Chunk, Tag, deepest_after, is_nested, is_tree }
 
 const signature: [u8; 8] = [0x89, 'C', 'H', 'N', 'K', '1', '\r', '\n']
 const required_flag: u8 = 1
@@ -32,7 +32,20 @@ pub proof fn saves_unchanged(file: [u8]) {
   }
 }
 
+// Every file that's written is accepted, and reads back as the tree that it was written from.
+pub proof fn reads_back(tree: List<Chunk>) {
+  require is_tree(tree)
+  claim if encode(tree) returns file { decode(file) == tree }
+}
+
 // ## The format, for proofs
+
+// Whether a chunk's number of dependencies fits in its four bytes.
+spec fn is_writable(chunk: Chunk) -> Bool { chunk.depends_on.size < 1 << 32 }
+
+spec fn is_writable_tree(tree: [Chunk]) -> Bool {
+  is_nested(tree) and every chunk in tree { is_writable(chunk) }
+}
 
 spec fn payload(chunk: Chunk) -> List<u8> {
   if chunk.body is :bytes(bytes) { bytes } else { [] }
@@ -125,6 +138,7 @@ pub fn lengths(chunks: [Chunk]) -> List<Int> {
 
 fn put_dependencies(edit out: List<u8>, tags: [Tag]) {
   claim out == old out + big_endian_bytes(tags.size, 4) + tags_bytes(tags)
+  claim tags.size < 1 << 32
 
   out.put_be32(u32(tags.size))
   for tag in tags { out.extend(tag.bytes) }
@@ -132,7 +146,7 @@ fn put_dependencies(edit out: List<u8>, tags: [Tag]) {
 
 fn put_chunk(edit out: List<u8>, chunk: Chunk, length: Int) {
   require length >= 0
-  claim out == old out + chunk_bytes(chunk, length)
+  claim is_writable(chunk) and out == old out + chunk_bytes(chunk, length)
 
   out.extend(chunk.tag.bytes)
   out.push(flags_of(chunk))
@@ -143,13 +157,14 @@ fn put_chunk(edit out: List<u8>, chunk: Chunk, length: Int) {
 
 pub fn encode(chunks: [Chunk]) -> List<u8> {
   require is_tree(chunks)
-  claim result == file_bytes(chunks)
+  claim is_writable_tree(chunks) and result == file_bytes(chunks)
 
   var out = List<u8>()
   out.extend(signature)
   out.put_be64(u64(chunks.sum(own_size)))
   for at, length in lengths(chunks) {
     invariant out + tree_bytes(chunks[at..]) == file_bytes(chunks)
+    invariant every done in 0..at { is_writable(chunks[done]) }
 
     put_chunk(edit out, chunks[at], length)
   }
@@ -161,6 +176,9 @@ pub fn encode(chunks: [Chunk]) -> List<u8> {
 
 fn read_tag(edit input: Cursor) -> Tag {
   claim if succeeds { old input.rest == result.bytes[..] + input.rest }
+  claim every tag: Tag {
+    if (old input.rest).starts_with(tag.bytes) { succeeds and result == tag }
+  }
 
   offset = input.position()
   Tag.from_bytes(input.bytes(4)) else fail Damaged { offset, damage: :bad_tag }
@@ -171,11 +189,28 @@ fn read_dependencies(edit input: Cursor) -> List<Tag> {
     old input.rest == big_endian_bytes(result.size, 4) + tags_bytes(result) + input.rest
   }
 
+  claim every tags: List<Tag> {
+    if starts_with_dependencies(old input.rest, tags) { succeeds and result == tags }
+  }
+
   count = Int(input.be32())
   var tags = List<Tag>()
   for at in 0..count {
     invariant tags.size == at
     invariant old input.rest == big_endian_bytes(count, 4) + tags_bytes(tags) + input.rest
+    invariant every written: List<Tag> {
+      if starts_with_dependencies(old input.rest, written) {
+        count == written.size and tags == written[..at]
+      }
+    }
+
+    prove every written: List<Tag> {
+      if starts_with_dependencies(old input.rest, written) {
+        input.rest.starts_with(written[at].bytes)
+      }
+    } by {
+      tag_in_bytes(written, at)
+    }
 
     tags.push(read_tag(edit input))
   }
@@ -198,6 +233,14 @@ fn read_chunk(edit input: Cursor, depth: Size, reserved: Size) -> (Chunk, Size) 
     result.1 - payload(result.0).size <= input.rest.size - reserved
   }
 
+  claim every chunk: Chunk {
+    every length: Size {
+      if chunk.depth == depth and starts_with_chunk(old input.rest, chunk, length, reserved) {
+        succeeds and result.0 == chunk and result.1 == length
+      }
+    }
+  }
+
   offset = input.position()
   tag = read_tag(edit input)
   flags = input.u8()
@@ -214,11 +257,15 @@ fn read_chunk(edit input: Cursor, depth: Size, reserved: Size) -> (Chunk, Size) 
 
 fn read_chunks(edit input: Cursor) -> List<Chunk> {
   claim if succeeds { is_tree(result) and old input.rest == tree_bytes(result) }
+  claim every tree: List<Chunk> {
+    if encodes(old input.rest, tree) { succeeds and result == tree }
+  }
 
   // For each group that's open, `ends` has how many bytes of the file come after it.
   var chunks = List<Chunk>(), ends = List<Size>()
   spec var done: List<u8> = []
   while not input.is_at_end() {
+    decreases (input.rest.size, ends.size)
     invariant is_tree(chunks) and ends.size <= deepest_after(chunks)
     invariant every end in ends { end <= input.rest.size }
     invariant every j in 0..ends.size {
@@ -227,17 +274,51 @@ fn read_chunks(edit input: Cursor) -> List<Chunk> {
 
     invariant old input.rest == done + input.rest
     invariant accounts_for(done, chunks, ends, input.rest.size)
+    invariant every tree: List<Chunk> {
+      if encodes(old input.rest, tree) { is_partway(tree, chunks, ends, input.rest) }
+    }
 
     if ends.last() == input.remaining() {
+      prove every tree: List<Chunk> {
+        if encodes(old input.rest, tree) {
+          is_partway(tree, chunks, ends[..ends.size - 1], input.rest)
+        }
+      } by {
+        closing_a_group(tree, chunks, ends, input.rest)
+      }
+
       _ = ends.pop()
       continue
     }
 
     spec left = input.rest.size
     spec outer = ends
+    spec unread = input.rest
+    prove every tree: List<Chunk> {
+      if encodes(old input.rest, tree) {
+        chunks.size < tree.size
+          and tree[chunks.size].depth == ends.size
+          and length_at(tree, chunks.size) <= unread.size
+          and starts_with_chunk(
+            unread,
+            tree[chunks.size],
+            length_at(tree, chunks.size),
+            ends.last() else 0,
+          )
+      }
+    } by {
+      next_chunk_is_there(tree, chunks, ends, unread)
+    }
+
     (chunk, length) = read_chunk(edit input, ends.size, ends.last() else 0)
     if chunk.body is :group { ends.push(input.remaining() - length) }
     proof adding_a_chunk(done, chunks, outer, left, chunk, length, ends)
+    prove every tree: List<Chunk> {
+      if encodes(old input.rest, tree) { is_partway(tree, chunks + [chunk], ends, input.rest) }
+    } by {
+      passing_a_chunk(tree, chunks, outer, unread, chunk, length, ends, input.rest)
+    }
+
     spec done += chunk_bytes(chunk, length)
     chunks.push(chunk)
   }
@@ -250,6 +331,13 @@ fn read_chunks(edit input: Cursor) -> List<Chunk> {
 fn read_file_header(edit input: Cursor) {
   claim if succeeds {
     old input.rest == signature[..] + big_endian_bytes(input.rest.size, 8) + input.rest
+  }
+
+  claim if old input.rest.size >= 16
+      and (old input.rest).starts_with(
+        signature[..] + big_endian_bytes(old input.rest.size - 16, 8)
+      ) {
+    succeeds
   }
 
   if not input.rest.starts_with(signature) { fail Damaged { offset: 0, damage: :no_signature } }
@@ -266,7 +354,12 @@ fn read_file_header(edit input: Cursor) {
 }
 
 pub fn decode(file: [u8]) -> List<Chunk> {
+  claim never panics
+  claim terminates
   claim if succeeds { is_tree(result) and file_bytes(result) == file }
+  claim every tree: List<Chunk> {
+    if is_writable_tree(tree) and file == file_bytes(tree) { succeeds and result == tree }
+  }
 
   var input = cursor.new(file)
   {

@@ -35,7 +35,20 @@ pub fn deepest_after(chunks: [Chunk]) -> Int {
   if last.body is :group { last.depth + 1 } else { last.depth }
 }
 
+// The first chunk is at the top level, and the depth only grows by one, and only after a group.
+pub spec fn is_nested(chunks: [Chunk]) -> Bool {
+  every at in 0..chunks.size { chunks[at].depth <= depth_limit(chunks, at) }
+}
+
+// The greatest depth that a chunk may have, if it's put just before position `at`.
+pub spec fn depth_limit(chunks: [Chunk], at: Int) -> Int {
+  if not (0 < at <= chunks.size) { return 0 }
+  chunks[at - 1].depth + Int(chunks[at - 1].body is :group)
+}
+
 pub fn is_tree(chunks: [Chunk]) -> Bool {
+  claim result == is_nested(chunks)
+
   every at in 0..chunks.size { chunks[at].depth <= deepest_after(chunks[..at]) }
 }
 
