@@ -1,6 +1,8 @@
 // A path names one chunk by the tags that lead to it, as in SCEN/MESH. Where siblings share a tag,
 // they're numbered from 1, as in SCEN/MESH:2. The path / is the top level of the file.
-import ./chunks { Chunk, Tag, parents_of }
+part proofs/chunk_paths
+
+import ./chunks { Chunk, Tag, is_nested, is_parent, parents_of }
 
 data Step { tag: Tag, number: Int? }
 
@@ -50,6 +52,52 @@ pub data BadPath { path: ChunkPath, mismatch: Mismatch }
 
 pub fn ChunkPath.is_top_level(self) -> Bool { @steps.is_empty() }
 
+// ## What a path means
+
+// The position of the chunk that this path names, or none if it doesn't name exactly one.
+pub spec fn ChunkPath.position(self, tree: [Chunk]) -> Size? {
+  claim if result is some(at) { at < tree.size }
+
+  follow(@steps, tree)
+}
+
+spec fn follow(steps: [Step], tree: [Chunk]) -> Size? {
+  claim if result is some(at) { at < tree.size }
+
+  step = try steps.last()
+  group = follow(steps[..steps.size - 1], tree)
+  if group is none and steps.size > 1 { return none }
+
+  siblings = children_tagged(tree, group, step.tag, tree.size)
+  if step.number is some(number) {
+    if 1 <= number <= siblings.size { siblings[number - 1] } else { none }
+  } else {
+    if siblings.size == 1 { siblings[0] } else { none }
+  }
+}
+
+// Whether a chunk is directly inside `group`, or at the top level if that's none.
+spec fn is_child(tree: [Chunk], group: Size?, at: Int) -> Bool {
+  if group is some(parent) {
+    is_parent(tree, parent, at)
+  } else {
+    0 <= at < tree.size and tree[at].depth == 0
+  }
+}
+
+// The positions, before `end`, of a group's children that have this tag.
+spec fn children_tagged(tree: [Chunk], group: Size?, tag: Tag, end: Size) -> List<Size> {
+  decreases end
+  claim every at in result { at < end and is_child(tree, group, at) }
+
+  if end == 0 { return [] }
+  at = end - 1
+  earlier = children_tagged(tree, group, tag, at)
+  if is_child(tree, group, at) and tree[at].tag == tag { earlier + [at] } else { earlier }
+}
+
+// ## From a path to a chunk
+
 // Returns the one of `siblings` that a step's number names. They all have that step's tag.
 fn choose(siblings: [Size], number: Int?) -> Size {
   if number is none and siblings.size > 1 { fail Mismatch.ambiguous }
@@ -59,8 +107,18 @@ fn choose(siblings: [Size], number: Int?) -> Size {
 // Returns, for each step, the positions of the chunks that are at its depth and have its tag. One
 // pass finds them all, so a long path doesn't cost a pass for each step.
 fn candidates_for(steps: [Step], tree: [Chunk]) -> List<List<Size>> {
+  claim result.size == steps.size
+  claim every depth in 0..steps.size {
+    result[depth] == at_depth(tree, depth, steps[depth].tag, tree.size)
+  }
+
   var candidates = List.filled(steps.size, List<Size>())
   for at, chunk in tree {
+    invariant candidates.size == steps.size
+    invariant every depth in 0..steps.size {
+      candidates[depth] == at_depth(tree, depth, steps[depth].tag, at)
+    }
+
     if chunk.depth < steps.size and steps[chunk.depth].tag == chunk.tag {
       candidates[chunk.depth].push(at)
     }
@@ -71,11 +129,26 @@ fn candidates_for(steps: [Step], tree: [Chunk]) -> List<List<Size>> {
 
 // Returns the position of the chunk that this path names.
 pub fn ChunkPath.find(self, tree: [Chunk]) -> Size {
+  proved require is_nested(tree)
+  claim if succeeds { @position(tree) == result } else { @position(tree) is none }
+
   (parents, candidates) = (parents_of(tree), candidates_for(@steps, tree))
   var found: Size? = none
   for depth, step in @steps {
+    invariant found == follow(@steps[..depth], tree)
+    invariant if found is some(group) {
+      group < tree.size and tree[group].depth == depth - 1
+    } else {
+      depth == 0
+    }
+
     siblings = candidates[depth].filter(at => parents[at] == found)
+    proof candidates_hold_the_children(tree, parents, found, depth, step.tag, tree.size)
+    prove siblings == children_tagged(tree, found, step.tag, tree.size)
+    prove every at in siblings { tree[at].depth == depth } by { is_one_level_down(tree, found, at) }
+    prove @steps[..depth + 1][..depth] == @steps[..depth]
     found = choose(siblings, step.number) catch mismatch {
+      proof no_way_on(@steps, depth + 1, tree)
       fail BadPath { path: ChunkPath { steps: @steps[..depth + 1] }, mismatch }
     }
   }

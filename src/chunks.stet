@@ -1,6 +1,7 @@
 // A tree of chunks is kept as a flat list in file order, in which each chunk has its depth. A
 // group's descendants are the deeper chunks that come right after it. So nothing recurses, and
 // chunks can nest to any depth.
+part proofs/chunks
 
 pub const tag_characters = ascii_set_where(c => c is 'A'..='Z' | 'a'..='z' | '0'..='9' | '_')
 

@@ -2,7 +2,7 @@
 part proofs/editor
 
 import ./chunk_paths { ChunkPath, Names }
-import ./chunks { Chunk, Tag }
+import ./chunks { Chunk, Tag, is_nested }
 import ./edits { Draft, Edit }
 import ./staleness { Effect }
 
@@ -115,6 +115,7 @@ fn settle(original: [Chunk], draft: Draft, known: Set<Tag>) -> Outcome {
 }
 
 pub fn apply(tree: [Chunk], known: Set<Tag>, request: Edit) -> Outcome {
+  proved require is_nested(tree)
   claim is_locked(tree, known) == (fails Refusal.locked(_))
   claim if succeeds { result == settle(tree, request.draft(tree), known) }
 

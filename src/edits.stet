@@ -1,6 +1,6 @@
 // Makes the change that was asked for and no other, and says which tags it changed.
 import ./chunk_paths { BadPath, ChunkPath }
-import ./chunks { Chunk, Tag, end_of }
+import ./chunks { Chunk, Tag, end_of, is_nested }
 
 pub type Relation = before | after | into
 
@@ -48,6 +48,8 @@ data Slot { at: Size, depth: Size }
 fn slot_of(tree: [Chunk], at: Size) -> Slot { Slot { at, depth: tree[at].depth } }
 
 fn Place.slot(self, tree: [Chunk]) -> Slot {
+  proved require is_nested(tree)
+
   if @relation is :into and @target.is_top_level() { return Slot { at: tree.size, depth: 0 } }
 
   at = @target.find(tree)
@@ -138,6 +140,8 @@ fn draft_replacement(tree: [Chunk], start: Size, chunks: [Chunk]) -> Draft {
 }
 
 fn draft_move(tree: [Chunk], path: ChunkPath, place: Place) -> Draft {
+  proved require is_nested(tree)
+
   start = path.find(tree)
   end = end_of(tree, start)
   (from, to) = (slot_of(tree, start), place.slot(tree))
@@ -165,6 +169,8 @@ fn draft_move(tree: [Chunk], path: ChunkPath, place: Place) -> Draft {
 }
 
 pub fn Edit.draft(self, tree: [Chunk]) -> Draft {
+  proved require is_nested(tree)
+
   match self {
     :remove(path) => draft_removal(tree, path.find(tree))
     :insert(chunks, place) => draft_insertion(tree, chunks, place.slot(tree))

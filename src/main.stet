@@ -4,7 +4,7 @@ import io
 import system
 import ./binary
 import ./chunk_paths { BadPath, ChunkPath }
-import ./chunks { Chunk, Tag, join_tags }
+import ./chunks { Chunk, Tag, is_nested, join_tags }
 import ./editor
 import ./edits { Edit, Place, Relation }
 import ./listing
@@ -72,6 +72,7 @@ fn tag_set(lists: [TagList]) -> Set<Tag> { Set.of(lists.flat_map(list => list.ta
 type Failure = refused(Text) | bad_input(Text) | write_failed(Text)
 
 fn load(file: cli.File) -> List<Chunk> {
+  claim if succeeds { is_nested(result) }
   claim if succeeds {
     last io.read returned bytes and result == binary.decode(bytes)
   }

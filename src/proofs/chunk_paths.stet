@@ -1,0 +1,75 @@
+// Why a path is followed to the chunk that it names.
+part of chunk_paths
+
+// The positions, before `end`, of the chunks that are at this depth and have this tag.
+spec fn at_depth(tree: [Chunk], depth: Int, tag: Tag, end: Size) -> List<Size> {
+  decreases end
+  claim every at in result { at < tree.size }
+
+  if end == 0 { return [] }
+  at = end - 1
+  earlier = at_depth(tree, depth, tag, at)
+  if at < tree.size and tree[at].depth == depth and tree[at].tag == tag {
+    earlier + [at]
+  } else {
+    earlier
+  }
+}
+
+spec fn are_parents(parents: [Size?], tree: [Chunk]) -> Bool {
+  parents.size == tree.size and every at in 0..tree.size {
+    every group: Size { (parents[at] == group) == is_parent(tree, group, at) }
+  }
+}
+
+proof fn is_one_level_down(tree: [Chunk], group: Size?, at: Int) {
+  require is_nested(tree), is_child(tree, group, at)
+  claim tree[at].depth == if group is some(parent) { tree[parent].depth + 1 } else { 0 }
+
+  if group is some(parent) { prove tree[at].depth <= tree[parent + 1].depth }
+}
+
+proof fn parents_match_children(tree: [Chunk], parents: [Size?], group: Size?, at: Size) {
+  require is_nested(tree), are_parents(parents, tree), 0 <= at < tree.size
+  claim (parents[at] == group) == is_child(tree, group, at)
+
+  prove tree[0].depth == 0
+
+  if tree[at].depth > 0 {
+    parent = Size(chunks.parent_from(tree, 0, at))
+    prove parents[at] == parent
+  }
+}
+
+proof fn candidates_hold_the_children(
+  tree: [Chunk],
+  parents: [Size?],
+  group: Size?,
+  depth: Int,
+  tag: Tag,
+  end: Size,
+) {
+  require is_nested(tree), are_parents(parents, tree), 0 <= end <= tree.size
+  require if group is some(parent) {
+    parent < tree.size and tree[parent].depth == depth - 1
+  } else {
+    depth == 0
+  }
+
+  claim at_depth(tree, depth, tag, end).filter(at => parents[at] == group)
+    == children_tagged(tree, group, tag, end)
+
+  if end > 0 {
+    candidates_hold_the_children(tree, parents, group, depth, tag, end - 1)
+    parents_match_children(tree, parents, group, end - 1)
+    if is_child(tree, group, end - 1) { is_one_level_down(tree, group, end - 1) }
+  }
+}
+
+// A path names nothing if the start of it doesn't.
+proof fn no_way_on(steps: [Step], count: Int, tree: [Chunk]) {
+  require 1 <= count <= steps.size, follow(steps[..count], tree) is none
+  claim follow(steps, tree) is none
+
+  if count < steps.size { no_way_on(steps[..steps.size - 1], count, tree) }
+}
