@@ -53,9 +53,27 @@ pub fn is_tree(chunks: [Chunk]) -> Bool {
   every at in 0..chunks.size { chunks[at].depth <= deepest_after(chunks[..at]) }
 }
 
-// Returns the position just past the chunk at `at` and all that's inside it.
+// The number of chunks that a group at `depth` holds, if `rest` comes after it.
+pub spec fn held_count(rest: [Chunk], depth: Int) -> Int {
+  claim 0 <= result <= rest.size and every at in 0..result { rest[at].depth > depth }
+  claim result == rest.size or rest[result].depth <= depth
+
+  if rest.size == 0 or rest[0].depth <= depth { 0 } else { 1 + held_count(rest[1..], depth) }
+}
+
+// The position just past the chunk at `at` and all that's inside it.
+pub spec fn subtree_end(chunks: [Chunk], at: Int) -> Int {
+  require 0 <= at < chunks.size
+  claim at < result <= chunks.size
+    and every inner in at + 1..result { chunks[inner].depth > chunks[at].depth }
+  claim result == chunks.size or chunks[result].depth <= chunks[at].depth
+
+  at + 1 + held_count(chunks[at + 1..], chunks[at].depth)
+}
+
 pub fn end_of(chunks: [Chunk], at: Size) -> Size {
   require at < chunks.size
+  claim result == subtree_end(chunks, at)
 
   var end = at + 1
   while end < chunks.size and chunks[end].depth > chunks[at].depth { end += 1 }

@@ -1,6 +1,8 @@
 // Makes the change that was asked for and no other, and says which tags it changed.
+part edit_rules, proofs/edits
+
 import ./chunk_paths { BadPath, ChunkPath }
-import ./chunks { Chunk, Tag, end_of, is_nested }
+import ./chunks { Chunk, Tag, depth_limit, end_of, is_nested, subtree_end }
 
 pub type Relation = before | after | into
 
@@ -28,7 +30,14 @@ pub data Draft {
 
 // Appends a run of the original tree's chunks, `shift` levels deeper than they were.
 fn Draft.carry(edit self, original: [Chunk], start: Size, end: Size, shift: Int = 0) {
+  proved require start <= end <= original.size and @origins.size == @tree.size
+  claim has_grown(old self, self, end - start)
+    and carries(self, old @tree.size, original, start, end, shift)
+
   for at in start..end {
+    invariant has_grown(old self, self, at - start)
+      and carries(self, old @tree.size, original, start, at, shift)
+
     @tree.push(Chunk { ..original[at], depth: original[at].depth + shift })
     @origins.push(at)
   }
@@ -36,7 +45,12 @@ fn Draft.carry(edit self, original: [Chunk], start: Size, end: Size, shift: Int 
 
 // Appends new chunks, inside `depth` groups.
 fn Draft.add(edit self, chunks: [Chunk], depth: Size) {
-  for chunk in chunks {
+  proved require @origins.size == @tree.size
+  claim has_grown(old self, self, chunks.size) and adds(self, old @tree.size, chunks, depth)
+
+  for at, chunk in chunks {
+    invariant has_grown(old self, self, at) and adds(self, old @tree.size, chunks[..at], depth)
+
     @tree.push(Chunk { ..chunk, depth: chunk.depth + depth })
     @origins.push(none)
   }
@@ -49,6 +63,13 @@ fn slot_of(tree: [Chunk], at: Size) -> Slot { Slot { at, depth: tree[at].depth }
 
 fn Place.slot(self, tree: [Chunk]) -> Slot {
   proved require is_nested(tree)
+  claim if succeeds {
+    @gap(tree) == Gap { at: result.at, depth: result.depth }
+  } else {
+    @gap(tree) is none
+  }
+
+  claim if succeeds { is_gap(tree, result.at, result.depth) }
 
   if @relation is :into and @target.is_top_level() { return Slot { at: tree.size, depth: 0 } }
 
@@ -62,8 +83,19 @@ fn Place.slot(self, tree: [Chunk]) -> Slot {
 }
 
 fn groups_around(tree: [Chunk], slot: Slot) -> List<Size> {
+  proved require slot.at <= tree.size
+  claim every group: Size {
+    result.has(group) == is_around(tree, group, slot.at, slot.depth)
+  }
+
   var groups = List<Size>(), depth = slot.depth
   for at in reverse 0..slot.at {
+    invariant depth <= slot.depth and every later in at..slot.at { tree[later].depth >= depth }
+    invariant depth == slot.depth or any later in at..slot.at { tree[later].depth == depth }
+    invariant every group: Size {
+      groups.has(group) == (group >= at and is_around(tree, group, slot.at, slot.depth))
+    }
+
     if tree[at].depth < depth {
       groups.push(at)
       depth = tree[at].depth
@@ -74,12 +106,17 @@ fn groups_around(tree: [Chunk], slot: Slot) -> List<Size> {
 }
 
 fn tags_around(tree: [Chunk], slot: Slot) -> List<Tag> {
+  proved require slot.at <= tree.size
+
   groups_around(tree, slot).map(group => tree[group].tag)
 }
 
 fn tags_of(chunks: [Chunk]) -> List<Tag> { chunks.map(chunk => chunk.tag) }
 
 fn draft_removal(tree: [Chunk], start: Size) -> Draft {
+  proved require start < tree.size
+  claim is_replacement(result, tree, start, [])
+
   end = end_of(tree, start)
   var draft = Draft { changed: tags_of(tree[start..end]) + tags_around(tree, slot_of(tree, start)) }
   draft.carry(tree, 0, start)
@@ -89,6 +126,8 @@ fn draft_removal(tree: [Chunk], start: Size) -> Draft {
 
 fn draft_insertion(tree: [Chunk], chunks: [Chunk], slot: Slot) -> Draft {
   require not chunks.is_empty()
+  proved require slot.at <= tree.size
+  claim is_splice(result, tree, slot.at, slot.at, chunks, slot.depth)
 
   var draft = Draft { changed: tags_of(chunks) + tags_around(tree, slot) }
   draft.carry(tree, 0, slot.at)
@@ -126,6 +165,9 @@ fn differing_tags(was: [Chunk], now: [Chunk]) -> List<Tag> {
 
 // A replacement may repeat much of what was there, and only the differences count as changes.
 fn draft_replacement(tree: [Chunk], start: Size, chunks: [Chunk]) -> Draft {
+  proved require start < tree.size
+  claim is_replacement(result, tree, start, chunks)
+
   end = end_of(tree, start)
   var draft = Draft { changed: [] }
   draft.carry(tree, 0, start)
@@ -139,14 +181,14 @@ fn draft_replacement(tree: [Chunk], start: Size, chunks: [Chunk]) -> Draft {
   draft
 }
 
-fn draft_move(tree: [Chunk], path: ChunkPath, place: Place) -> Draft {
-  proved require is_nested(tree)
+fn draft_move(tree: [Chunk], start: Size, to: Slot) -> Draft {
+  proved require start < tree.size and is_gap(tree, to.at, to.depth)
+  proved require not is_around(tree, start, to.at, to.depth)
+  claim is_move(result, tree, start, to.at, to.depth)
 
-  start = path.find(tree)
   end = end_of(tree, start)
-  (from, to) = (slot_of(tree, start), place.slot(tree))
-  if groups_around(tree, to).has(start) { fail BadPath { path, mismatch: :into_itself } }
-
+  from = slot_of(tree, start)
+  prove to.at <= start or to.at >= end
   shift = to.depth - from.depth
   var draft = Draft {
     changed: tags_of(tree[start..end]) + tags_around(tree, from) + tags_around(tree, to),
@@ -170,11 +212,17 @@ fn draft_move(tree: [Chunk], path: ChunkPath, place: Place) -> Draft {
 
 pub fn Edit.draft(self, tree: [Chunk]) -> Draft {
   proved require is_nested(tree)
+  claim succeeds == @is_possible(tree)
+  claim if succeeds { @results_in(tree, result) }
 
   match self {
     :remove(path) => draft_removal(tree, path.find(tree))
     :insert(chunks, place) => draft_insertion(tree, chunks, place.slot(tree))
     :replace(path, chunks) => draft_replacement(tree, path.find(tree), chunks)
-    :move(path, place) => draft_move(tree, path, place)
+    :move(path, place) => {
+      (start, to) = (path.find(tree), place.slot(tree))
+      if groups_around(tree, to).has(start) { fail BadPath { path, mismatch: :into_itself } }
+      draft_move(tree, start, to)
+    }
   }
 }

@@ -1,0 +1,118 @@
+// What each edit has to do, for claims. None of this is built into the program.
+part of edits
+
+// A place for a chunk: just before position `at`, inside `depth` groups.
+pub spec data Gap { at: Int, depth: Int }
+
+// Where a place is in a tree, or none if there's no such place.
+pub spec fn Place.gap(self, tree: [Chunk]) -> Gap? {
+  if @relation is :into and @target.is_top_level() { return Gap { at: tree.size, depth: 0 } }
+
+  target = try @target.position(tree)
+  (end, depth) = (subtree_end(tree, target), tree[target].depth)
+  match @relation {
+    :before => Gap { at: target, depth }
+    :after => Gap { at: end, depth }
+    :into => if tree[target].body is :group { Gap { at: end, depth: depth + 1 } } else { none }
+  }
+}
+
+// Whether `group` would hold a chunk that was put just before position `at`, at this depth.
+pub spec fn is_around(tree: [Chunk], group: Int, at: Int, depth: Int) -> Bool {
+  0 <= group < at <= tree.size
+    and tree[group].depth < depth
+    and every between in group + 1..at { tree[between].depth > tree[group].depth }
+}
+
+// Whether an edit's paths name chunks and places, and it doesn't move a group into itself.
+pub spec fn Edit.is_possible(self, tree: [Chunk]) -> Bool {
+  match self {
+    :remove(path) | :replace(path, _) => path.position(tree) is not none
+    :insert(_, place) => place.gap(tree) is not none
+    :move(path, place) => path.position(tree) is some(start)
+      and place.gap(tree) is some(to)
+      and not is_around(tree, start, to.at, to.depth)
+  }
+}
+
+// Whether a draft is the tree with this edit made, and with every other chunk as it was.
+pub spec fn Edit.results_in(self, tree: [Chunk], draft: Draft) -> Bool {
+  match self {
+    :remove(path) => path.position(tree) is some(start) and is_replacement(draft, tree, start, [])
+    :insert(chunks, place) =>
+      place.gap(tree) is some(to) and is_splice(draft, tree, to.at, to.at, chunks, to.depth)
+    :replace(path, chunks) =>
+      path.position(tree) is some(start) and is_replacement(draft, tree, start, chunks)
+    :move(path, place) => path.position(tree) is some(start)
+      and place.gap(tree) is some(to)
+      and is_move(draft, tree, start, to.at, to.depth)
+  }
+}
+
+spec fn is_replacement(draft: Draft, tree: [Chunk], start: Int, added: [Chunk]) -> Bool {
+  0 <= start < tree.size
+    and is_splice(draft, tree, start, subtree_end(tree, start), added, tree[start].depth)
+}
+
+// Whether a draft has `added`, inside `depth` groups, in place of `tree[start..end]`.
+spec fn is_splice(
+  draft: Draft,
+  tree: [Chunk],
+  start: Int,
+  end: Int,
+  added: [Chunk],
+  depth: Int,
+) -> Bool {
+  start <= end
+    and draft.tree.size == tree.size - (end - start) + added.size
+    and carries(draft, 0, tree, 0, start, 0)
+    and adds(draft, start, added, depth)
+    and carries(draft, start + added.size, tree, end, tree.size, 0)
+}
+
+// Whether a draft has the chunk at `start`, with all that's inside it, just before what was at
+// `to`.
+spec fn is_move(draft: Draft, tree: [Chunk], start: Int, to: Int, depth: Int) -> Bool {
+  if not (0 <= start < tree.size and draft.tree.size == tree.size) { return false }
+
+  end = subtree_end(tree, start)
+  (count, shift) = (end - start, depth - tree[start].depth)
+  if to <= start {
+    carries(draft, 0, tree, 0, to, 0)
+      and carries(draft, to, tree, start, end, shift)
+      and carries(draft, to + count, tree, to, start, 0)
+      and carries(draft, end, tree, end, tree.size, 0)
+  } else {
+    carries(draft, 0, tree, 0, start, 0)
+      and carries(draft, start, tree, end, to, 0)
+      and carries(draft, to - count, tree, start, end, shift)
+      and carries(draft, to, tree, to, tree.size, 0)
+  }
+}
+
+// Whether a draft has `tree[start..end]` at position `at`, `shift` levels deeper, and knows where
+// each of those chunks came from.
+spec fn carries(draft: Draft, at: Int, tree: [Chunk], start: Int, end: Int, shift: Int) -> Bool {
+  0 <= start <= end <= tree.size
+    and 0 <= at
+    and at + end - start <= draft.tree.size == draft.origins.size
+    and every now in at..at + end - start {
+      draft.origins[now] is some(was)
+        and was == start + now - at
+        and is_shifted(draft.tree[now], tree[was], shift)
+    }
+}
+
+// Whether a draft has these new chunks at position `at`, inside `depth` groups.
+spec fn adds(draft: Draft, at: Int, added: [Chunk], depth: Int) -> Bool {
+  0 <= at
+    and at + added.size <= draft.tree.size == draft.origins.size
+    and every now in at..at + added.size {
+      draft.origins[now] is none and is_shifted(draft.tree[now], added[now - at], depth)
+    }
+}
+
+// Whether two chunks differ only in their depth, and by this much.
+pub spec fn is_shifted(now: Chunk, was: Chunk, shift: Int) -> Bool {
+  now.depth == was.depth + shift and now == Chunk { ..was, depth: now.depth }
+}
