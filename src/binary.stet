@@ -157,6 +157,7 @@ fn put_chunk(edit out: List<u8>, chunk: Chunk, length: Int) {
 
 pub fn encode(chunks: [Chunk]) -> List<u8> {
   require is_tree(chunks)
+  proved require is_nested(chunks)
   claim is_writable_tree(chunks) and result == file_bytes(chunks)
 
   var out = List<u8>()

@@ -2,7 +2,7 @@
 part proofs/editor
 
 import ./chunk_paths { ChunkPath, Names }
-import ./chunks { Chunk, Tag, is_nested }
+import ./chunks { Chunk, Tag, depth_limit, is_nested, is_parent, parent_from }
 import ./edits { Draft, Edit }
 import ./staleness { Effect }
 
@@ -88,6 +88,8 @@ fn settle(original: [Chunk], draft: Draft, known: Set<Tag>) -> Outcome {
     is_outcome(result, draft, staleness.effects_of(draft.changed, draft.tree, known))
   }
 
+  claim if succeeds and is_nested(draft.tree) { is_nested(result.tree) }
+
   // No familiar chunk is lost, altered or reordered.
   claim if succeeds { familiar(result.tree, known) == familiar(draft.tree, known) }
 
@@ -110,12 +112,14 @@ fn settle(original: [Chunk], draft: Draft, known: Set<Tag>) -> Outcome {
 
   proof familiar_chunks_survive(draft, effects, known, draft.tree.size)
   proof survivors_are_fresh(draft, effects, known, draft.tree.size)
+  proof survivors_stay_nested(draft, effects, known, draft.tree.size)
   proof all_survive(draft, effects, draft.tree.size)
   drop_stale(draft, effects)
 }
 
 pub fn apply(tree: [Chunk], known: Set<Tag>, request: Edit) -> Outcome {
-  proved require is_nested(tree)
+  proved require is_nested(tree) and is_nested(request.new_chunks())
+  claim if succeeds { is_nested(result.tree) }
   claim is_locked(tree, known) == (fails Refusal.locked(_))
   claim if succeeds { result == settle(tree, request.draft(tree), known) }
 

@@ -211,9 +211,11 @@ fn draft_move(tree: [Chunk], start: Size, to: Slot) -> Draft {
 }
 
 pub fn Edit.draft(self, tree: [Chunk]) -> Draft {
-  proved require is_nested(tree)
+  proved require is_nested(tree) and is_nested(@new_chunks())
   claim succeeds == @is_possible(tree)
-  claim if succeeds { @results_in(tree, result) }
+  claim if succeeds { @results_in(tree, result) and is_nested(result.tree) } by {
+    edits_stay_nested(self, tree, result)
+  }
 
   match self {
     :remove(path) => draft_removal(tree, path.find(tree))

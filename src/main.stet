@@ -84,6 +84,8 @@ fn load(file: cli.File) -> List<Chunk> {
 }
 
 fn read_outline(source: cli.FileOrDash) -> List<Chunk> {
+  claim if succeeds { is_nested(result) }
+
   contents = io.reader_or_stdin(source.path()).read_all() catch e {
     fail Failure.bad_input("{e.unquoted()}")
   }
@@ -109,12 +111,15 @@ fn print(write: fn(fn([u8]) fails io.Error) fails io.Error) {
 }
 
 fn save(out: Path, tree: [Chunk]) {
+  proved require is_nested(tree)
   claim before io.save_new(_, bytes, _) { bytes == binary.encode(tree) }
 
   io.save_new(out, binary.encode(tree)) catch e { fail Failure.write_failed("{e.unquoted()}") }
 }
 
 fn edit_file(file: cli.File, request: Edit, options: EditOptions) {
+  proved require is_nested(request.new_chunks())
+
   // Nothing is saved if the file has an unfamiliar required chunk.
   claim before io.save_new(_, _, _) {
     last load returned original and not editor.is_locked(original, tag_set(options.known))

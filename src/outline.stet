@@ -5,7 +5,7 @@
 //   THMB depends MESH = 00 ff   # hex
 import codec
 import scan { Scanner }
-import ./chunks { Body, Chunk, Tag, join_tags, tag_characters }
+import ./chunks { Body, Chunk, Tag, is_nested, join_tags, tag_characters }
 
 pub table Mistake       | message: Str {
   bad_indent            | "a line has to line up with an earlier one, or be indented right below a group"
@@ -83,6 +83,8 @@ fn parse_dependencies(edit input: Scanner) -> List<Tag> {
 }
 
 fn parse_chunk(line: Str, depth: Size) -> Chunk {
+  claim if succeeds { result.depth == depth }
+
   var input = scan.new(line, scan.Comments { line: "#" })
   tag = parse_tag(edit input)
   is_required = input.eat_keyword("required", tag_characters)
@@ -106,8 +108,13 @@ fn depth_of(line: Str, edit indents: List<Int>, follows_group: Bool) -> Size {
 }
 
 pub fn parse(text: Str) -> List<Chunk> {
+  claim if succeeds { is_nested(result) }
+
   var tree = List<Chunk>(), indents = List<Int>()
   for index, line in text.lines() {
+    invariant is_nested(tree)
+    invariant indents.size == if tree.last() is some(last) { last.depth + 1 } else { 0 }
+
     if line.is_blank() or line.trim_start().starts_with("#") { continue }
 
     follows_group = tree.last() is some(previous) and previous.body is :group

@@ -25,3 +25,69 @@ proof fn all_survive(draft: Draft, effects: Set<Effect>, count: Size) {
 
   if count > 0 { all_survive(draft, effects, count - 1) }
 }
+
+// Whether all that's inside a dropped group is dropped too.
+spec fn drops_whole_groups(tree: [Chunk], effects: Set<Effect>) -> Bool {
+  every group: Size {
+    every at: Size {
+      if is_parent(tree, group, at) and effects.has(:dropped(group)) { effects.has(:dropped(at)) }
+    }
+  }
+}
+
+proof fn whole_groups_are_dropped(draft: Draft, effects: Set<Effect>, known: Set<Tag>) {
+  require staleness.are_complete(effects, draft.changed, draft.tree, known)
+  claim drops_whole_groups(draft.tree, effects)
+
+  prove every group: Size {
+    every at: Size {
+      if is_parent(draft.tree, group, at) and effects.has(:dropped(group)) {
+        staleness.leads_to(draft.tree, known, :dropped(group), :dropped(at))
+          and effects.has(:dropped(at))
+      }
+    }
+  }
+}
+
+// Whether every chunk in `start..end` is dropped.
+spec fn are_dropped(effects: Set<Effect>, start: Int, end: Int) -> Bool {
+  every at: Size {
+    if start <= at < end { effects.has(:dropped(at)) }
+  }
+}
+
+// The first chunk that's kept after some dropped ones isn't inside any of them.
+proof fn next_survivor_is_no_deeper(tree: [Chunk], effects: Set<Effect>, start: Size, at: Size) {
+  require drops_whole_groups(tree, effects), start <= at < tree.size
+  require are_dropped(effects, start, at), not effects.has(:dropped(at))
+  claim tree[at].depth <= tree[start].depth
+
+  if tree[at].depth > tree[start].depth {
+    parent = Size(parent_from(tree, start, at))
+    prove effects.has(:dropped(parent))
+  }
+}
+
+// The position just past the last of the first `count` chunks that's kept, or 0.
+spec fn kept_end(effects: Set<Effect>, count: Size) -> Size {
+  decreases count
+  claim result <= count and are_dropped(effects, result, count)
+
+  if count > 0 and effects.has(:dropped(count - 1)) { kept_end(effects, count - 1) } else { count }
+}
+
+proof fn survivors_stay_nested(draft: Draft, effects: Set<Effect>, known: Set<Tag>, count: Size) {
+  require count <= draft.tree.size,
+    staleness.are_complete(effects, draft.changed, draft.tree, known)
+  claim if is_nested(draft.tree) { is_nested(survivors(draft, effects, count)) }
+  claim depth_limit(survivors(draft, effects, count), survivors(draft, effects, count).size)
+    == depth_limit(draft.tree, kept_end(effects, count))
+
+  if count > 0 {
+    survivors_stay_nested(draft, effects, known, count - 1)
+    whole_groups_are_dropped(draft, effects, known)
+    if not effects.has(:dropped(count - 1)) {
+      next_survivor_is_no_deeper(draft.tree, effects, kept_end(effects, count - 1), count - 1)
+    }
+  }
+}
