@@ -68,6 +68,10 @@ spec fn follow(steps: [Step], tree: [Chunk]) -> Size? {
   group = follow(steps[..steps.size - 1], tree)
   if group is none and steps.size > 1 { return none }
 
+  child_named(step, tree, group)
+}
+
+spec fn child_named(step: Step, tree: [Chunk], group: Size?) -> Size? {
   siblings = children_tagged(tree, group, step.tag, tree.size)
   if step.number is some(number) {
     if 1 <= number <= siblings.size { siblings[number - 1] } else { none }
@@ -156,34 +160,77 @@ pub fn ChunkPath.find(self, tree: [Chunk]) -> Size {
   found else fail BadPath { path: self, mismatch: :top_level }
 }
 
+// ## From a chunk to its path
+
 // The paths of all the chunks in a tree, by position.
-pub type Names { parents: List<Size?>, steps: List<Step> }
+pub type Names {
+  pub readonly tree: ProofOnly<List<Chunk>>,
+  parents: List<Size?>,
+  steps: List<Step>,
+}
+  claim is_nested(@tree) and are_parents(@parents, @tree) and @steps.size == @tree.size
+  claim every at in 0..@steps.size { is_last_step(@steps[at], @tree, @parents[at], at) }
 
 pub fn Names.new(tree: [Chunk]) -> Names {
+  proved require is_nested(tree)
+  claim result.tree == tree
+
   parents = parents_of(tree)
   var counts = Map<(Size?, Tag), Int>(), steps = List<Step>()
   for at, chunk in tree {
+    invariant steps.size == at
+    invariant every group: Size? {
+      every tag: Tag {
+        (counts.get((group, tag)) else 0) == children_tagged(tree, group, tag, at).size
+      }
+    }
+
+    invariant every done in 0..at {
+      steps[done].tag == tree[done].tag
+        and steps[done].number
+          == children_tagged(tree, parents[done], tree[done].tag, done).size + 1
+    }
+
+    prove every group: Size? { (parents[at] == group) == is_child(tree, group, at) } by {
+      parents_match_children(tree, parents, group, at)
+    }
+
     edit count = counts.get_or_insert((parents[at], chunk.tag), 0)
     count += 1
     steps.push(Step { tag: chunk.tag, number: count })
   }
 
+  prove every at in 0..tree.size { is_last_step(steps[at], tree, parents[at], at) } by {
+    parents_match_children(tree, parents, parents[at], at)
+    is_listed_in_order(tree, parents[at], at, tree.size)
+  }
+
   for at, edit step in steps {
+    invariant steps.size == tree.size
+    invariant every other in 0..tree.size {
+      is_last_step(steps[other], tree, parents[other], other)
+    }
+
     if counts[(parents[at], step.tag)] == 1 { step.number = none }
   }
 
-  Names { parents, steps }
+  Names { tree: proof_only(tree), parents, steps }
 }
 
 // Returns the last step of a chunk's path.
 pub fn Names.name(self, at: Size) -> Text { @steps[at].text() }
 
 pub fn Names.path(self, at: Size) -> ChunkPath {
+  claim result.position(@tree) == at
+
   var steps = List<Step>(), next: Size? = at
   while next is some(inner) {
+    invariant steps_to(self, next) + steps.reversed() == steps_to(self, at)
+
     steps.push(@steps[inner])
     next = @parents[inner]
   }
 
+  proof steps_lead_back(self, at)
   ChunkPath { steps: steps.reversed() }
 }

@@ -79,16 +79,19 @@ spec fn familiar(tree: [Chunk], known: Set<Tag>) -> List<Chunk> {
 
 // The user has only the original file, so a chunk that's in it is named by its path there.
 fn path_for_user(original: [Chunk], draft: Draft, at: Size) -> ChunkPath {
+  proved require is_nested(original) and is_nested(draft.tree)
+
   origin = draft.origins[at] else return Names(draft.tree).path(at)
   Names(original).path(origin)
 }
 
 fn settle(original: [Chunk], draft: Draft, known: Set<Tag>) -> Outcome {
+  proved require is_nested(original) and is_nested(draft.tree)
   claim if succeeds {
     is_outcome(result, draft, staleness.effects_of(draft.changed, draft.tree, known))
   }
 
-  claim if succeeds and is_nested(draft.tree) { is_nested(result.tree) }
+  claim if succeeds { is_nested(result.tree) }
 
   // No familiar chunk is lost, altered or reordered.
   claim if succeeds { familiar(result.tree, known) == familiar(draft.tree, known) }
@@ -121,6 +124,10 @@ pub fn apply(tree: [Chunk], known: Set<Tag>, request: Edit) -> Outcome {
   proved require is_nested(tree) and is_nested(request.new_chunks())
   claim if succeeds { is_nested(result.tree) }
   claim is_locked(tree, known) == (fails Refusal.locked(_))
+  claim if fails Refusal.locked(path) {
+    path.position(tree) is some(at) and tree[at].is_required and not known.has(tree[at].tag)
+  }
+
   claim if succeeds { result == settle(tree, request.draft(tree), known) }
 
   if tree.find_where(chunk => chunk.is_required and not known.has(chunk.tag)) is some(at) {

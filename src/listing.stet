@@ -1,11 +1,13 @@
 // What the commands print about chunks.
 import ./binary
 import ./chunk_paths { Names }
-import ./chunks { Chunk, Tag, join_tags }
+import ./chunks { Chunk, Tag, is_nested, join_tags }
 import ./editor { Stale }
 
 // Writes a line for each chunk. The unfamiliar ones are marked only if some tags are known.
 pub fn write_tree<E>(tree: [Chunk], known: Set<Tag>, add: fn([u8]) fails E) {
+  proved require is_nested(tree)
+
   names = Names(tree)
   lengths = binary.lengths(tree)
   for at, chunk in tree {
@@ -21,6 +23,8 @@ pub fn write_tree<E>(tree: [Chunk], known: Set<Tag>, add: fn([u8]) fails E) {
 
 // Writes a line for each dropped chunk, with its path in the original file, which still has it.
 pub fn write_stale<E>(original: [Chunk], stale: [Stale], add: fn([u8]) fails E) {
+  proved require is_nested(original)
+
   names = Names(original)
   for chunk in stale {
     reason = if chunk.cause is some(tag) { "depends on {tag}" } else { "in a stale group" }

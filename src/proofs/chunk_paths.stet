@@ -1,4 +1,4 @@
-// Why a path is followed to the chunk that it names.
+// Why a path is followed to the chunk that it names, and a chunk's own path leads back to it.
 part of chunk_paths
 
 // The positions, before `end`, of the chunks that are at this depth and have this tag.
@@ -72,4 +72,37 @@ proof fn no_way_on(steps: [Step], count: Int, tree: [Chunk]) {
   claim follow(steps, tree) is none
 
   if count < steps.size { no_way_on(steps[..steps.size - 1], count, tree) }
+}
+
+// Whether a step leads from `group` to the chunk at `at`.
+spec fn is_last_step(step: Step, tree: [Chunk], group: Size?, at: Int) -> Bool {
+  0 <= at < tree.size
+    and step.tag == tree[at].tag
+    and child_named(step, tree, group) is some(found)
+    and found == at
+}
+
+proof fn is_listed_in_order(tree: [Chunk], group: Size?, at: Size, end: Size) {
+  require is_child(tree, group, at), at < end
+  claim children_tagged(tree, group, tree[at].tag, end)
+      .get(children_tagged(tree, group, tree[at].tag, at).size)
+    == at
+
+  if at + 1 < end { is_listed_in_order(tree, group, at, end - 1) }
+}
+
+spec fn steps_to(names: Names, chunk: Size?) -> List<Step> {
+  decreases if chunk is some(at) { at + 1 } else { 0 }
+
+  at = chunk else return []
+  if at >= names.steps.size { return [] }
+  steps_to(names, names.parents[at]) + [names.steps[at]]
+}
+
+proof fn steps_lead_back(names: Names, at: Size) {
+  require at < names.steps.size
+  decreases at
+  claim follow(steps_to(names, at), names.tree) == at
+
+  if names.parents[at] is some(group) { steps_lead_back(names, group) }
 }
