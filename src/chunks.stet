@@ -80,6 +80,16 @@ pub fn end_of(chunks: [Chunk], at: Size) -> Size {
   end
 }
 
+// Each chunk that has this tag, in order, with all that's inside it. This is what a chunk that
+// depends on the tag can see.
+pub spec fn tagged(chunks: [Chunk], tag: Tag) -> List<List<Chunk>> {
+  claim (result.size > 0) == any chunk in chunks { chunk.tag == tag }
+
+  if chunks.size == 0 { return [] }
+  later = tagged(chunks[1..], tag)
+  if chunks[0].tag == tag { [chunks[..subtree_end(chunks, 0)]] + later } else { later }
+}
+
 // A chunk's parent is the nearest one before it that's less deep.
 pub spec fn is_parent(chunks: [Chunk], parent: Int, child: Int) -> Bool {
   0 <= parent < child < chunks.size

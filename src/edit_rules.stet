@@ -24,6 +24,15 @@ pub spec fn is_around(tree: [Chunk], group: Int, at: Int, depth: Int) -> Bool {
     and every between in group + 1..at { tree[between].depth > tree[group].depth }
 }
 
+spec fn is_tag_around(tree: [Chunk], tag: Tag, at: Int, depth: Int) -> Bool {
+  any group in 0..tree.size { is_around(tree, group, at, depth) and tree[group].tag == tag }
+}
+
+// Whether a tag's chunks, with all that's inside them, aren't the same in both trees.
+pub spec fn differs(was: [Chunk], now: [Chunk], tag: Tag) -> Bool {
+  tagged(was, tag) != tagged(now, tag)
+}
+
 // Whether an edit's paths name chunks and places, and it doesn't move a group into itself.
 pub spec fn Edit.is_possible(self, tree: [Chunk]) -> Bool {
   match self {

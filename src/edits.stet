@@ -1,8 +1,8 @@
 // Makes the change that was asked for and no other, and says which tags it changed.
-part edit_rules, proofs/edits
+part edit_rules, proofs/edits, proofs/changed_tags
 
 import ./chunk_paths { BadPath, ChunkPath }
-import ./chunks { Chunk, Tag, depth_limit, end_of, is_nested, subtree_end }
+import ./chunks { Chunk, Tag, depth_limit, end_of, is_nested, subtree_end, tagged }
 
 pub type Relation = before | after | into
 
@@ -107,15 +107,27 @@ fn groups_around(tree: [Chunk], slot: Slot) -> List<Size> {
 
 fn tags_around(tree: [Chunk], slot: Slot) -> List<Tag> {
   proved require slot.at <= tree.size
+  claim every tag: Tag {
+    result.has(tag) == is_tag_around(tree, tag, slot.at, slot.depth)
+  }
 
   groups_around(tree, slot).map(group => tree[group].tag)
 }
 
-fn tags_of(chunks: [Chunk]) -> List<Tag> { chunks.map(chunk => chunk.tag) }
+fn tags_of(chunks: [Chunk]) -> List<Tag> {
+  claim every tag: Tag {
+    result.has(tag) == any chunk in chunks { chunk.tag == tag }
+  }
+
+  chunks.map(chunk => chunk.tag)
+}
 
 fn draft_removal(tree: [Chunk], start: Size) -> Draft {
   proved require start < tree.size
   claim is_replacement(result, tree, start, [])
+  claim every tag: Tag { result.changed.has(tag) == differs(tree, result.tree, tag) } by {
+    what_a_splice_changes(result, tree, start, subtree_end(tree, start), [], tree[start].depth, tag)
+  }
 
   end = end_of(tree, start)
   var draft = Draft { changed: tags_of(tree[start..end]) + tags_around(tree, slot_of(tree, start)) }
@@ -126,8 +138,11 @@ fn draft_removal(tree: [Chunk], start: Size) -> Draft {
 
 fn draft_insertion(tree: [Chunk], chunks: [Chunk], slot: Slot) -> Draft {
   require not chunks.is_empty()
-  proved require slot.at <= tree.size
+  proved require is_gap(tree, slot.at, slot.depth) and is_nested(chunks)
   claim is_splice(result, tree, slot.at, slot.at, chunks, slot.depth)
+  claim every tag: Tag { result.changed.has(tag) == differs(tree, result.tree, tag) } by {
+    what_a_splice_changes(result, tree, slot.at, slot.at, chunks, slot.depth, tag)
+  }
 
   var draft = Draft { changed: tags_of(chunks) + tags_around(tree, slot) }
   draft.carry(tree, 0, slot.at)

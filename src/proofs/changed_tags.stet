@@ -1,0 +1,126 @@
+// Why an edit lists just the tags whose chunks it changed. Each edit swaps one run of chunks for
+// another, and a move does that twice.
+part of edits
+
+// Whether the first of these chunks, if there is one, is inside at most `depth` groups.
+spec fn starts_by(chunks: [Chunk], depth: Int) -> Bool {
+  chunks.size == 0 or chunks[0].depth <= depth
+}
+
+// Whether these are some chunks at `depth`, each with all that's inside it.
+spec fn is_run(chunks: [Chunk], depth: Int) -> Bool {
+  starts_by(chunks, depth) and every chunk in chunks { chunk.depth >= depth }
+}
+
+// If no group with this tag is open where two lists meet, each list has its own chunks with it.
+proof fn tagged_splits(front: [Chunk], back: [Chunk], depth: Int, tag: Tag) {
+  require starts_by(back, depth), not is_tag_around(front, tag, front.size, depth)
+  claim tagged(front + back, tag) == tagged(front, tag) + tagged(back, tag)
+
+  if front.size > 0 {
+    prove every group in 0..front.size - 1 {
+      if is_around(front[1..], group, front.size - 1, depth) {
+        is_around(front, group + 1, front.size, depth)
+      }
+    }
+
+    tagged_splits(front[1..], back, depth, tag)
+    prove (front + back)[1..] == front[1..] + back
+    if front[0].tag == tag {
+      prove not is_around(front, 0, front.size, depth)
+      prove subtree_end(front + back, 0) == subtree_end(front, 0)
+    }
+  }
+}
+
+// A group changes if what's in it does.
+proof fn a_group_around_differs(
+  front: [Chunk],
+  was: [Chunk],
+  now: [Chunk],
+  back: [Chunk],
+  depth: Int,
+  group: Int,
+) {
+  require is_around(front, group, front.size, depth),
+    is_run(was, depth),
+    is_run(now, depth),
+    was != now
+  claim differs(front + was + back, front + now + back, front[group].tag)
+
+  (before, after) = (front + was + back, front + now + back)
+  if group > 0 {
+    a_group_around_differs(front[1..], was, now, back, depth, group - 1)
+    prove before[1..] == front[1..] + was + back and after[1..] == front[1..] + now + back
+  } else {
+    held = chunks.held_count(back, front[0].depth)
+    prove subtree_end(before, 0) == front.size + was.size + held
+    prove subtree_end(after, 0) == front.size + now.size + held
+    prove tagged(before, front[0].tag)[0] == front + was + back[..held]
+    prove tagged(after, front[0].tag)[0] == front + now + back[..held]
+  }
+}
+
+proof fn what_a_swap_changes(
+  front: [Chunk],
+  was: [Chunk],
+  now: [Chunk],
+  back: [Chunk],
+  depth: Int,
+  tag: Tag,
+) {
+  require is_run(was, depth), is_run(now, depth), starts_by(back, depth)
+  claim differs(front + was + back, front + now + back, tag)
+    == (differs(was, now, tag) or (was != now and is_tag_around(front, tag, front.size, depth)))
+
+  if is_tag_around(front, tag, front.size, depth) {
+    prove every group in 0..front.size {
+      if is_around(front, group, front.size, depth) and was != now {
+        differs(front + was + back, front + now + back, front[group].tag)
+      }
+    } by {
+      a_group_around_differs(front, was, now, back, depth, group)
+    }
+  } else {
+    tagged_splits(front, was + back, depth, tag)
+    tagged_splits(front, now + back, depth, tag)
+    tagged_splits(was, back, depth, tag)
+    tagged_splits(now, back, depth, tag)
+    prove front + was + back == front + (was + back) and front + now + back == front + (now + back)
+  }
+}
+
+// The groups around a place depend only on the chunks before it.
+proof fn around_looks_back(front: [Chunk], tree: [Chunk], depth: Int, tag: Tag) {
+  require front.size <= tree.size, front == tree[..front.size]
+  claim is_tag_around(front, tag, front.size, depth) == is_tag_around(tree, tag, front.size, depth)
+
+  prove every group in 0..front.size {
+    is_around(front, group, front.size, depth) == is_around(tree, group, front.size, depth)
+  }
+}
+
+proof fn what_a_splice_changes(
+  draft: Draft,
+  tree: [Chunk],
+  start: Int,
+  end: Int,
+  added: [Chunk],
+  depth: Int,
+  tag: Tag,
+) {
+  require is_splice(draft, tree, start, end, added, depth), starts_by(added, 0)
+  require is_run(tree[start..end], depth), starts_by(tree[end..], depth)
+
+  spec was = tree[start..end]
+  spec now = draft.tree[start..start + added.size]
+  claim differs(tree, draft.tree, tag)
+    == (differs(was, now, tag) or (was != now and is_tag_around(tree, tag, start, depth)))
+  claim (tagged(now, tag).size > 0) == any chunk in added { chunk.tag == tag }
+
+  prove tree == tree[..start] + was + tree[end..]
+  prove draft.tree == tree[..start] + now + tree[end..]
+  prove every at in 0..added.size { is_shifted(now[at], added[at], depth) }
+  what_a_swap_changes(tree[..start], was, now, tree[end..], depth, tag)
+  around_looks_back(tree[..start], tree, depth, tag)
+}
