@@ -152,8 +152,23 @@ fn draft_insertion(tree: [Chunk], chunks: [Chunk], slot: Slot) -> Draft {
 }
 
 fn positions_by_tag(chunks: [Chunk]) -> Map<Tag, List<Size>> {
+  claim every tag: Tag {
+    (result.get(tag) else []) == positions_from(chunks, tag, 0)
+      and result.has(tag) == (positions_from(chunks, tag, 0).size > 0)
+  }
+
   var positions = Map<Tag, List<Size>>()
-  for at, chunk in chunks { positions.get_or_insert(chunk.tag, []).push(at) }
+  for at, chunk in chunks {
+    invariant every tag: Tag {
+      (positions.get(tag) else []) + positions_from(chunks, tag, at)
+        == positions_from(chunks, tag, 0)
+    }
+
+    invariant every _, found in positions { found.size > 0 }
+
+    positions.get_or_insert(chunk.tag, []).push(at)
+  }
+
   positions
 }
 
@@ -163,34 +178,68 @@ fn subtree(chunks: [Chunk], at: Size) -> [Chunk] { chunks[at..end_of(chunks, at)
 // size of `expected`, so a huge group isn't walked again for each small one that it's compared
 // with.
 fn is_subtree_at(chunks: [Chunk], at: Size, expected: [Chunk]) -> Bool {
+  require at < chunks.size
+  claim result == (chunks[at..subtree_end(chunks, at)] == expected)
+
   subtree(chunks[at..].first_items(expected.size + 1), 0) == expected
+}
+
+// Whether the chunks at these positions, with all that's inside them, are the same in both lists.
+fn are_same_subtrees(was: [Chunk], in_was: [Size], now: [Chunk], in_now: [Size]) -> Bool {
+  claim every tag: Tag {
+    if in_was == positions_from(was, tag, 0) and in_now == positions_from(now, tag, 0) {
+      result == not differs(was, now, tag)
+    }
+  } by {
+    positions_lead_to_tagged(was, tag, 0)
+    positions_lead_to_tagged(now, tag, 0)
+  }
+
+  in_was.size == in_now.size
+    and every n in 0..in_was.size { is_subtree_at(was, in_was[n], subtree(now, in_now[n])) }
 }
 
 // Returns each tag whose chunks, taken in order and with all that's inside them, aren't the same in
 // both lists.
 fn differing_tags(was: [Chunk], now: [Chunk]) -> List<Tag> {
+  claim every tag: Tag { result.has(tag) == differs(was, now, tag) } by {
+    positions_lead_to_tagged(was, tag, 0)
+    positions_lead_to_tagged(now, tag, 0)
+  }
+
   (in_was, in_now) = (positions_by_tag(was), positions_by_tag(now))
   Set.of(in_was.keys() + in_now.keys()).keys().filter(tag => {
     first = in_was.get(tag) else return true
     second = in_now.get(tag) else return true
-    first.size != second.size
-      or any n in 0..first.size { not is_subtree_at(was, first[n], subtree(now, second[n])) }
+    not are_same_subtrees(was, first, now, second)
   })
 }
 
 // A replacement may repeat much of what was there, and only the differences count as changes.
 fn draft_replacement(tree: [Chunk], start: Size, chunks: [Chunk]) -> Draft {
-  proved require start < tree.size
+  proved require start < tree.size and is_nested(chunks)
   claim is_replacement(result, tree, start, chunks)
+  claim every tag: Tag { result.changed.has(tag) == differs(tree, result.tree, tag) } by {
+    what_a_splice_changes(
+      result,
+      tree,
+      start,
+      subtree_end(tree, start),
+      chunks,
+      tree[start].depth,
+      tag,
+    )
+  }
 
   end = end_of(tree, start)
   var draft = Draft { changed: [] }
   draft.carry(tree, 0, start)
   draft.add(chunks, tree[start].depth)
-  differing = differing_tags(tree[start..end], draft.tree[start..])
   draft.carry(tree, end, tree.size)
-  if not differing.is_empty() {
-    draft.changed = differing + tags_around(tree, slot_of(tree, start))
+
+  (was, now) = (tree[start..end], draft.tree[start..start + chunks.size])
+  if was != now {
+    draft.changed = differing_tags(was, now) + tags_around(tree, slot_of(tree, start))
   }
 
   draft

@@ -124,3 +124,30 @@ proof fn what_a_splice_changes(
   what_a_swap_changes(tree[..start], was, now, tree[end..], depth, tag)
   around_looks_back(tree[..start], tree, depth, tag)
 }
+
+// The positions, from `start` on, of the chunks that have this tag.
+spec fn positions_from(chunks: [Chunk], tag: Tag, start: Int) -> List<Size> {
+  decreases chunks.size - start
+  claim every at in result { at < chunks.size }
+
+  if not (0 <= start < chunks.size and start <= 1 << 56) { return [] }
+  later = positions_from(chunks, tag, start + 1)
+  if chunks[start].tag == tag { [Size(start)] + later } else { later }
+}
+
+proof fn positions_lead_to_tagged(chunks: [Chunk], tag: Tag, start: Int) {
+  require 0 <= start <= chunks.size <= 1 << 56
+  decreases chunks.size - start
+
+  spec positions = positions_from(chunks, tag, start)
+  claim tagged(chunks[start..], tag).size == positions.size
+  claim every n, at in positions {
+    tagged(chunks[start..], tag)[n] == chunks[at..subtree_end(chunks, at)]
+  }
+
+  if start < chunks.size {
+    positions_lead_to_tagged(chunks, tag, start + 1)
+    prove chunks[start..][1..] == chunks[start + 1..]
+    prove subtree_end(chunks[start..], 0) == subtree_end(chunks, start) - start
+  }
+}
