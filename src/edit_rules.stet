@@ -33,6 +33,25 @@ pub spec fn differs(was: [Chunk], now: [Chunk], tag: Tag) -> Bool {
   tagged(was, tag) != tagged(now, tag)
 }
 
+// Whether an edit that turned `was` into `now` counts as a change to this tag. A moved chunk has
+// changed even if it looks the same, unless the whole file does.
+pub spec fn Edit.changes(self, was: [Chunk], now: [Chunk], tag: Tag) -> Bool {
+  :move(path, place) = self else return differs(was, now, tag)
+  now != was
+    and path.position(was) is some(start)
+    and place.gap(was) is some(to)
+    and is_touched_by_move(was, tag, start, to.at, to.depth)
+}
+
+// Whether a tag is on a chunk that's moved, or on a group that it leaves or enters.
+spec fn is_touched_by_move(tree: [Chunk], tag: Tag, start: Int, to: Int, depth: Int) -> Bool {
+  require 0 <= start < tree.size
+
+  (any chunk in tree[start..subtree_end(tree, start)] { chunk.tag == tag })
+    or is_tag_around(tree, tag, start, tree[start].depth)
+    or is_tag_around(tree, tag, to, depth)
+}
+
 // Whether an edit's paths name chunks and places, and it doesn't move a group into itself.
 pub spec fn Edit.is_possible(self, tree: [Chunk]) -> Bool {
   match self {

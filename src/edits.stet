@@ -249,6 +249,10 @@ fn draft_move(tree: [Chunk], start: Size, to: Slot) -> Draft {
   proved require start < tree.size and is_gap(tree, to.at, to.depth)
   proved require not is_around(tree, start, to.at, to.depth)
   claim is_move(result, tree, start, to.at, to.depth)
+  claim every tag: Tag {
+    result.changed.has(tag)
+      == (result.tree != tree and is_touched_by_move(tree, tag, start, to.at, to.depth))
+  }
 
   end = end_of(tree, start)
   from = slot_of(tree, start)
@@ -281,6 +285,18 @@ pub fn Edit.draft(self, tree: [Chunk]) -> Draft {
     edits_stay_nested(self, tree, result)
   }
 
+  // The tags that are listed as changed are just those that the rules say.
+  claim if succeeds {
+    every tag: Tag { result.changed.has(tag) == @changes(tree, result.tree, tag) }
+  }
+
+  // No tag whose chunks come out different is left off the list.
+  claim if succeeds {
+    every tag: Tag {
+      if differs(tree, result.tree, tag) { result.changed.has(tag) }
+    }
+  }
+
   match self {
     :remove(path) => draft_removal(tree, path.find(tree))
     :insert(chunks, place) => draft_insertion(tree, chunks, place.slot(tree))
@@ -288,7 +304,16 @@ pub fn Edit.draft(self, tree: [Chunk]) -> Draft {
     :move(path, place) => {
       (start, to) = (path.find(tree), place.slot(tree))
       if groups_around(tree, to).has(start) { fail BadPath { path, mismatch: :into_itself } }
-      draft_move(tree, start, to)
+      draft = draft_move(tree, start, to)
+      prove every tag: Tag {
+        if not is_touched_by_move(tree, tag, start, to.at, to.depth) {
+          not differs(tree, draft.tree, tag)
+        }
+      } by {
+        a_move_leaves_other_tags(draft, tree, start, to.at, to.depth, tag)
+      }
+
+      draft
     }
   }
 }

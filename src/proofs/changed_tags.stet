@@ -151,3 +151,42 @@ proof fn positions_lead_to_tagged(chunks: [Chunk], tag: Tag, start: Int) {
     prove subtree_end(chunks[start..], 0) == subtree_end(chunks, start) - start
   }
 }
+
+proof fn a_move_leaves_other_tags(
+  draft: Draft,
+  tree: [Chunk],
+  start: Int,
+  to: Int,
+  depth: Int,
+  tag: Tag,
+) {
+  require is_move(draft, tree, start, to, depth), is_gap(tree, to, depth)
+  require not is_around(tree, start, to, depth), not is_touched_by_move(tree, tag, start, to, depth)
+  claim not differs(tree, draft.tree, tag)
+
+  end = subtree_end(tree, start)
+  landing = if to <= start { to } else { to - (end - start) }
+  (taken, put) = (tree[start..end], draft.tree[landing..landing + end - start])
+  prove every at in 0..put.size { is_shifted(put[at], taken[at], depth - tree[start].depth) }
+  prove is_run(taken, tree[start].depth) and is_run(put, depth)
+  prove tagged(taken, tag).size == 0 and tagged(put, tag).size == 0
+  around_looks_back(tree[..start], tree, tree[start].depth, tag)
+  around_looks_back(tree[..to], tree, depth, tag)
+
+  // The later of the two swaps is made first, so that it doesn't disturb what's before the other.
+  if to <= start {
+    back = tree[to..start] + tree[end..]
+    what_a_swap_changes(tree[..start], taken, [], tree[end..], tree[start].depth, tag)
+    what_a_swap_changes(tree[..to], [], put, back, depth, tag)
+    prove tree == tree[..start] + taken + tree[end..]
+    prove tree[..start] + [] + tree[end..] == tree[..to] + [] + back
+    prove draft.tree == tree[..to] + put + back
+  } else {
+    back = tree[end..to] + put + tree[to..]
+    what_a_swap_changes(tree[..to], [], put, tree[to..], depth, tag)
+    what_a_swap_changes(tree[..start], taken, [], back, tree[start].depth, tag)
+    prove tree == tree[..to] + [] + tree[to..]
+    prove tree[..to] + put + tree[to..] == tree[..start] + taken + back
+    prove draft.tree == tree[..start] + [] + back
+  }
+}
