@@ -1,8 +1,8 @@
 // Decides whether an edit is allowed, and which chunks are carried through it.
-part proofs/editor
+part proofs/editor, proofs/freshness
 
 import ./chunk_paths { ChunkPath, Names }
-import ./chunks { Chunk, Tag, depth_limit, is_nested, is_parent, parent_from }
+import ./chunks { Chunk, Tag, depth_limit, is_nested, is_parent, parent_from, subtree_end, tagged }
 import ./edits { Draft, Edit }
 import ./staleness { Effect }
 
@@ -33,6 +33,13 @@ pub data Outcome { tree: List<Chunk> = [], stale: List<Stale> = [] }
 
 pub spec fn is_locked(tree: [Chunk], known: Set<Tag>) -> Bool {
   any chunk in tree { chunk.is_required and not known.has(chunk.tag) }
+}
+
+// Whether each unfamiliar chunk in `now` finds all that it depends on just as it was in `was`.
+pub spec fn has_nothing_stale(was: [Chunk], now: [Chunk], known: Set<Tag>) -> Bool {
+  every chunk in now {
+    known.has(chunk.tag) or every tag in chunk.depends_on { tagged(now, tag) == tagged(was, tag) }
+  }
 }
 
 // The first `count` chunks of a draft, without those that are dropped.
@@ -103,6 +110,9 @@ fn settle(original: [Chunk], draft: Draft, known: Set<Tag>) -> Outcome {
     }
   }
 
+  // Nor does it depend on a tag whose chunks were altered by dropping others.
+  claim if succeeds { has_nothing_stale(draft.tree, result.tree, known) }
+
   // If nothing changed, nothing is dropped.
   claim if draft.changed.is_empty() { succeeds and result.tree == draft.tree }
 
@@ -116,6 +126,14 @@ fn settle(original: [Chunk], draft: Draft, known: Set<Tag>) -> Outcome {
   proof familiar_chunks_survive(draft, effects, known, draft.tree.size)
   proof survivors_are_fresh(draft, effects, known, draft.tree.size)
   proof survivors_stay_nested(draft, effects, known, draft.tree.size)
+  prove every tag: Tag {
+    if not effects.has(:tag_affected(tag)) {
+      tagged(survivors(draft, effects, draft.tree.size), tag) == tagged(draft.tree, tag)
+    }
+  } by {
+    unaffected_tags_survive(draft, effects, known, tag)
+  }
+
   proof all_survive(draft, effects, draft.tree.size)
   drop_stale(draft, effects)
 }
@@ -129,6 +147,9 @@ pub fn apply(tree: [Chunk], known: Set<Tag>, request: Edit) -> Outcome {
   }
 
   claim if succeeds { result == settle(tree, request.draft(tree), known) }
+
+  // This doesn't go by the rules for what an edit changes. It just compares the two files.
+  claim if succeeds { has_nothing_stale(tree, result.tree, known) }
 
   if tree.find_where(chunk => chunk.is_required and not known.has(chunk.tag)) is some(at) {
     fail Refusal.locked(Names(tree).path(at))

@@ -66,7 +66,13 @@ TagList is FromText {
   }
 }
 
-fn tag_set(lists: [TagList]) -> Set<Tag> { Set.of(lists.flat_map(list => list.tags)) }
+fn tag_set(lists: [TagList]) -> Set<Tag> {
+  claim every tag: Tag {
+    result.has(tag) == any list in lists { list.tags.has(tag) }
+  }
+
+  Set.of(lists.flat_map(list => list.tags))
+}
 
 // Why a run stopped. Each case holds the message for the user.
 type Failure = refused(Text) | bad_input(Text) | write_failed(Text)
@@ -125,7 +131,16 @@ fn edit_file(file: cli.File, request: Edit, options: EditOptions) {
     last load returned original and not editor.is_locked(original, tag_set(options.known))
   }
 
-  claim before save(_, saved) { last editor.apply returned edited and saved == edited.tree }
+  // What's saved is the result of this edit on the file that was read, with nothing stale in it.
+  claim before save(_, saved) {
+    last load returned original
+      and last editor.apply(given, known, asked) returned edited
+      and given == original
+      and identical(known, tag_set(options.known))
+      and asked == request
+      and saved == edited.tree
+      and editor.has_nothing_stale(original, saved, known)
+  }
 
   tree = load(file)
   outcome = editor.apply(tree, tag_set(options.known), request) catch e {

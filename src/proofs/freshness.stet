@@ -1,0 +1,136 @@
+// Why dropping chunks doesn't alter the chunks of any tag that isn't affected.
+part of editor
+
+// The chunks from position `start` on, without those that are dropped.
+spec fn survivors_from(draft: Draft, effects: Set<Effect>, start: Size) -> List<Chunk> {
+  decreases draft.tree.size - start
+
+  if start >= draft.tree.size { return [] }
+  later = survivors_from(draft, effects, start + 1)
+  if effects.has(:dropped(start)) { later } else { [draft.tree[start]] + later }
+}
+
+proof fn survivors_split(draft: Draft, effects: Set<Effect>, count: Size) {
+  require count <= draft.tree.size
+  claim survivors(draft, effects, count) + survivors_from(draft, effects, count)
+    == survivors_from(draft, effects, 0)
+
+  if count > 0 { survivors_split(draft, effects, count - 1) }
+}
+
+proof fn groups_around_are_affected(
+  draft: Draft,
+  effects: Set<Effect>,
+  known: Set<Tag>,
+  group: Size,
+  at: Size,
+) {
+  require staleness.are_complete(effects, draft.changed, draft.tree, known)
+  require group < draft.tree.size,
+    group <= at < subtree_end(draft.tree, group),
+    effects.has(:chunk_affected(at))
+  decreases at
+  claim effects.has(:tag_affected(draft.tree[group].tag))
+
+  if at == group {
+    prove staleness.leads_to(
+      draft.tree,
+      known,
+      :chunk_affected(at),
+      :tag_affected(draft.tree[at].tag),
+    )
+  } else {
+    parent = Size(parent_from(draft.tree, group, at))
+    prove staleness.leads_to(draft.tree, known, :chunk_affected(at), :chunk_affected(parent))
+    groups_around_are_affected(draft, effects, known, group, parent)
+  }
+}
+
+proof fn a_run_survives(draft: Draft, effects: Set<Effect>, start: Size, end: Size) {
+  require start <= end <= draft.tree.size
+  require every at: Size {
+    if start <= at < end { not effects.has(:dropped(at)) }
+  }
+
+  decreases end - start
+  claim survivors_from(draft, effects, start)
+    == draft.tree[start..end] + survivors_from(draft, effects, end)
+
+  if start < end { a_run_survives(draft, effects, start + 1, end) }
+}
+
+proof fn survivors_start_no_deeper(draft: Draft, effects: Set<Effect>, start: Size, at: Size) {
+  require drops_whole_groups(draft.tree, effects),
+    start <= at <= draft.tree.size,
+    are_dropped(effects, start, at)
+  decreases draft.tree.size - at
+  claim if survivors_from(draft, effects, at).first() is some(next) {
+    next.depth <= draft.tree[start].depth
+  }
+
+  if at < draft.tree.size {
+    if effects.has(:dropped(at)) {
+      survivors_start_no_deeper(draft, effects, start, at + 1)
+    } else {
+      next_survivor_is_no_deeper(draft.tree, effects, start, at)
+    }
+  }
+}
+
+// A chunk whose tag isn't affected loses nothing that's inside it, and gains nothing.
+proof fn a_subtree_survives(draft: Draft, effects: Set<Effect>, known: Set<Tag>, group: Size) {
+  require staleness.are_complete(effects, draft.changed, draft.tree, known)
+  require group < draft.tree.size, not effects.has(:tag_affected(draft.tree[group].tag))
+
+  spec kept = survivors_from(draft, effects, group)
+  claim not effects.has(:dropped(group))
+  claim kept[..subtree_end(kept, 0)] == draft.tree[group..subtree_end(draft.tree, group)]
+
+  end = Size(subtree_end(draft.tree, group))
+  prove every at: Size {
+    if group <= at < end { not effects.has(:dropped(at)) }
+  } by {
+    prove staleness.leads_to(draft.tree, known, :dropped(at), :chunk_affected(at))
+    if effects.has(:dropped(at)) { groups_around_are_affected(draft, effects, known, group, at) }
+  }
+
+  a_run_survives(draft, effects, group, end)
+  whole_groups_are_dropped(draft, effects, known)
+  survivors_start_no_deeper(draft, effects, end, end)
+  prove subtree_end(kept, 0) == end - group
+}
+
+proof fn later_tags_survive(
+  draft: Draft,
+  effects: Set<Effect>,
+  known: Set<Tag>,
+  tag: Tag,
+  start: Size,
+) {
+  require staleness.are_complete(effects, draft.changed, draft.tree, known)
+  require start <= draft.tree.size, not effects.has(:tag_affected(tag))
+  decreases draft.tree.size - start
+  claim tagged(survivors_from(draft, effects, start), tag) == tagged(draft.tree[start..], tag)
+
+  if start < draft.tree.size {
+    later_tags_survive(draft, effects, known, tag, start + 1)
+    prove draft.tree[start..][1..] == draft.tree[start + 1..]
+    if not effects.has(:dropped(start)) {
+      prove survivors_from(draft, effects, start)[1..] == survivors_from(draft, effects, start + 1)
+    }
+
+    if draft.tree[start].tag == tag {
+      a_subtree_survives(draft, effects, known, start)
+      prove subtree_end(draft.tree[start..], 0) == subtree_end(draft.tree, start) - start
+    }
+  }
+}
+
+proof fn unaffected_tags_survive(draft: Draft, effects: Set<Effect>, known: Set<Tag>, tag: Tag) {
+  require staleness.are_complete(effects, draft.changed, draft.tree, known)
+  require not effects.has(:tag_affected(tag))
+  claim tagged(survivors(draft, effects, draft.tree.size), tag) == tagged(draft.tree, tag)
+
+  survivors_split(draft, effects, draft.tree.size)
+  later_tags_survive(draft, effects, known, tag, 0)
+}
