@@ -140,6 +140,18 @@ spec fn adds(draft: Draft, at: Int, added: [Chunk], depth: Int) -> Bool {
     }
 }
 
+// Whether each chunk that has an origin is the one that was there, apart from its depth, and no two
+// have the same origin.
+pub spec fn traces_back(draft: Draft, tree: [Chunk]) -> Bool {
+  draft.origins.size == draft.tree.size and every at, origin in draft.origins {
+    if origin is some(was) {
+      was < tree.size
+        and is_shifted(draft.tree[at], tree[was], draft.tree[at].depth - tree[was].depth)
+        and every other in 0..at { draft.origins[other] != was }
+    }
+  }
+}
+
 // Whether two chunks differ only in their depth, and by this much.
 pub spec fn is_shifted(now: Chunk, was: Chunk, shift: Int) -> Bool {
   now.depth == was.depth + shift and now == Chunk { ..was, depth: now.depth }

@@ -49,11 +49,22 @@ spec fn survivors(draft: Draft, effects: Set<Effect>, count: Int) -> List<Chunk>
   if effects.has(:dropped(count - 1)) { earlier } else { earlier + [draft.tree[count - 1]] }
 }
 
-spec fn lists_drops(stale: [Stale], draft: Draft, effects: Set<Effect>, count: Int) -> Bool {
-  every at: Size {
-    if at < count and effects.has(:dropped(at)) {
-      at < draft.origins.size and any listed in stale { draft.origins[at] == listed.origin }
-    }
+// The positions of the dropped chunks, among the first `count` of a draft.
+spec fn drops(effects: Set<Effect>, count: Size) -> List<Size> {
+  decreases count
+  claim every at: Size { result.has(at) == (at < count and effects.has(:dropped(at))) }
+
+  if count == 0 { return [] }
+  earlier = drops(effects, count - 1)
+  if effects.has(:dropped(count - 1)) { earlier + [count - 1] } else { earlier }
+}
+
+// Whether the list has each dropped chunk once, in order and with a true reason, and nothing else.
+spec fn lists_drops(stale: [Stale], draft: Draft, effects: Set<Effect>, count: Size) -> Bool {
+  stale.size == drops(effects, count).size and every n, at in drops(effects, count) {
+    draft.origins.get(at) is some(origin)
+      and origin == stale[n].origin
+      and staleness.is_cause(effects, draft.tree, at, stale[n].cause)
   }
 }
 
@@ -64,11 +75,22 @@ spec fn is_outcome(outcome: Outcome, draft: Draft, effects: Set<Effect>) -> Bool
     and outcome.tree.size + outcome.stale.size == draft.tree.size
 }
 
+// Whether an entry in the list names an unfamiliar chunk of the original file, and blames only a
+// dependency that this chunk declares.
+spec fn is_droppable(listed: Stale, original: [Chunk], known: Set<Tag>) -> Bool {
+  original.get(listed.origin) is some(chunk)
+    and not known.has(chunk.tag)
+    and if listed.cause is some(tag) { chunk.depends_on.has(tag) }
+}
+
 fn drop_stale(draft: Draft, effects: Set<Effect>) -> Outcome {
+  proved require staleness.explain_drops(effects, draft.tree)
   claim is_outcome(result, draft, effects)
 
   var outcome = Outcome {}
   for at, chunk in draft.tree {
+    invariant lists_drops(outcome.stale, draft, effects, at)
+
     if effects.has(:dropped(at)) {
       origin = draft.origins[at] else panic("a new chunk is familiar, so it's never dropped")
       outcome.stale.push(Stale { origin, cause: staleness.cause_of_drop(effects, draft.tree, at) })
@@ -113,6 +135,10 @@ fn settle(original: [Chunk], draft: Draft, known: Set<Tag>) -> Outcome {
   // Nor does it depend on a tag whose chunks were altered by dropping others.
   claim if succeeds { has_nothing_stale(draft.tree, result.tree, known) }
 
+  claim if succeeds and edits.traces_back(draft, original) {
+    every listed in result.stale { is_droppable(listed, original, known) }
+  }
+
   // If nothing changed, nothing is dropped.
   claim if draft.changed.is_empty() { succeeds and result.tree == draft.tree }
 
@@ -134,6 +160,7 @@ fn settle(original: [Chunk], draft: Draft, known: Set<Tag>) -> Outcome {
     unaffected_tags_survive(draft, effects, known, tag)
   }
 
+  proof staleness.drops_have_causes(effects, draft.changed, draft.tree, known)
   proof all_survive(draft, effects, draft.tree.size)
   drop_stale(draft, effects)
 }
@@ -150,6 +177,10 @@ pub fn apply(tree: [Chunk], known: Set<Tag>, request: Edit) -> Outcome {
 
   // This doesn't go by the rules for what an edit changes. It just compares the two files.
   claim if succeeds { has_nothing_stale(tree, result.tree, known) }
+
+  claim if succeeds {
+    every listed in result.stale { is_droppable(listed, tree, known) }
+  }
 
   if tree.find_where(chunk => chunk.is_required and not known.has(chunk.tag)) is some(at) {
     fail Refusal.locked(Names(tree).path(at))

@@ -285,6 +285,8 @@ pub fn Edit.draft(self, tree: [Chunk]) -> Draft {
     edits_stay_nested(self, tree, result)
   }
 
+  claim if succeeds { traces_back(result, tree) } by { edits_trace_back(self, tree, result) }
+
   // The tags that are listed as changed are just those that the rules say.
   claim if succeeds {
     every tag: Tag { result.changed.has(tag) == @changes(tree, result.tree, tag) }

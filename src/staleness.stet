@@ -191,8 +191,61 @@ pub fn effects_of(changed: [Tag], tree: [Chunk], known: Set<Tag>) -> Set<Effect>
   effects
 }
 
+// Whether a chunk was dropped for this dependency, or with its group if that's none. The cause has
+// to come before the drop, so that a cycle can't be its own cause.
+pub spec fn is_cause(effects: Set<Effect>, tree: [Chunk], at: Size, cause: Tag?) -> Bool {
+  if cause is some(tag) {
+    depends(tree, at, tag) and precedes(effects, :tag_affected(tag), :dropped(at))
+  } else {
+    any group: Size {
+      is_parent(tree, group, at) and precedes(effects, :dropped(group), :dropped(at))
+    }
+  }
+}
+
+spec fn precedes(effects: Set<Effect>, first: Effect, second: Effect) -> Bool {
+  effects.position(first) is some(earlier)
+    and effects.position(second) is some(later)
+    and earlier < later
+}
+
+// Whether each dropped chunk has some cause.
+pub spec fn explain_drops(effects: Set<Effect>, tree: [Chunk]) -> Bool {
+  every at: Size {
+    if effects.has(:dropped(at)) {
+      at < tree.size
+        and (is_cause(effects, tree, at, none)
+          or any tag in tree[at].depends_on { is_cause(effects, tree, at, tag) })
+    }
+  }
+}
+
+pub proof fn drops_have_causes(
+  effects: Set<Effect>,
+  changed: [Tag],
+  tree: [Chunk],
+  known: Set<Tag>,
+) {
+  require are_all_caused(effects, changed, tree, known)
+  claim explain_drops(effects, tree)
+
+  prove every at: Size {
+    if effects.has(:dropped(at)) {
+      at < tree.size
+        and (is_cause(effects, tree, at, none)
+          or any tag in tree[at].depends_on { is_cause(effects, tree, at, tag) })
+    }
+  } by {
+    dropped = effects.position(:dropped(at)) else 0
+    prove effects.keys()[dropped] == :dropped(at)
+    prove every earlier in 0..dropped { effects.position(effects.keys()[earlier]) == earlier }
+  }
+}
+
 // Returns the dependency that a chunk was dropped for, or none if it was dropped with its group.
 pub fn cause_of_drop(effects: Set<Effect>, tree: [Chunk], at: Size) -> Tag? {
+  claim if explain_drops(effects, tree) { is_cause(effects, tree, at, result) }
+
   dropped = effects.position(:dropped(at)) else panic("only a dropped chunk has a cause")
   tree[at].depends_on.first_where(tag => {
     effects.position(:tag_affected(tag)) is some(affected) and affected < dropped
