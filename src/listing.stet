@@ -1,6 +1,6 @@
 // What the commands print about chunks.
 import ./binary
-import ./chunk_paths { Names }
+import ./chunk_paths { ChunkPath, Names }
 import ./chunks { Chunk, Tag, is_nested, join_tags }
 import ./editor { Stale }
 
@@ -21,13 +21,16 @@ pub fn write_tree<E>(tree: [Chunk], known: Set<Tag>, add: fn([u8]) fails E) {
   }
 }
 
-// Writes a line for each dropped chunk, with its path in the original file, which still has it.
-pub fn write_stale<E>(original: [Chunk], stale: [Stale], add: fn([u8]) fails E) {
-  proved require is_nested(original)
-
-  names = Names(original)
-  for chunk in stale {
-    reason = if chunk.cause is some(tag) { "depends on {tag}" } else { "in a stale group" }
-    add("dropped {names.path(chunk.origin)} ({reason})\n")
+// Returns the line for a dropped chunk. `names` are those of the original file, which still has it.
+pub fn stale_line(names: Names, chunk: Stale) -> Text {
+  claim any path: ChunkPath {
+    path.position(names.tree) == chunk.origin
+      and result == match chunk.cause {
+        some(tag) => "dropped {path} (depends on {tag})\n"
+        none => "dropped {path} (in a stale group)\n"
+      }
   }
+
+  reason = if chunk.cause is some(tag) { "depends on {tag}" } else { "in a stale group" }
+  "dropped {names.path(chunk.origin)} ({reason})\n"
 }

@@ -3,9 +3,9 @@ import cli
 import io
 import system
 import ./binary
-import ./chunk_paths { BadPath, ChunkPath }
+import ./chunk_paths { BadPath, ChunkPath, Names }
 import ./chunks { Chunk, Tag, is_nested, join_tags }
-import ./editor
+import ./editor { Stale }
 import ./edits { Edit, Place, Relation }
 import ./listing
 import ./outline
@@ -116,6 +116,14 @@ fn print(write: fn(fn([u8]) fails io.Error) fails io.Error) {
   io.with_stdout(write) catch e { fail Failure.write_failed("the output is incomplete: {e}") }
 }
 
+fn print_stale(names: Names, stale: [Stale]) {
+  claim if succeeds {
+    io.printed() == stale.flat_map(chunk => listing.stale_line(names, chunk).bytes)
+  }
+
+  print(add => for chunk in stale { add(listing.stale_line(names, chunk)) })
+}
+
 fn save(out: Path, tree: [Chunk]) {
   proved require is_nested(tree)
   claim before io.save_new(_, bytes, _) { bytes == binary.encode(tree) }
@@ -142,6 +150,18 @@ fn edit_file(file: cli.File, request: Edit, options: EditOptions) {
       and editor.has_nothing_stale(original, saved, known)
   }
 
+  // An edit that succeeds has saved its file, and printed its list of dropped chunks and nothing
+  // else.
+  claim if succeeds {
+    save returned _
+      and last load returned original
+      and last editor.apply returned edited
+      and last print_stale(names, stale) returned _
+      and names.tree == original
+      and stale == edited.stale
+      and io.printed() == stale.flat_map(chunk => listing.stale_line(names, chunk).bytes)
+  }
+
   tree = load(file)
   outcome = editor.apply(tree, tag_set(options.known), request) catch e {
     fail match e {
@@ -151,7 +171,7 @@ fn edit_file(file: cli.File, request: Edit, options: EditOptions) {
   }
 
   save(options.out.path(), outcome.tree)
-  print(add => listing.write_stale(tree, outcome.stale, add))
+  print_stale(Names(tree), outcome.stale)
 }
 
 fn run(command: Command) {
