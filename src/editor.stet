@@ -122,6 +122,10 @@ fn settle(original: [Chunk], draft: Draft, known: Set<Tag>) -> Outcome {
 
   claim if succeeds { is_nested(result.tree) }
 
+  // It's refused only if a familiar chunk would be dropped.
+  spec stale = staleness.effects_of(draft.changed, draft.tree, known)
+  claim fails == any at, chunk in draft.tree { known.has(chunk.tag) and stale.has(:dropped(at)) }
+
   // No familiar chunk is lost, altered or reordered.
   claim if succeeds { familiar(result.tree, known) == familiar(draft.tree, known) }
 
@@ -180,6 +184,15 @@ pub fn apply(tree: [Chunk], known: Set<Tag>, request: Edit) -> Outcome {
 
   claim if succeeds {
     every listed in result.stale { is_droppable(listed, tree, known) }
+  }
+
+  // There are no other reasons to refuse an edit.
+  spec is_allowed = not is_locked(tree, known)
+    and request.is_possible(tree)
+    and every chunk in request.new_chunks() { known.has(chunk.tag) }
+  claim is_allowed == (succeeds or fails Refusal.would_lose(_))
+  claim if is_allowed {
+    succeeds == (settle(tree, request.draft(tree), known) succeeds)
   }
 
   if tree.find_where(chunk => chunk.is_required and not known.has(chunk.tag)) is some(at) {

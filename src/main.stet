@@ -175,6 +175,17 @@ fn edit_file(file: cli.File, request: Edit, options: EditOptions) {
 }
 
 fn run(command: Command) {
+  // All that's ever saved is what the editor allowed, an outline, or the very bytes that were read.
+  claim before io.save_new(_, bytes, _) {
+    (last editor.apply returned edited and bytes == binary.encode(edited.tree))
+      or (command is :build(_, _)
+        and last read_outline returned tree
+        and bytes == binary.encode(tree))
+      or (command is :save(_, _) and last io.read returned contents and bytes == contents)
+  }
+
+  claim io.save_new.calls.size <= 1
+
   match command {
     :build(source, options) => save(options.out.path(), read_outline(source))
     :tree(file, options) => {
