@@ -71,6 +71,7 @@ test "a bad outline builds nothing" with scenarios {
   with_tool(() => {
     expect run_command("build text -o new")
       == failure(2, "text: line 1: expected a tag of four letters, digits or underscores")
+    expect run_command("build gone -o new") == failure(2, "gone: no such file or folder")
     expect run_command("build tiny -o new") == failure(2, "tiny: the outline isn't UTF-8")
     expect read_file_bytes("new") is none
   })
@@ -129,6 +130,16 @@ test "a dropped chunk is listed by its path in the original file" with scenarios
   })
 }
 
+test "a dropped chunk's reason is a dependency that changed, and never just a cycle"
+    with scenarios {
+  with_tool(() => {
+    text = "MESH =\nAAAA depends LITE,BBBB,MESH =\nBBBB depends BBBB,AAAA ="
+    _ = run_command("build - -o cycle", input: text)
+    expect run_command("remove cycle MESH {to_new}").stdout
+      == "dropped AAAA (depends on MESH)\ndropped BBBB (depends on AAAA)\n"
+  })
+}
+
 test "a file with an unfamiliar required chunk is inspected, but not edited" with scenarios {
   command = each(
     "remove locked MESH",
@@ -182,6 +193,8 @@ test "a path that doesn't name one chunk edits nothing" with scenarios {
   with_tool(() => {
     expect run_command("remove project GONE/MESH {to_new}")
       == failure(2, "GONE: there's no such chunk")
+    expect run_command("remove project / {to_new}")
+      == failure(2, "/: this is the whole file, and not a chunk")
     expect run_command("remove project SCEN/MESH {to_new}")
       == failure(2, "SCEN/MESH: several chunks have this path, so add a number such as :1")
     expect read_file_bytes("new") is none

@@ -113,6 +113,11 @@ Path("old").write_bytes(file_of(mesh + group(b"CACH", header(b"PAGE") * COUNT, [
 pages = b"".join(b"dropped CACH/PAGE:%d (in a stale group)\n" % (n + 1) for n in range(COUNT))
 check("remove old MESH", blob, b"dropped CACH (depends on MESH)\n" + pages)
 
+# A deep group that goes stale. Each line has a whole path, so the list grows with the depth squared.
+Path("old").write_bytes(file_of(mesh + group(b"CACH", nested(b"", [b"PACK"] * 3_000), [b"MESH"])))
+packs = b"".join(b"dropped CACH" + b"/PACK" * (n + 1) + b" (in a stale group)\n" for n in range(3_000))
+check("remove old MESH", b"", b"dropped CACH (depends on MESH)\n" + packs)
+
 # Very deep groups that all have different tags, replaced by the outer ones side by side.
 outer = tags[:50_000]
 known = " ".join("-k " + b",".join(outer[n : n + 10_000]).decode() for n in range(0, len(outer), 10_000))
