@@ -197,7 +197,6 @@ fn read_dependencies(edit input: Cursor) -> List<Tag> {
   count = Int(input.be32())
   var tags = List<Tag>()
   for at in 0..count {
-    invariant tags.size == at
     invariant old input.rest == big_endian_bytes(count, 4) + tags_bytes(tags) + input.rest
     invariant every written: List<Tag> {
       if starts_with_dependencies(old input.rest, written) {

@@ -118,11 +118,6 @@ fn candidates_for(steps: [Step], tree: [Chunk]) -> List<List<Size>> {
 
   var candidates = List.filled(steps.size, List<Size>())
   for at, chunk in tree {
-    invariant candidates.size == steps.size
-    invariant every depth in 0..steps.size {
-      candidates[depth] == at_depth(tree, depth, steps[depth].tag, at)
-    }
-
     if chunk.depth < steps.size and steps[chunk.depth].tag == chunk.tag {
       candidates[chunk.depth].push(at)
     }
@@ -140,17 +135,11 @@ pub fn ChunkPath.find(self, tree: [Chunk]) -> Size {
   var found: Size? = none
   for depth, step in @steps {
     invariant found == follow(@steps[..depth], tree)
-    invariant if found is some(group) {
-      group < tree.size and tree[group].depth == depth - 1
-    } else {
-      depth == 0
-    }
 
     siblings = candidates[depth].filter(at => parents[at] == found)
     proof candidates_hold_the_children(tree, parents, found, depth, step.tag, tree.size)
     prove siblings == children_tagged(tree, found, step.tag, tree.size)
-    prove every at in siblings { tree[at].depth == depth } by { is_one_level_down(tree, found, at) }
-    prove @steps[..depth + 1][..depth] == @steps[..depth]
+    prove every at in siblings { tree[at].depth == depth }
     found = choose(siblings, step.number) catch mismatch {
       proof no_way_on(@steps, depth + 1, tree)
       fail BadPath { path: ChunkPath { steps: @steps[..depth + 1] }, mismatch }

@@ -35,9 +35,6 @@ fn Draft.carry(edit self, original: [Chunk], start: Size, end: Size, shift: Int 
     and carries(self, old @tree.size, original, start, end, shift)
 
   for at in start..end {
-    invariant has_grown(old self, self, at - start)
-      and carries(self, old @tree.size, original, start, at, shift)
-
     @tree.push(Chunk { ..original[at], depth: original[at].depth + shift })
     @origins.push(at)
   }
@@ -48,9 +45,7 @@ fn Draft.add(edit self, chunks: [Chunk], depth: Size) {
   proved require @origins.size == @tree.size
   claim has_grown(old self, self, chunks.size) and adds(self, old @tree.size, chunks, depth)
 
-  for at, chunk in chunks {
-    invariant has_grown(old self, self, at) and adds(self, old @tree.size, chunks[..at], depth)
-
+  for chunk in chunks {
     @tree.push(Chunk { ..chunk, depth: chunk.depth + depth })
     @origins.push(none)
   }
@@ -92,9 +87,6 @@ fn groups_around(tree: [Chunk], slot: Slot) -> List<Size> {
   for at in reverse 0..slot.at {
     invariant depth <= slot.depth and every later in at..slot.at { tree[later].depth >= depth }
     invariant depth == slot.depth or any later in at..slot.at { tree[later].depth == depth }
-    invariant every group: Size {
-      groups.has(group) == (group >= at and is_around(tree, group, slot.at, slot.depth))
-    }
 
     if tree[at].depth < depth {
       groups.push(at)
@@ -256,7 +248,10 @@ fn draft_move(tree: [Chunk], start: Size, to: Slot) -> Draft {
 
   end = end_of(tree, start)
   from = slot_of(tree, start)
+
+  // A place that's strictly between `start` and `end` would be inside the moved chunk.
   prove to.at <= start or to.at >= end
+
   shift = to.depth - from.depth
   var draft = Draft {
     changed: tags_of(tree[start..end]) + tags_around(tree, from) + tags_around(tree, to),
@@ -285,7 +280,7 @@ pub fn Edit.draft(self, tree: [Chunk]) -> Draft {
     edits_stay_nested(self, tree, result)
   }
 
-  claim if succeeds { traces_back(result, tree) } by { edits_trace_back(self, tree, result) }
+  claim if succeeds { traces_back(result, tree) }
 
   // The tags that are listed as changed are just those that the rules say.
   claim if succeeds {

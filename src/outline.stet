@@ -112,7 +112,6 @@ pub fn parse(text: Str) -> List<Chunk> {
 
   var tree = List<Chunk>(), indents = List<Int>()
   for index, line in text.lines() {
-    invariant is_nested(tree)
     invariant indents.size == if tree.last() is some(last) { last.depth + 1 } else { 0 }
 
     if line.is_blank() or line.trim_start().starts_with("#") { continue }

@@ -238,7 +238,6 @@ pub proof fn drops_have_causes(
   } by {
     dropped = effects.position(:dropped(at)) else 0
     prove effects.keys()[dropped] == :dropped(at)
-    prove every earlier in 0..dropped { effects.position(effects.keys()[earlier]) == earlier }
   }
 }
 

@@ -18,18 +18,8 @@ proof fn tagged_splits(front: [Chunk], back: [Chunk], depth: Int, tag: Tag) {
   claim tagged(front + back, tag) == tagged(front, tag) + tagged(back, tag)
 
   if front.size > 0 {
-    prove every group in 0..front.size - 1 {
-      if is_around(front[1..], group, front.size - 1, depth) {
-        is_around(front, group + 1, front.size, depth)
-      }
-    }
-
     tagged_splits(front[1..], back, depth, tag)
-    prove (front + back)[1..] == front[1..] + back
-    if front[0].tag == tag {
-      prove not is_around(front, 0, front.size, depth)
-      prove subtree_end(front + back, 0) == subtree_end(front, 0)
-    }
+    if front[0].tag == tag { prove subtree_end(front + back, 0) == subtree_end(front, 0) }
   }
 }
 
@@ -48,16 +38,8 @@ proof fn a_group_around_differs(
     was != now
   claim differs(front + was + back, front + now + back, front[group].tag)
 
-  (before, after) = (front + was + back, front + now + back)
   if group > 0 {
     a_group_around_differs(front[1..], was, now, back, depth, group - 1)
-    prove before[1..] == front[1..] + was + back and after[1..] == front[1..] + now + back
-  } else {
-    held = chunks.held_count(back, front[0].depth)
-    prove subtree_end(before, 0) == front.size + was.size + held
-    prove subtree_end(after, 0) == front.size + now.size + held
-    prove tagged(before, front[0].tag)[0] == front + was + back[..held]
-    prove tagged(after, front[0].tag)[0] == front + now + back[..held]
   }
 }
 
@@ -86,7 +68,6 @@ proof fn what_a_swap_changes(
     tagged_splits(front, now + back, depth, tag)
     tagged_splits(was, back, depth, tag)
     tagged_splits(now, back, depth, tag)
-    prove front + was + back == front + (was + back) and front + now + back == front + (now + back)
   }
 }
 
@@ -94,10 +75,6 @@ proof fn what_a_swap_changes(
 proof fn around_looks_back(front: [Chunk], tree: [Chunk], depth: Int, tag: Tag) {
   require front.size <= tree.size, front == tree[..front.size]
   claim is_tag_around(front, tag, front.size, depth) == is_tag_around(tree, tag, front.size, depth)
-
-  prove every group in 0..front.size {
-    is_around(front, group, front.size, depth) == is_around(tree, group, front.size, depth)
-  }
 }
 
 proof fn what_a_splice_changes(
@@ -118,11 +95,8 @@ proof fn what_a_splice_changes(
     == (differs(was, now, tag) or (was != now and is_tag_around(tree, tag, start, depth)))
   claim (tagged(now, tag).size > 0) == any chunk in added { chunk.tag == tag }
 
-  prove tree == tree[..start] + was + tree[end..]
   prove draft.tree == tree[..start] + now + tree[end..]
-  prove every at in 0..added.size { is_shifted(now[at], added[at], depth) }
   what_a_swap_changes(tree[..start], was, now, tree[end..], depth, tag)
-  around_looks_back(tree[..start], tree, depth, tag)
 }
 
 // The positions, from `start` on, of the chunks that have this tag.
@@ -145,11 +119,7 @@ proof fn positions_lead_to_tagged(chunks: [Chunk], tag: Tag, start: Int) {
     tagged(chunks[start..], tag)[n] == chunks[at..subtree_end(chunks, at)]
   }
 
-  if start < chunks.size {
-    positions_lead_to_tagged(chunks, tag, start + 1)
-    prove chunks[start..][1..] == chunks[start + 1..]
-    prove subtree_end(chunks[start..], 0) == subtree_end(chunks, start) - start
-  }
+  if start < chunks.size { positions_lead_to_tagged(chunks, tag, start + 1) }
 }
 
 proof fn a_move_leaves_other_tags(
@@ -167,8 +137,6 @@ proof fn a_move_leaves_other_tags(
   end = subtree_end(tree, start)
   landing = if to <= start { to } else { to - (end - start) }
   (taken, put) = (tree[start..end], draft.tree[landing..landing + end - start])
-  prove every at in 0..put.size { is_shifted(put[at], taken[at], depth - tree[start].depth) }
-  prove is_run(taken, tree[start].depth) and is_run(put, depth)
   prove tagged(taken, tag).size == 0 and tagged(put, tag).size == 0
   around_looks_back(tree[..start], tree, tree[start].depth, tag)
   around_looks_back(tree[..to], tree, depth, tag)

@@ -22,13 +22,6 @@ spec fn are_parents(parents: [Size?], tree: [Chunk]) -> Bool {
   }
 }
 
-proof fn is_one_level_down(tree: [Chunk], group: Size?, at: Int) {
-  require is_nested(tree), is_child(tree, group, at)
-  claim tree[at].depth == if group is some(parent) { tree[parent].depth + 1 } else { 0 }
-
-  if group is some(parent) { prove tree[at].depth <= tree[parent + 1].depth }
-}
-
 proof fn parents_match_children(tree: [Chunk], parents: [Size?], group: Size?, at: Size) {
   require is_nested(tree), are_parents(parents, tree), 0 <= at < tree.size
   claim (parents[at] == group) == is_child(tree, group, at)
@@ -62,7 +55,6 @@ proof fn candidates_hold_the_children(
   if end > 0 {
     candidates_hold_the_children(tree, parents, group, depth, tag, end - 1)
     parents_match_children(tree, parents, group, end - 1)
-    if is_child(tree, group, end - 1) { is_one_level_down(tree, group, end - 1) }
   }
 }
 

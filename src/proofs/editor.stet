@@ -35,20 +35,6 @@ spec fn drops_whole_groups(tree: [Chunk], effects: Set<Effect>) -> Bool {
   }
 }
 
-proof fn whole_groups_are_dropped(draft: Draft, effects: Set<Effect>, known: Set<Tag>) {
-  require staleness.are_complete(effects, draft.changed, draft.tree, known)
-  claim drops_whole_groups(draft.tree, effects)
-
-  prove every group: Size {
-    every at: Size {
-      if is_parent(draft.tree, group, at) and effects.has(:dropped(group)) {
-        staleness.leads_to(draft.tree, known, :dropped(group), :dropped(at))
-          and effects.has(:dropped(at))
-      }
-    }
-  }
-}
-
 // Whether every chunk in `start..end` is dropped.
 spec fn are_dropped(effects: Set<Effect>, start: Int, end: Int) -> Bool {
   every at: Size {
@@ -85,7 +71,6 @@ proof fn survivors_stay_nested(draft: Draft, effects: Set<Effect>, known: Set<Ta
 
   if count > 0 {
     survivors_stay_nested(draft, effects, known, count - 1)
-    whole_groups_are_dropped(draft, effects, known)
     if not effects.has(:dropped(count - 1)) {
       next_survivor_is_no_deeper(draft.tree, effects, kept_end(effects, count - 1), count - 1)
     }

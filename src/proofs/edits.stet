@@ -68,8 +68,3 @@ proof fn edits_stay_nested(request: Edit, tree: [Chunk], draft: Draft) {
     }
   }
 }
-
-proof fn edits_trace_back(request: Edit, tree: [Chunk], draft: Draft) {
-  require request.results_in(tree, draft)
-  claim traces_back(draft, tree)
-}

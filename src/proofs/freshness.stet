@@ -32,16 +32,8 @@ proof fn groups_around_are_affected(
   decreases at
   claim effects.has(:tag_affected(draft.tree[group].tag))
 
-  if at == group {
-    prove staleness.leads_to(
-      draft.tree,
-      known,
-      :chunk_affected(at),
-      :tag_affected(draft.tree[at].tag),
-    )
-  } else {
+  if at > group {
     parent = Size(parent_from(draft.tree, group, at))
-    prove staleness.leads_to(draft.tree, known, :chunk_affected(at), :chunk_affected(parent))
     groups_around_are_affected(draft, effects, known, group, parent)
   }
 }
@@ -90,14 +82,11 @@ proof fn a_subtree_survives(draft: Draft, effects: Set<Effect>, known: Set<Tag>,
   prove every at: Size {
     if group <= at < end { not effects.has(:dropped(at)) }
   } by {
-    prove staleness.leads_to(draft.tree, known, :dropped(at), :chunk_affected(at))
     if effects.has(:dropped(at)) { groups_around_are_affected(draft, effects, known, group, at) }
   }
 
   a_run_survives(draft, effects, group, end)
-  whole_groups_are_dropped(draft, effects, known)
   survivors_start_no_deeper(draft, effects, end, end)
-  prove subtree_end(kept, 0) == end - group
 }
 
 proof fn later_tags_survive(
@@ -114,15 +103,7 @@ proof fn later_tags_survive(
 
   if start < draft.tree.size {
     later_tags_survive(draft, effects, known, tag, start + 1)
-    prove draft.tree[start..][1..] == draft.tree[start + 1..]
-    if not effects.has(:dropped(start)) {
-      prove survivors_from(draft, effects, start)[1..] == survivors_from(draft, effects, start + 1)
-    }
-
-    if draft.tree[start].tag == tag {
-      a_subtree_survives(draft, effects, known, start)
-      prove subtree_end(draft.tree[start..], 0) == subtree_end(draft.tree, start) - start
-    }
+    if draft.tree[start].tag == tag { a_subtree_survives(draft, effects, known, start) }
   }
 }
 

@@ -49,8 +49,6 @@ proof fn inner_groups_hold_less(rest: [Chunk], outer: Int, inner: Int) {
 proof fn closing_a_group(tree: [Chunk], chunks: [Chunk], ends: [Size], unread: [u8]) {
   require is_partway(tree, chunks, ends, unread), ends.size > 0, ends[ends.size - 1] == unread.size
   claim is_partway(tree, chunks, ends[..ends.size - 1], unread)
-
-  prove held_size(tree[chunks.size..], ends.size - 1) == 0
 }
 
 proof fn next_chunk_is_there(tree: [Chunk], chunks: [Chunk], ends: [Size], unread: [u8]) {
@@ -65,14 +63,7 @@ proof fn next_chunk_is_there(tree: [Chunk], chunks: [Chunk], ends: [Size], unrea
     ends.last() else 0,
   )
 
-  at = chunks.size
-  prove at < tree.size
-  prove tree[at..][1..] == tree[at + 1..]
-  prove ends.size == 0 or held_size(tree[at..], ends.size - 1) == unread.size - ends[ends.size - 1]
-  prove tree[at].depth == ends.size
-  prove unread == chunk_bytes(tree[at], length_at(tree, at)) + tree_bytes(tree[at + 1..])
-  prove tree[at].body is :group or held_size(tree[at + 1..], tree[at].depth) == 0
-  inner_groups_hold_less(tree[at + 1..], ends.size - 1, ends.size)
+  inner_groups_hold_less(tree[chunks.size + 1..], ends.size - 1, ends.size)
 }
 
 proof fn passing_a_chunk(
@@ -99,10 +90,4 @@ proof fn passing_a_chunk(
   }
 
   claim is_partway(tree, chunks + [chunk], ends, rest)
-
-  at = chunks.size
-  prove tree[at..] == [chunk] + tree[at + 1..]
-  one_more_in_front(chunk, tree[at + 1..])
-  prove rest == tree_bytes(tree[at + 1..])
-  prove fills(tree[at + 1..], ends, rest.size)
 }
