@@ -186,6 +186,10 @@ fn run(command: Command) {
 
   claim io.save_new.calls.size <= 1
 
+  // `save` is never an edit, and if it succeeds, it has written its file.
+  claim if command is :save(_, _) { editor.apply never called }
+  claim if command is :save(_, _) and succeeds { io.save_new returned _ }
+
   match command {
     :build(source, options) => save(options.out.path(), read_outline(source))
     :tree(file, options) => {
