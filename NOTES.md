@@ -19,6 +19,8 @@
 5. Apart from what I asked to remove or replace, I lose no familiar chunk, and I'm told of every
    unfamiliar one that I lose.
 6. No file that I already have is ever changed, and a new one is either whole or not there.
+7. A file that's written reads back as the same tree.
+8. The list of dropped chunks names only those that I lose, and each reason in it is true.
 
 ## Other rules
 - An edit only adds familiar chunks, since nothing could tell whether a new unfamiliar one fits the
