@@ -1,14 +1,11 @@
 // What the commands print about chunks.
 import ./binary
 import ./chunk_paths { ChunkPath, Names }
-import ./chunks { Chunk, Tag, is_nested, join_tags }
+import ./chunks { Chunk, Tag, join_tags }
 import ./editor { Stale }
 
 // Writes a line for each chunk. The unfamiliar ones are marked only if some tags are known.
-pub fn write_tree<E>(tree: [Chunk], known: Set<Tag>, add: fn([u8]) fails E) {
-  proved require is_nested(tree)
-
-  names = Names(tree)
+pub fn write_tree<E>(tree: [Chunk], names: Names, known: Set<Tag>, add: fn([u8]) fails E) {
   lengths = binary.lengths(tree)
   for at, chunk in tree {
     var facts = List<Text>()

@@ -194,7 +194,8 @@ fn run(command: Command) {
     :build(source, options) => save(options.out.path(), read_outline(source))
     :tree(file, options) => {
       tree = load(file)
-      print(add => listing.write_tree(tree, tag_set(options.known), add))
+      names = Names(tree)
+      print(add => listing.write_tree(tree, names, tag_set(options.known), add))
     }
     :outline(file) => {
       tree = load(file)
