@@ -262,6 +262,22 @@ test "a moved chunk has changed" with scenarios {
   })
 }
 
+test "a move that would drop the chunk that it moves is refused" with scenarios {
+  (text, path, place) = each(
+    // SCEN would come out the same, and yet HASH would be dropped for it.
+    ("SCEN:\n MESH =\nTHMB depends SCEN =\nHASH depends SCEN =", "THMB", "into SCEN"),
+    ("SCEN:\n THMB depends SCEN =\nPACK:\nHASH depends PACK =", "SCEN/THMB", "into PACK"),
+    // NOTE depends on nothing.
+    ("PACK depends NOTE:\nNOTE =", "NOTE", "into PACK"),
+  )
+  with_tool(() => {
+    _ = run_command("build - -o old", input: text)
+    expect run_command("move old {path} {place} {to_new}")
+      == failure(1, "{path} would be dropped as stale by this move, so it can't be moved there")
+    expect read_file_bytes("new") is none
+  })
+}
+
 test "a group can't be moved into itself" with scenarios {
   place = each("into SCEN", "before SCEN/MESH:1", "after SCEN/LITE")
   with_tool(() => {
