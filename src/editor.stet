@@ -83,6 +83,11 @@ spec fn is_droppable(listed: Stale, original: [Chunk], known: Set<Tag>) -> Bool 
     and if listed.cause is some(tag) { chunk.depends_on.has(tag) }
 }
 
+spec fn drops_moved_chunk(outcome: Outcome, original: [Chunk], request: Edit) -> Bool {
+  request is :move(path, _)
+    and any listed in outcome.stale { path.position(original) == listed.origin }
+}
+
 fn drop_stale(draft: Draft, effects: Set<Effect>) -> Outcome {
   proved require staleness.explain_drops(effects, draft.tree)
   claim is_outcome(result, draft, effects)
@@ -185,6 +190,9 @@ pub fn apply(tree: [Chunk], known: Set<Tag>, request: Edit) -> Outcome {
   claim if succeeds {
     every listed in result.stale { is_droppable(listed, tree, known) }
   }
+
+  // A chunk that's moved arrives, so the groups that it enters really do change.
+  claim if succeeds { not drops_moved_chunk(result, tree, request) }
 
   // There are no other reasons to refuse an edit.
   spec is_allowed = not is_locked(tree, known)

@@ -43,6 +43,7 @@ fn check_edit(tree: [Chunk], request: Edit, expected: model.Edited?) {
   expect outcome.tree == model.flatten(kept)
   expect outcome.stale.map(stale => Int(stale.origin)) == lost.filter_map(node => node.origin)
   check_nothing_stale_is_kept(tree, outcome.tree)
+  check_nothing_fresh_is_lost(tree, request, outcome)
 }
 
 // This doesn't go by the rules for what an edit changes. It just compares the two files.
@@ -52,6 +53,43 @@ fn check_nothing_stale_is_kept(was: [Chunk], now: [Chunk]) {
     if known_tags().has(chunk.tag) { continue }
     for name in chunk.depends_on {
       expect model.chunks_tagged(was_nested, name) == model.chunks_tagged(now_nested, name)
+    }
+  }
+}
+
+// Returns the tags that someone who has both files would call changed: those whose chunks differ or
+// were moved, and those of the chunks that still hold something that depends on a changed one.
+fn visibly_changed(was: [model.Node], now: [model.Node], moved: [model.Node]) -> Set<Tag> {
+  var changed = Set.of(model.all_nodes(moved).map(node => node.chunk.tag))
+  for name in Name.all.map(name => tag(name.text)) {
+    if model.chunks_tagged(was, name) != model.chunks_tagged(now, name) { changed.add(name) }
+  }
+
+  loop {
+    spoiled = model.all_nodes(now).first_where(node => {
+      not changed.has(node.chunk.tag)
+        and model.flatten([node]).any(inner => inner.depends_on.any(name => changed.has(name)))
+    }) else return changed
+
+    changed.add(spoiled.chunk.tag)
+  }
+}
+
+// The user can check each reason in the list against the old file and the new one.
+fn check_nothing_fresh_is_lost(tree: [Chunk], request: Edit, outcome: Outcome) {
+  was = model.nest(tree)
+  moved: List<model.Node> = if request is :move(path, _) {
+    [model.node_at(was, path.find(tree))]
+  } else {
+    []
+  }
+
+  changed = visibly_changed(was, model.nest(outcome.tree), moved)
+  in_lost_groups = outcome.stale.flat_map(lost => model.node_at(was, lost.origin).children)
+  for lost in outcome.stale {
+    match lost.cause {
+      some(name) => expect changed.has(name)
+      none => expect in_lost_groups.any(node => node.origin == lost.origin)
     }
   }
 }
