@@ -10,6 +10,7 @@ pub type Refusal =
   | locked(ChunkPath)         // this chunk is required and unfamiliar
   | unfamiliar_addition(Tag)  // the edit would write a chunk with this tag
   | would_lose(ChunkPath)     // this familiar chunk is in a group that has to be dropped
+  | stale_move(ChunkPath)     // this unfamiliar chunk would be dropped by its own move
 
 pub Refusal is Shown {
   fn text(self) -> Text {
@@ -19,6 +20,8 @@ pub Refusal is Shown {
         "an edit only adds familiar chunks, and --known doesn't list {tag}"
       :would_lose(path) =>
         "{path} would be lost with a stale unfamiliar group, so move it out or remove it first"
+      :stale_move(path) =>
+        "{path} would be dropped as stale by this move, so it can't be moved there"
     }
   }
 }
@@ -198,9 +201,11 @@ pub fn apply(tree: [Chunk], known: Set<Tag>, request: Edit) -> Outcome {
   spec is_allowed = not is_locked(tree, known)
     and request.is_possible(tree)
     and every chunk in request.new_chunks() { known.has(chunk.tag) }
-  claim is_allowed == (succeeds or fails Refusal.would_lose(_))
+  claim is_allowed == (succeeds or fails Refusal.would_lose(_) or fails Refusal.stale_move(_))
   claim if is_allowed {
-    succeeds == (settle(tree, request.draft(tree), known) succeeds)
+    succeeds
+      == (settle(tree, request.draft(tree), known) returns settled
+        and not drops_moved_chunk(settled, tree, request))
   }
 
   if tree.find_where(chunk => chunk.is_required and not known.has(chunk.tag)) is some(at) {
@@ -212,5 +217,13 @@ pub fn apply(tree: [Chunk], known: Set<Tag>, request: Edit) -> Outcome {
     fail Refusal.unfamiliar_addition(chunk.tag)
   }
 
-  settle(tree, request.draft(tree), known)
+  outcome = settle(tree, request.draft(tree), known)
+
+  // Such a move would only be a removal, and would drop chunks for a group that it never entered.
+  if request is :move(path, _) {
+    moved = path.find(tree)
+    if outcome.stale.any(listed => listed.origin == moved) { fail Refusal.stale_move(path) }
+  }
+
+  outcome
 }

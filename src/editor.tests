@@ -39,6 +39,11 @@ fn check_edit(tree: [Chunk], request: Edit, expected: model.Edited?) {
     return
   }
 
+  if request is :move(path, _) and lost.any(node => node.origin == path.find(tree)) {
+    expect apply(tree, known_tags(), request) fails Refusal.stale_move(path)
+    return
+  }
+
   outcome = apply(tree, known_tags(), request)
   expect outcome.tree == model.flatten(kept)
   expect outcome.stale.map(stale => Int(stale.origin)) == lost.filter_map(node => node.origin)

@@ -278,6 +278,18 @@ test "a move that would drop the chunk that it moves is refused" with scenarios 
   })
 }
 
+test "an unfamiliar chunk is moved if it stays fresh, and what depends on it is dropped"
+    with scenarios {
+  with_tool(() => {
+    expect run_command("move project THMB into SCEN {to_new}")
+      == CommandResult { stdout: "dropped INDX (depends on THMB)\n" }
+    expect run_command("outline new").stdout
+      == project
+        .replace("THMB depends", "  THMB depends")
+        .replace("INDX depends THMB = \"index\"\n", "")
+  })
+}
+
 test "a group can't be moved into itself" with scenarios {
   place = each("into SCEN", "before SCEN/MESH:1", "after SCEN/LITE")
   with_tool(() => {
