@@ -39,6 +39,16 @@ test "each mistake is reported, with its line" {
   expect parse(text) fails BadLine { line, mistake }
 }
 
+test "a stray carriage return or form feed doesn't hide a chunk, or take it out of its group" {
+  (text, line) = each(
+    ("# a scene\rSCEN:\r  MESH = 00\r", 1),
+    ("HEAD = 00 # version\rMESH = 01\r", 1),
+    ("SCEN:\n\r  MESH = 00\n\r", 2),
+    ("SCEN:\n\u{c}  MESH = 00\n", 2),
+  )
+  expect parse(text) fails BadLine { line, .. }
+}
+
 test "a tree's outline reads back" (seeds: List<Seed>) {
   tree = grow(seeds)
   expect parse(tree.map(line_for).join("")) == tree
