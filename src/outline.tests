@@ -60,3 +60,30 @@ test "with any character added, an outline is refused or gives a tree" (place: u
   tree = parse(text) catch _ { return }
   expect is_tree(tree)
 }
+
+test "however its lines end, an outline is refused or gives its tree" (seeds: List<Seed>) {
+  tree = grow(seeds)
+  for ending in ["\n", "\r\n", "\r", "\n\r", "\r\r\n"] {
+    for comment in ["", " # a note"] {
+      text = tree.map(chunk => "{line_for(chunk).trim_end()}{comment}{ending}").join("")
+      parsed = parse(text) catch _ {
+        expect ending != "\n" and ending != "\r\n"
+        continue
+      }
+
+      expect parsed == tree
+    }
+  }
+}
+
+test "with any character in an indent, an outline is refused or keeps its nesting" {
+  tree = parse("AAAA:\n BBBB:\n  CCCC =")
+  for code in 0..=0xffff {
+    added = Char.of(u32(code)) else continue
+    if added is '\n' | '#' { continue }  // These end the line, or make it a comment.
+    for indent in ["{added}  ", " {added} ", "  {added}"] {
+      parsed = parse("AAAA:\n BBBB:\n{indent}CCCC =") catch _ { continue }
+      expect parsed == tree
+    }
+  }
+}
