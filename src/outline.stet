@@ -9,7 +9,8 @@ import ./chunks { Body, Chunk, Tag, is_nested, join_tags, tag_characters }
 
 pub table Mistake       | message: Str {
   bad_indent            | "a line has to line up with an earlier one, or be indented right below a group"
-  tab_indent            | "indent with spaces, and not with tabs"
+  tab_indent            | "indent with spaces, and not with tabs or form feeds"
+  stray_return          | "a carriage return is inside the line, and lines have to end with LF or CR LF"
   bad_tag               | "expected a tag of four letters, digits or underscores"
   too_many_dependencies | "a chunk has more dependencies than a file can hold"
   no_body               | "expected TAG [required] [depends TAG,...] and then : or ="
@@ -97,7 +98,7 @@ fn parse_chunk(line: Str, depth: Size) -> Chunk {
 // Returns a line's depth. `indents` has the indent of each depth down to the latest line's.
 fn depth_of(line: Str, edit indents: List<Int>, follows_group: Bool) -> Size {
   indent = line.skip(0, " ")
-  if line.get(indent) == '\t' { fail Mistake.tab_indent }
+  if line.get(indent) is some(byte) and byte.is_space() { fail Mistake.tab_indent }
   if indents.is_empty() or (follows_group and indent > indents[indents.size - 1]) {
     indents.push(indent)
   }
@@ -114,6 +115,8 @@ pub fn parse(text: Str) -> List<Chunk> {
   for index, line in text.lines() {
     invariant indents.size == if tree.last() is some(last) { last.depth + 1 } else { 0 }
 
+    // It may have been meant to end the line, and then a comment would hide the chunks after it.
+    if line.trim_end().has('\r') { fail BadLine { line: index + 1, mistake: :stray_return } }
     if line.is_blank() or line.trim_start().starts_with("#") { continue }
 
     follows_group = tree.last() is some(previous) and previous.body is :group

@@ -25,6 +25,7 @@ test "each mistake is reported, with its line" {
     ("AAAA:\n    BBBB:\n\n  CCCC =", 4, Mistake.bad_indent),
     ("  AAAA:\nBBBB:", 2, Mistake.bad_indent),
     ("AAAA:\n\tBBBB:", 2, Mistake.tab_indent),
+    ("AAAA:\rBBBB:", 1, Mistake.stray_return),
     ("AAA:", 1, Mistake.bad_tag),
     ("AAAA depends BBBB,:", 1, Mistake.bad_tag),
     ("AAAA", 1, Mistake.no_body),
