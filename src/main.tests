@@ -309,3 +309,59 @@ test "an edit that changes nothing drops nothing" with scenarios {
     expect read_file_bytes("new") == read_file_bytes("project")
   })
 }
+
+const studio = """
+  SCEN:
+    LEFT:
+      MESH = "cube"
+    RITE:
+    NOTE = "review"
+    XTRA:
+      BLOB = 00
+  THMB depends MESH = "picture"
+  NORM required depends MESH = "normals"
+  INDX depends NORM = "index"
+
+  """
+
+// Runs an edit on a file named old that's built from `text`, and saves the result as new.
+fn edit_outline(text: Str, command: Str, input: Str = "") -> CommandResult {
+  expect run_command("build - -o old", input: text) == CommandResult {}
+  run_command("{command} -k SCEN,LEFT,RITE,MESH,NORM -o new", input: input)
+}
+
+fn prints(lines: [Str]) -> CommandResult {
+  CommandResult { stdout: lines.map(line => "{line}\n").join("") }
+}
+
+test "the unfamiliar chunks in a replaced group are listed, at any depth" with scenarios {
+  with_tool(() => {
+    expect edit_outline(studio, "replace old SCEN -", "SCEN:\n LEFT:\n  MESH = \"cube\"\n RITE:")
+      == prints([
+        "dropped SCEN/NOTE (in a replaced group)",
+        "dropped SCEN/XTRA (in a replaced group)",
+        "dropped SCEN/XTRA/BLOB (in a replaced group)",
+      ])
+    expect run_command("outline new").stdout
+      == studio.replace("  NOTE = \"review\"\n  XTRA:\n    BLOB = 00\n", "")
+  })
+}
+
+test "a removed group's contents are listed, but not the group that was named" with scenarios {
+  with_tool(() => {
+    expect edit_outline(studio, "remove old SCEN/XTRA")
+      == prints(["dropped SCEN/XTRA/BLOB (in a removed group)"])
+  })
+}
+
+test "a removed group's contents are listed where it stood, whatever they depend on"
+    with scenarios {
+  text = "THMB depends MESH =\nSCEN:\n MESH =\n LEFT:\n  CACH depends MESH =\nTHMB depends CACH ="
+  with_tool(() => {
+    expect edit_outline(text, "remove old SCEN") == prints([
+      "dropped THMB:1 (depends on MESH)",
+      "dropped SCEN/LEFT/CACH (in a removed group)",
+      "dropped THMB:2 (depends on CACH)",
+    ])
+  })
+}
