@@ -86,6 +86,20 @@ spec fn is_droppable(listed: Stale, original: [Chunk], known: Set<Tag>) -> Bool 
     and if listed.cause is some(tag) { chunk.depends_on.has(tag) }
 }
 
+// Whether the chunk that was at `origin` is in the new file.
+spec fn is_kept(draft: Draft, effects: Set<Effect>, origin: Int) -> Bool {
+  any at, source in draft.origins { source == origin and not effects.has(:dropped(at)) }
+}
+
+// Whether the chunk at `origin` is the one that the user asked to remove or replace.
+spec fn is_named(request: Edit, original: [Chunk], origin: Int) -> Bool {
+  request is :remove(path) | :replace(path, _) and path.position(original) == origin
+}
+
+spec fn is_listed_as_dropped(stale: [Stale], origin: Int) -> Bool {
+  any listed in stale { listed.origin == origin }
+}
+
 spec fn drops_moved_chunk(outcome: Outcome, original: [Chunk], request: Edit) -> Bool {
   request is :move(path, _)
     and any listed in outcome.stale { path.position(original) == listed.origin }
@@ -192,6 +206,16 @@ pub fn apply(tree: [Chunk], known: Set<Tag>, request: Edit) -> Outcome {
 
   claim if succeeds {
     every listed in result.stale { is_droppable(listed, tree, known) }
+  }
+
+  // However an unfamiliar chunk is lost, it's listed, unless it was named. No other is.
+  claim if succeeds {
+    draft = request.draft(tree)
+    effects = staleness.effects_of(draft.changed, draft.tree, known)
+    every at, chunk in tree {
+      is_listed_as_dropped(result.stale, at)
+        == not (known.has(chunk.tag) or is_kept(draft, effects, at) or is_named(request, tree, at))
+    }
   }
 
   // A chunk that's moved arrives, so the groups that it enters really do change.

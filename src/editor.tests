@@ -47,8 +47,19 @@ fn check_edit(tree: [Chunk], request: Edit, expected: model.Edited?) {
   outcome = apply(tree, known_tags(), request)
   expect outcome.tree == model.flatten(kept)
   expect outcome.stale.map(stale => Int(stale.origin)) == lost.filter_map(node => node.origin)
+  check_every_loss_is_listed(tree, request, kept, outcome)
   check_nothing_stale_is_kept(tree, outcome.tree)
   check_nothing_fresh_is_lost(tree, request, outcome)
+}
+
+// Goes through the original file, so it doesn't matter how a chunk came to be lost.
+fn check_every_loss_is_listed(tree: [Chunk], request: Edit, kept: [model.Node], outcome: Outcome) {
+  for at, chunk in tree {
+    is_lost = not model.all_nodes(kept).any(node => node.origin == at)
+    is_named = request is :remove(path) | :replace(path, _) and path.find(tree) == at
+    expect outcome.stale.count(listed => listed.origin == at)
+      == Int(is_lost and not is_named and not known_tags().has(chunk.tag))
+  }
 }
 
 // This doesn't go by the rules for what an edit changes. It just compares the two files.
