@@ -2,7 +2,9 @@
 part proofs/editor, proofs/freshness
 
 import ./chunk_paths { ChunkPath, Names }
-import ./chunks { Chunk, Tag, depth_limit, is_nested, is_parent, parent_from, subtree_end, tagged }
+import ./chunks {
+  Chunk, Tag, depth_limit, end_of, is_nested, is_parent, parent_from, subtree_end, tagged,
+}
 import ./edits { Draft, Edit }
 import ./staleness { Effect }
 
@@ -26,13 +28,17 @@ pub Refusal is Shown {
   }
 }
 
-// A dropped chunk.
-pub data Stale {
-  origin: Size,  // its position before the edit
-  cause: Tag?,   // the dependency that it was dropped for, or none if it went with its group
-}
+// What became of a chunk that the user has to be told about.
+pub type Fate =
+  | dropped_for(Tag)  // it depends on this tag
+  | in_stale_group
+  | in_removed_group
+  | in_replaced_group
 
-pub data Outcome { tree: List<Chunk> = [], stale: List<Stale> = [] }
+// `origin` is the chunk's position before the edit.
+pub data Notice { origin: Size, fate: Fate }
+
+pub data Outcome { tree: List<Chunk> = [], notices: List<Notice> = [] }
 
 pub spec fn is_locked(tree: [Chunk], known: Set<Tag>) -> Bool {
   any chunk in tree { chunk.is_required and not known.has(chunk.tag) }
@@ -62,28 +68,37 @@ spec fn drops(effects: Set<Effect>, count: Size) -> List<Size> {
   if effects.has(:dropped(count - 1)) { earlier + [count - 1] } else { earlier }
 }
 
+// Whether this is what the rules did to the chunk at `at` in a draft.
+spec fn is_fate(fate: Fate, draft: Draft, effects: Set<Effect>, at: Size) -> Bool {
+  match fate {
+    :dropped_for(tag) => staleness.is_cause(effects, draft.tree, at, tag)
+    :in_stale_group => staleness.is_cause(effects, draft.tree, at, none)
+    :in_removed_group | :in_replaced_group => false
+  }
+}
+
 // Whether the list has each dropped chunk once, in order and with a true reason, and nothing else.
-spec fn lists_drops(stale: [Stale], draft: Draft, effects: Set<Effect>, count: Size) -> Bool {
-  stale.size == drops(effects, count).size and every n, at in drops(effects, count) {
+spec fn lists_drops(notices: [Notice], draft: Draft, effects: Set<Effect>, count: Size) -> Bool {
+  notices.size == drops(effects, count).size and every n, at in drops(effects, count) {
     draft.origins.get(at) is some(origin)
-      and origin == stale[n].origin
-      and staleness.is_cause(effects, draft.tree, at, stale[n].cause)
+      and origin == notices[n].origin
+      and is_fate(notices[n].fate, draft, effects, at)
   }
 }
 
 // Whether an outcome lists the dropped chunks, and keeps all the others as they are.
 spec fn is_outcome(outcome: Outcome, draft: Draft, effects: Set<Effect>) -> Bool {
   outcome.tree == survivors(draft, effects, draft.tree.size)
-    and lists_drops(outcome.stale, draft, effects, draft.tree.size)
-    and outcome.tree.size + outcome.stale.size == draft.tree.size
+    and lists_drops(outcome.notices, draft, effects, draft.tree.size)
+    and outcome.tree.size + outcome.notices.size == draft.tree.size
 }
 
 // Whether an entry in the list names an unfamiliar chunk of the original file, and blames only a
 // dependency that this chunk declares.
-spec fn is_droppable(listed: Stale, original: [Chunk], known: Set<Tag>) -> Bool {
+spec fn is_droppable(listed: Notice, original: [Chunk], known: Set<Tag>) -> Bool {
   original.get(listed.origin) is some(chunk)
     and not known.has(chunk.tag)
-    and if listed.cause is some(tag) { chunk.depends_on.has(tag) }
+    and if listed.fate is :dropped_for(tag) { chunk.depends_on.has(tag) }
 }
 
 // Whether the chunk that was at `origin` is in the new file.
@@ -96,13 +111,18 @@ spec fn is_named(request: Edit, original: [Chunk], origin: Int) -> Bool {
   request is :remove(path) | :replace(path, _) and path.position(original) == origin
 }
 
-spec fn is_listed_as_dropped(stale: [Stale], origin: Int) -> Bool {
-  any listed in stale { listed.origin == origin }
+spec fn is_listed_as_dropped(notices: [Notice], origin: Int) -> Bool {
+  any listed in notices { listed.origin == origin }
+}
+
+// A list without the lines for what's inside a removed or replaced group.
+spec fn without_contents(notices: [Notice]) -> List<Notice> {
+  notices.filter(listed => listed.fate is not :in_removed_group | :in_replaced_group)
 }
 
 spec fn drops_moved_chunk(outcome: Outcome, original: [Chunk], request: Edit) -> Bool {
   request is :move(path, _)
-    and any listed in outcome.stale { path.position(original) == listed.origin }
+    and any listed in outcome.notices { path.position(original) == listed.origin }
 }
 
 fn drop_stale(draft: Draft, effects: Set<Effect>) -> Outcome {
@@ -111,11 +131,16 @@ fn drop_stale(draft: Draft, effects: Set<Effect>) -> Outcome {
 
   var outcome = Outcome {}
   for at, chunk in draft.tree {
-    invariant lists_drops(outcome.stale, draft, effects, at)
+    invariant lists_drops(outcome.notices, draft, effects, at)
 
     if effects.has(:dropped(at)) {
       origin = draft.origins[at] else panic("a new chunk is familiar, so it's never dropped")
-      outcome.stale.push(Stale { origin, cause: staleness.cause_of_drop(effects, draft.tree, at) })
+      fate: Fate = match staleness.cause_of_drop(effects, draft.tree, at) {
+        some(tag) => :dropped_for(tag)
+        none => :in_stale_group
+      }
+
+      outcome.notices.push(Notice { origin, fate })
     } else {
       outcome.tree.push(chunk)
     }
@@ -162,7 +187,7 @@ fn settle(original: [Chunk], draft: Draft, known: Set<Tag>) -> Outcome {
   claim if succeeds { has_nothing_stale(draft.tree, result.tree, known) }
 
   claim if succeeds and edits.traces_back(draft, original) {
-    every listed in result.stale { is_droppable(listed, original, known) }
+    every listed in result.notices { is_droppable(listed, original, known) }
   }
 
   // If nothing changed, nothing is dropped.
@@ -191,6 +216,22 @@ fn settle(original: [Chunk], draft: Draft, known: Set<Tag>) -> Outcome {
   drop_stale(draft, effects)
 }
 
+// Adds the unfamiliar chunks inside `group` to a list that's in the order of `tree`.
+fn list_contents(
+  edit notices: List<Notice>,
+  tree: [Chunk],
+  known: Set<Tag>,
+  group: Size,
+  fate: Fate,
+) {
+  later = notices.split_off(notices.find_where(listed => listed.origin > group) else notices.size)
+  for origin in group + 1..end_of(tree, group) {
+    if not known.has(tree[origin].tag) { notices.push(Notice { origin, fate }) }
+  }
+
+  notices.append(later)
+}
+
 pub fn apply(tree: [Chunk], known: Set<Tag>, request: Edit) -> Outcome {
   proved require is_nested(tree) and is_nested(request.new_chunks())
   claim if succeeds { is_nested(result.tree) }
@@ -199,13 +240,16 @@ pub fn apply(tree: [Chunk], known: Set<Tag>, request: Edit) -> Outcome {
     path.position(tree) is some(at) and tree[at].is_required and not known.has(tree[at].tag)
   }
 
-  claim if succeeds { result == settle(tree, request.draft(tree), known) }
+  claim if succeeds {
+    settled = settle(tree, request.draft(tree), known)
+    result.tree == settled.tree and without_contents(result.notices) == settled.notices
+  }
 
   // This doesn't go by the rules for what an edit changes. It just compares the two files.
   claim if succeeds { has_nothing_stale(tree, result.tree, known) }
 
   claim if succeeds {
-    every listed in result.stale { is_droppable(listed, tree, known) }
+    every listed in result.notices { is_droppable(listed, tree, known) }
   }
 
   // However an unfamiliar chunk is lost, it's listed, unless it was named. No other is.
@@ -213,7 +257,7 @@ pub fn apply(tree: [Chunk], known: Set<Tag>, request: Edit) -> Outcome {
     draft = request.draft(tree)
     effects = staleness.effects_of(draft.changed, draft.tree, known)
     every at, chunk in tree {
-      is_listed_as_dropped(result.stale, at)
+      is_listed_as_dropped(result.notices, at)
         == not (known.has(chunk.tag) or is_kept(draft, effects, at) or is_named(request, tree, at))
     }
   }
@@ -241,12 +285,19 @@ pub fn apply(tree: [Chunk], known: Set<Tag>, request: Edit) -> Outcome {
     fail Refusal.unfamiliar_addition(chunk.tag)
   }
 
-  outcome = settle(tree, request.draft(tree), known)
-
-  // Such a move would only be a removal, and would drop chunks for a group that it never entered.
-  if request is :move(path, _) {
-    moved = path.find(tree)
-    if outcome.stale.any(listed => listed.origin == moved) { fail Refusal.stale_move(path) }
+  var outcome = settle(tree, request.draft(tree), known)
+  match request {
+    :insert(_, _) => {}
+    :remove(path) =>
+      list_contents(edit outcome.notices, tree, known, path.find(tree), :in_removed_group)
+    :replace(path, _) =>
+      list_contents(edit outcome.notices, tree, known, path.find(tree), :in_replaced_group)
+    :move(path, _) => {
+      // Such a move would only be a removal, and would drop chunks for a group that it never
+      // entered.
+      moved = path.find(tree)
+      if outcome.notices.any(listed => listed.origin == moved) { fail Refusal.stale_move(path) }
+    }
   }
 
   outcome

@@ -46,7 +46,7 @@ fn check_edit(tree: [Chunk], request: Edit, expected: model.Edited?) {
 
   outcome = apply(tree, known_tags(), request)
   expect outcome.tree == model.flatten(kept)
-  expect outcome.stale.map(stale => Int(stale.origin)) == lost.filter_map(node => node.origin)
+  expect outcome.notices.map(notice => Int(notice.origin)) == edited.listed(known_tags())
   check_every_loss_is_listed(tree, request, kept, outcome)
   check_nothing_stale_is_kept(tree, outcome.tree)
   check_nothing_fresh_is_lost(tree, request, outcome)
@@ -57,7 +57,7 @@ fn check_every_loss_is_listed(tree: [Chunk], request: Edit, kept: [model.Node], 
   for at, chunk in tree {
     is_lost = not model.all_nodes(kept).any(node => node.origin == at)
     is_named = request is :remove(path) | :replace(path, _) and path.find(tree) == at
-    expect outcome.stale.count(listed => listed.origin == at)
+    expect outcome.notices.count(listed => listed.origin == at)
       == Int(is_lost and not is_named and not known_tags().has(chunk.tag))
   }
 }
@@ -101,11 +101,15 @@ fn check_nothing_fresh_is_lost(tree: [Chunk], request: Edit, outcome: Outcome) {
   }
 
   changed = visibly_changed(was, model.nest(outcome.tree), moved)
-  in_lost_groups = outcome.stale.flat_map(lost => model.node_at(was, lost.origin).children)
-  for lost in outcome.stale {
-    match lost.cause {
-      some(name) => expect changed.has(name)
-      none => expect in_lost_groups.any(node => node.origin == lost.origin)
+  in_lost_groups = outcome.notices.flat_map(lost => model.node_at(was, lost.origin).children)
+  for lost in outcome.notices {
+    match lost.fate {
+      :dropped_for(name) => expect changed.has(name)
+      :in_stale_group => expect in_lost_groups.any(node => node.origin == lost.origin)
+      :in_removed_group => expect request is :remove(path)
+        and model.holds(model.node_at(was, path.find(tree)), lost.origin)
+      :in_replaced_group => expect request is :replace(path, _)
+        and model.holds(model.node_at(was, path.find(tree)), lost.origin)
     }
   }
 }

@@ -2,7 +2,7 @@
 import ./binary
 import ./chunk_paths { ChunkPath, Names }
 import ./chunks { Chunk, Tag, join_tags }
-import ./editor { Stale }
+import ./editor { Notice }
 
 // Writes a line for each chunk. The unfamiliar ones are marked only if some tags are known.
 pub fn write_tree<E>(tree: [Chunk], names: Names, known: Set<Tag>, add: fn([u8]) fails E) {
@@ -18,16 +18,24 @@ pub fn write_tree<E>(tree: [Chunk], names: Names, known: Set<Tag>, add: fn([u8])
   }
 }
 
-// Returns the line for a dropped chunk. `names` are those of the original file, which still has it.
-pub fn stale_line(names: Names, chunk: Stale) -> Text {
+// Returns a line of an edit's list. `names` are those of the original file, which has every chunk.
+pub fn notice_line(names: Names, notice: Notice) -> Text {
   claim any path: ChunkPath {
-    path.position(names.tree) == chunk.origin
-      and result == match chunk.cause {
-        some(tag) => "dropped {path} (depends on {tag})\n"
-        none => "dropped {path} (in a stale group)\n"
+    path.position(names.tree) == notice.origin
+      and result == match notice.fate {
+        :dropped_for(tag) => "dropped {path} (depends on {tag})\n"
+        :in_stale_group => "dropped {path} (in a stale group)\n"
+        :in_removed_group => "dropped {path} (in a removed group)\n"
+        :in_replaced_group => "dropped {path} (in a replaced group)\n"
       }
   }
 
-  reason = if chunk.cause is some(tag) { "depends on {tag}" } else { "in a stale group" }
-  "dropped {names.path(chunk.origin)} ({reason})\n"
+  reason: Text = match notice.fate {
+    :dropped_for(tag) => "depends on {tag}"
+    :in_stale_group => "in a stale group"
+    :in_removed_group => "in a removed group"
+    :in_replaced_group => "in a replaced group"
+  }
+
+  "dropped {names.path(notice.origin)} ({reason})\n"
 }

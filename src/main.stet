@@ -5,7 +5,7 @@ import system
 import ./binary
 import ./chunk_paths { BadPath, ChunkPath, Names }
 import ./chunks { Chunk, Tag, is_nested, join_tags }
-import ./editor { Stale }
+import ./editor { Notice }
 import ./edits { Edit, Place, Relation }
 import ./listing
 import ./outline
@@ -116,12 +116,12 @@ fn print(write: fn(fn([u8]) fails io.Error) fails io.Error) {
   io.with_stdout(write) catch e { fail Failure.write_failed("the output is incomplete: {e}") }
 }
 
-fn print_stale(names: Names, stale: [Stale]) {
+fn print_notices(names: Names, notices: [Notice]) {
   claim if succeeds {
-    io.printed() == stale.flat_map(chunk => listing.stale_line(names, chunk).bytes)
+    io.printed() == notices.flat_map(notice => listing.notice_line(names, notice).bytes)
   }
 
-  print(add => for chunk in stale { add(listing.stale_line(names, chunk)) })
+  print(add => for notice in notices { add(listing.notice_line(names, notice)) })
 }
 
 fn save(out: Path, tree: [Chunk]) {
@@ -150,16 +150,15 @@ fn edit_file(file: cli.File, request: Edit, options: EditOptions) {
       and editor.has_nothing_stale(original, saved, known)
   }
 
-  // An edit that succeeds has saved its file, and printed its list of dropped chunks and nothing
-  // else.
+  // An edit that succeeds has saved its file, and printed its list and nothing else.
   claim if succeeds {
     save returned _
       and last load returned original
       and last editor.apply returned edited
-      and last print_stale(names, stale) returned _
+      and last print_notices(names, notices) returned _
       and names.tree == original
-      and stale == edited.stale
-      and io.printed() == stale.flat_map(chunk => listing.stale_line(names, chunk).bytes)
+      and notices == edited.notices
+      and io.printed() == notices.flat_map(notice => listing.notice_line(names, notice).bytes)
   }
 
   tree = load(file)
@@ -171,7 +170,7 @@ fn edit_file(file: cli.File, request: Edit, options: EditOptions) {
   }
 
   save(options.out.path(), outcome.tree)
-  print_stale(Names(tree), outcome.stale)
+  print_notices(Names(tree), outcome.notices)
 }
 
 fn run(command: Command) {

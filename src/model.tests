@@ -35,7 +35,7 @@ pub fn node_at(nodes: [Node], origin: Int) -> Node {
 
 fn tags_in(nodes: [Node]) -> List<Tag> { all_nodes(nodes).map(node => node.chunk.tag) }
 
-fn holds(node: Node, origin: Int) -> Bool {
+pub fn holds(node: Node, origin: Int) -> Bool {
   all_nodes(node.children).any(inner => inner.origin == origin)
 }
 
@@ -61,11 +61,13 @@ pub fn chunks_tagged(nodes: [Node], tag: Tag, depth: Size = 0) -> List<List<Chun
   found
 }
 
-pub data Edited { nodes: List<Node>, changed: List<Tag> }
+// `discarded` is what was inside the node that was removed or replaced.
+pub data Edited { nodes: List<Node>, changed: List<Tag>, discarded: List<Node> = [] }
 
 pub fn removed(nodes: [Node], origin: Int) -> Edited {
-  changed = tags_in([node_at(nodes, origin)]) + tags_above(nodes, origin)
-  Edited { nodes: substitute(nodes, origin, []), changed }
+  node = node_at(nodes, origin)
+  changed = tags_in([node]) + tags_above(nodes, origin)
+  Edited { nodes: substitute(nodes, origin, []), changed, discarded: node.children }
 }
 
 // With no target, this adds to the end of the file.
@@ -90,7 +92,7 @@ pub fn replaced(nodes: [Node], origin: Int, added: [Node]) -> Edited {
   after = substitute(nodes, origin, added)
   changed =
     tags_in(nodes + added).filter(tag => chunks_tagged(nodes, tag) != chunks_tagged(after, tag))
-  Edited { nodes: after, changed }
+  Edited { nodes: after, changed, discarded: node_at(nodes, origin).children }
 }
 
 pub fn moved(nodes: [Node], origin: Int, relation: Relation, target: Int?) -> Edited? {
@@ -133,4 +135,14 @@ pub fn Edited.settle(self, known: Set<Tag>) -> (List<Node>, List<Node>) {
     if next == affected { return (kept, lost) }
     affected = next
   }
+}
+
+// Returns the origins of the nodes that get a line, in order.
+pub fn Edited.listed(self, known: Set<Tag>) -> List<Int> {
+  (_, lost) = @settle(known)
+  discarded = all_nodes(@discarded).filter(node => not known.has(node.chunk.tag))
+  origins = (lost + discarded).filter_map(node => node.origin)
+
+  // Only a move changes the order of the old nodes, and it discards none.
+  if discarded.is_empty() { origins } else { origins.sorted() }
 }

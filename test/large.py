@@ -51,16 +51,17 @@ def check_group_edits(inside):
     thumbnail, glow = header(b"THMB", depends=[b"MESH"]), header(b"GLOW", depends=[b"LITE"])
     scene = group(b"SCEN", lite)
     dropped = b"dropped THMB (depends on MESH)\n"
+    known = "-k BULK,PACK,MESH,BLOB"
 
     Path("old").write_bytes(file_of(bulk + scene + thumbnail + glow))
-    check("remove old BULK", scene + glow, dropped)
-    check("replace old BULK - -k BULK", group(b"BULK", b"") + scene + glow, dropped, b"BULK:")
+    check(f"remove old BULK {known}", scene + glow, dropped)
+    check(f"replace old BULK - {known}", group(b"BULK", b"") + scene + glow, dropped, b"BULK:")
     check("move old BULK after SCEN", scene + bulk + glow, dropped)
     check("move old BULK before SCEN/LITE", group(b"SCEN", bulk + lite) + glow, dropped)
     check("move old BULK before SCEN", bulk + scene + thumbnail + glow)
 
     Path("old").write_bytes(file_of(group(b"SCEN", lite + bulk) + thumbnail + glow))
-    check("remove old SCEN/BULK", scene + glow, dropped)
+    check(f"remove old SCEN/BULK {known}", scene + glow, dropped)
     check("move old SCEN/BULK before SCEN", bulk + scene + glow, dropped)
     check("move old SCEN/BULK into /", scene + glow + bulk, dropped)
 
@@ -80,6 +81,13 @@ def check_new_group(inside):
     for tag, kept, listed in [(b"LITE", thumbnail, b""), (b"MESH", b"", dropped)]:
         longer = group(b"BULK", inside + header(tag))
         check(f"replace old BULK - {known}", longer + kept, listed, outline + b"  " + tag + b" =")
+
+
+def check_contents_listed(lines, after):
+    """Removes and replaces the CACH group that's between a MESH and `after`."""
+    check("remove old CACH", mesh + after, lines.replace(b"stale", b"removed"))
+    replaced = lines.replace(b"stale", b"replaced")
+    check("replace old CACH - -k LITE", mesh + header(b"LITE") + after, replaced, b"LITE =")
 
 
 def nested(inner, tags=(b"PACK",) * COUNT):
@@ -108,23 +116,25 @@ check_group_edits(blob + mesh)
 check_new_group(nested(mesh, [b"PACK"] * 3_000))
 check_new_group(mesh * COUNT)
 
-# A very wide group that goes stale.
+# A very wide group that goes stale, is removed or is replaced.
 Path("old").write_bytes(file_of(mesh + group(b"CACH", header(b"PAGE") * COUNT, [b"MESH"]) + blob))
 pages = b"".join(b"dropped CACH/PAGE:%d (in a stale group)\n" % (n + 1) for n in range(COUNT))
 check("remove old MESH", blob, b"dropped CACH (depends on MESH)\n" + pages)
+check_contents_listed(pages, blob)
 
-# A deep group that goes stale. Each line has a whole path, so the list grows with the depth squared.
+# The same for a deep group. Each line has a whole path, so the list grows with the depth squared.
 Path("old").write_bytes(file_of(mesh + group(b"CACH", nested(b"", [b"PACK"] * 3_000), [b"MESH"])))
 packs = b"".join(b"dropped CACH" + b"/PACK" * (n + 1) + b" (in a stale group)\n" for n in range(3_000))
 check("remove old MESH", b"", b"dropped CACH (depends on MESH)\n" + packs)
+check_contents_listed(packs, b"")
 
-# Very deep groups that all have different tags, replaced by the outer ones side by side.
+# Very deep groups, replaced by the outer ones side by side, which all have different tags.
 outer = tags[:50_000]
 known = " ".join("-k " + b",".join(outer[n : n + 10_000]).decode() for n in range(0, len(outer), 10_000))
-Path("old").write_bytes(file_of(nested(b"", tags)))
+Path("old").write_bytes(file_of(nested(b"", outer + [b"PACK"] * (COUNT - len(outer)))))
 flat = b"".join(group(tag, b"") for tag in outer)
-check(f"replace old aaaa - {known}", flat, stdin=b"".join(tag + b":\n" for tag in outer))
+check(f"replace old aaaa - {known} -k PACK", flat, stdin=b"".join(tag + b":\n" for tag in outer))
 
 # A path that's nearly as long as an argument may be, into very deep groups.
 Path("old").write_bytes(file_of(nested(mesh)))
-check("remove old " + "/".join(["PACK"] * 20_000), nested(b"", [b"PACK"] * 19_999))
+check("remove old -k PACK,MESH " + "/".join(["PACK"] * 20_000), nested(b"", [b"PACK"] * 19_999))
