@@ -365,3 +365,31 @@ test "a removed group's contents are listed where it stood, whatever they depend
     ])
   })
 }
+
+test "a replacement changes a chunk that it puts inside groups with other tags" with scenarios {
+  regrouped = each(
+    "SCEN:\n RITE:\n  LEFT:\n   MESH =",
+    "SCEN:\n RITE:\n  RITE:\n   MESH =",
+    "SCEN:\n LEFT:\n  LEFT:\n   MESH =\n  RITE:",
+    "NORM:\n LEFT:\n  RITE:\n   MESH =",
+  )
+  text = "SCEN:\n LEFT:\n  RITE:\n   MESH =\nTHMB depends MESH ="
+  with_tool(() => {
+    expect edit_outline(text, "replace old SCEN -", regrouped)
+      == prints(["dropped THMB (depends on MESH)"])
+  })
+}
+
+test "a chunk that passes its siblings, or lands in groups with the same tags, hasn't changed"
+    with scenarios {
+  rearranged = each(
+    "SCEN:\n LEFT:\n  NORM =\n  MESH =\n LEFT:",
+    "SCEN:\n LEFT:\n  NORM =\n LEFT:\n  MESH =",
+    "SCEN:\nSCEN required:\n LEFT:\n  MESH =",
+  )
+  text = "SCEN:\n LEFT:\n  MESH =\n  NORM =\n LEFT:\nTHMB depends MESH ="
+  with_tool(() => {
+    expect edit_outline(text, "replace old SCEN -", rearranged) == prints([])
+    expect run_command("outline new").stdout.ends_with("THMB depends MESH = \"\"\n")
+  })
+}
