@@ -80,14 +80,32 @@ pub fn end_of(chunks: [Chunk], at: Size) -> Size {
   end
 }
 
-// Each chunk that has this tag, in order, with all that's inside it. This is what a chunk that
-// depends on the tag can see.
+// Each chunk that has this tag, in order, with all that's inside it. A chunk that depends on the
+// tag can see these, and their `homes`.
 pub spec fn tagged(chunks: [Chunk], tag: Tag) -> List<List<Chunk>> {
   claim (result.size > 0) == any chunk in chunks { chunk.tag == tag }
 
   if chunks.size == 0 { return [] }
   later = tagged(chunks[1..], tag)
   if chunks[0].tag == tag { [chunks[..subtree_end(chunks, 0)]] + later } else { later }
+}
+
+// The tags of the groups, from the outermost, around a chunk at `depth` that comes after `front`.
+pub spec fn home_after(front: [Chunk], depth: Int) -> List<Tag> {
+  last = front.last() else return []
+  rest = front[..front.size - 1]
+  if last.depth < depth {
+    home_after(rest, last.depth) + [last.tag]
+  } else {
+    home_after(rest, depth)
+  }
+}
+
+// For each chunk that has this tag, in order, the tags of the groups around it.
+pub spec fn homes(chunks: [Chunk], tag: Tag) -> List<List<Tag>> {
+  last = chunks.last() else return []
+  rest = chunks[..chunks.size - 1]
+  if last.tag == tag { homes(rest, tag) + [home_after(rest, last.depth)] } else { homes(rest, tag) }
 }
 
 // A chunk's parent is the nearest one before it that's less deep.

@@ -3,7 +3,7 @@ part proofs/editor, proofs/freshness
 
 import ./chunk_paths { ChunkPath, Names }
 import ./chunks {
-  Chunk, Tag, depth_limit, end_of, is_nested, is_parent, parent_from, subtree_end, tagged,
+  Chunk, Tag, depth_limit, end_of, homes, is_nested, is_parent, parent_from, subtree_end, tagged,
 }
 import ./edits { Draft, Edit }
 import ./staleness { Effect }
@@ -44,10 +44,13 @@ pub spec fn is_locked(tree: [Chunk], known: Set<Tag>) -> Bool {
   any chunk in tree { chunk.is_required and not known.has(chunk.tag) }
 }
 
-// Whether each unfamiliar chunk in `now` finds all that it depends on just as it was in `was`.
+// Whether each unfamiliar chunk in `now` finds all that it depends on just as it was in `was`,
+// inside groups with the same tags.
 pub spec fn has_nothing_stale(was: [Chunk], now: [Chunk], known: Set<Tag>) -> Bool {
   every chunk in now {
-    known.has(chunk.tag) or every tag in chunk.depends_on { tagged(now, tag) == tagged(was, tag) }
+    known.has(chunk.tag) or every tag in chunk.depends_on {
+      tagged(now, tag) == tagged(was, tag) and homes(now, tag) == homes(was, tag)
+    }
   }
 }
 

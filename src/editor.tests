@@ -3,9 +3,10 @@ import random
 import ./chunks { Body, deepest_after }
 import ./edits { Place, Relation }
 import ./model
+import ./outline
 import ./samples { Name, tag }
 
-fn known_tags() -> Set<Tag> { Set.of([tag("AAAA"), tag("BBBB")]) }
+fn known_tags() -> Set<Tag> { Set.of(["AAAA", "BBBB", "MESH"].map(tag)) }
 
 // Uses the first `names` tags. Only familiar chunks are required, so the tree can be edited.
 fn random_tree(edit rng: random.Rng, size: Int, names: Int) -> List<Chunk> {
@@ -77,7 +78,7 @@ fn check_nothing_stale_is_kept(was: [Chunk], now: [Chunk]) {
 // were moved, and those of the chunks that still hold something that depends on a changed one.
 fn visibly_changed(was: [model.Node], now: [model.Node], moved: [model.Node]) -> Set<Tag> {
   var changed = Set.of(model.all_nodes(moved).map(node => node.chunk.tag))
-  for name in Name.all.map(name => tag(name.text)) {
+  for name in model.all_nodes(was + now).map(node => node.chunk.tag) {
     if model.chunks_tagged(was, name) != model.chunks_tagged(now, name) { changed.add(name) }
   }
 
@@ -164,4 +165,36 @@ test "a replacement that's nearly the same matches the model" {
 
   expected = model.replaced(model.nest(tree), at, model.nest(added, is_new: true))
   check_edit(tree, :replace(Names(tree).path(at), added), expected)
+}
+
+// Groups with familiar tags, at random depths, among which are two MESH chunks that look the same.
+fn random_grouping(edit rng: random.Rng) -> List<Chunk> {
+  var tree = List<Chunk>()
+  for _ in 0..2 {
+    groups = rng.below(4)
+    for n in 0..=groups {
+      deepest = deepest_after(tree)
+      tree.push(Chunk {
+        tag: tag(if n == groups { "MESH" } else if rng.below(3) == 0 { "BBBB" } else { "AAAA" }),
+        depth: if rng.below(4) == 0 { rng.below(deepest + 1) } else { deepest },
+        is_required: false,
+        depends_on: [],
+        body: if n == groups { Body.bytes([]) } else { Body.group },
+      })
+    }
+  }
+
+  tree
+}
+
+test "a replacement that regroups the same chunks matches the model" {
+  var rng = random.new(u64(each(0..100)))
+  (outer, at) = each(("AAAA:", 0), ("BBBB:\n AAAA:", 1))
+  inside = model.nest(random_grouping(edit rng))
+  tree = outline.parse(outer) + model.flatten(inside, at + 1) + outline.parse("CCCC depends MESH =")
+  for _ in 0..30 {
+    added = outline.parse("AAAA:") + model.flatten(model.nest(random_grouping(edit rng)), 1)
+    expected = model.replaced(model.nest(tree), at, model.nest(added, is_new: true))
+    check_edit(tree, :replace(Names(tree).path(at), added), expected)
+  }
 }

@@ -50,12 +50,17 @@ fn substitute(nodes: [Node], origin: Int, others: [Node]) -> List<Node> {
   })
 }
 
-// Returns each chunk that has this tag, with all that's inside it.
-pub fn chunks_tagged(nodes: [Node], tag: Tag, depth: Size = 0) -> List<List<Chunk>> {
-  var found = List<List<Chunk>>()
+// Returns each chunk that has this tag, as the tags of the groups around it, from the outermost,
+// and the chunk with all that's inside it.
+pub fn chunks_tagged(
+  nodes: [Node],
+  tag: Tag,
+  groups: [Tag] = [],
+) -> List<(List<Tag>, List<Chunk>)> {
+  var found = List<(List<Tag>, List<Chunk>)>()
   for node in nodes {
-    if node.chunk.tag == tag { found.push(flatten([node], depth)) }
-    found.append(chunks_tagged(node.children, tag, depth + 1))
+    if node.chunk.tag == tag { found.push((copy groups, flatten([node]))) }
+    found.append(chunks_tagged(node.children, tag, groups + [node.chunk.tag]))
   }
 
   found
