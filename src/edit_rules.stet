@@ -28,9 +28,10 @@ spec fn is_tag_around(tree: [Chunk], tag: Tag, at: Int, depth: Int) -> Bool {
   any group in 0..tree.size { is_around(tree, group, at, depth) and tree[group].tag == tag }
 }
 
-// Whether a tag's chunks, with all that's inside them, aren't the same in both trees.
+// Whether a tag's chunks, with all that's inside them and the tags of the groups around them,
+// aren't the same in both trees.
 pub spec fn differs(was: [Chunk], now: [Chunk], tag: Tag) -> Bool {
-  tagged(was, tag) != tagged(now, tag)
+  tagged(was, tag) != tagged(now, tag) or homes(was, tag) != homes(now, tag)
 }
 
 // Whether an edit that turned `was` into `now` counts as a change to this tag. A moved chunk has

@@ -2,7 +2,10 @@
 part edit_rules, proofs/edits, proofs/changed_tags
 
 import ./chunk_paths { BadPath, ChunkPath }
-import ./chunks { Chunk, Tag, depth_limit, end_of, is_nested, subtree_end, tagged }
+import ./chunks {
+  Chunk, Tag, depth_limit, end_of, home_after, homes, is_nested, is_parent, parents_of, subtree_end,
+  tagged,
+}
 
 pub type Relation = before | after | into
 
@@ -176,23 +179,52 @@ fn is_subtree_at(chunks: [Chunk], at: Size, expected: [Chunk]) -> Bool {
   subtree(chunks[at..].first_items(expected.size + 1), 0) == expected
 }
 
-// Whether the chunks at these positions, with all that's inside them, are the same in both lists.
-fn are_same_subtrees(was: [Chunk], in_was: [Size], now: [Chunk], in_now: [Size]) -> Bool {
-  claim every tag: Tag {
-    if in_was == positions_from(was, tag, 0) and in_now == positions_from(now, tag, 0) {
-      result == not differs(was, now, tag)
-    }
-  } by {
-    positions_lead_to_tagged(was, tag, 0)
-    positions_lead_to_tagged(now, tag, 0)
+// One side of a replacement: the chunks that it takes out, or those that it puts in.
+type Side { chunks: [Chunk], parents: List<Size?> }
+  claim @parents.size == @chunks.size
+  claim every at in 0..@chunks.size {
+    every group: Size { (@parents[at] == group) == is_parent(@chunks, group, at) }
   }
 
-  in_was.size == in_now.size
-    and every n in 0..in_was.size { is_subtree_at(was, in_was[n], subtree(now, in_now[n])) }
+fn Side.new(chunks: [Chunk]) -> Side {
+  claim result.chunks == chunks
+
+  Side { chunks, parents: parents_of(chunks) }
 }
 
-// Returns each tag whose chunks, taken in order and with all that's inside them, aren't the same in
-// both lists.
+// Whether two chunks are inside groups with the same tags, in the same order. This takes a step for
+// each level of the new chunk, for which its outline had at least a space.
+fn have_same_home(was: Side, in_was: Size, now: Side, in_now: Size) -> Bool {
+  var left = was.parents[in_was], right = now.parents[in_now]
+  while left is some(old_group) and right is some(new_group) {
+    if was.chunks[old_group].tag != now.chunks[new_group].tag { return false }
+    left = was.parents[old_group]
+    right = now.parents[new_group]
+  }
+
+  left is none and right is none
+}
+
+// Whether the chunks at these positions are the same on both sides, with all that's inside them and
+// the tags of the groups around them.
+fn are_same_chunks(was: Side, in_was: [Size], now: Side, in_now: [Size]) -> Bool {
+  claim every tag: Tag {
+    if in_was == positions_from(was.chunks, tag, 0)
+        and in_now == positions_from(now.chunks, tag, 0) {
+      result == not differs(was.chunks, now.chunks, tag)
+    }
+  } by {
+    positions_lead_to_tagged(was.chunks, tag, 0)
+    positions_lead_to_tagged(now.chunks, tag, 0)
+  }
+
+  in_was.size == in_now.size and every n in 0..in_was.size {
+    have_same_home(was, in_was[n], now, in_now[n])
+      and is_subtree_at(was.chunks, in_was[n], subtree(now.chunks, in_now[n]))
+  }
+}
+
+// Returns each tag whose chunks, taken in order, aren't the same in both lists.
 fn differing_tags(was: [Chunk], now: [Chunk]) -> List<Tag> {
   claim every tag: Tag { result.has(tag) == differs(was, now, tag) } by {
     positions_lead_to_tagged(was, tag, 0)
@@ -200,10 +232,11 @@ fn differing_tags(was: [Chunk], now: [Chunk]) -> List<Tag> {
   }
 
   (in_was, in_now) = (positions_by_tag(was), positions_by_tag(now))
+  (old_side, new_side) = (Side(was), Side(now))
   Set.of(in_was.keys() + in_now.keys()).keys().filter(tag => {
     first = in_was.get(tag) else return true
     second = in_now.get(tag) else return true
-    not are_same_subtrees(was, first, now, second)
+    not are_same_chunks(old_side, first, new_side, second)
   })
 }
 

@@ -115,6 +115,7 @@ check_group_edits(mesh * COUNT)
 check_group_edits(blob + mesh)
 check_new_group(nested(mesh, [b"PACK"] * 3_000))
 check_new_group(mesh * COUNT)
+check_new_group(nested(mesh * 50_000, [b"PACK"] * 300))
 
 # A very wide group that goes stale, is removed or is replaced.
 Path("old").write_bytes(file_of(mesh + group(b"CACH", header(b"PAGE") * COUNT, [b"MESH"]) + blob))
