@@ -163,10 +163,8 @@ test "a file with an unfamiliar required chunk is inspected, but not edited" wit
 test "an edit that would lose a familiar chunk is refused" with scenarios {
   with_tool(() => {
     _ = run_command("build - -o packed", input: "MESH =\nPACK depends MESH:\n LITE =")
-    expect run_command("remove packed MESH {to_new}") == failure(
-      1,
-      "PACK/LITE would be lost with a stale unfamiliar group, so move it out or remove it first",
-    )
+    expect run_command("remove packed MESH {to_new}")
+      == failure(1, "PACK/LITE would be lost with PACK, which is unfamiliar and depends on MESH")
     expect read_file_bytes("new") is none
   })
 }
@@ -391,5 +389,37 @@ test "a chunk that passes its siblings, or lands in groups with the same tags, h
   with_tool(() => {
     expect edit_outline(text, "replace old SCEN -", rearranged) == prints([])
     expect run_command("outline new").stdout.ends_with("THMB depends MESH = \"\"\n")
+  })
+}
+
+test "a refusal names the group that would be dropped, and why" with scenarios {
+  (removed, other) = each((1, 2), (2, 1))
+  text = "PACK depends MESH:\n MESH = \"a\"\n MESH = \"b\""
+  with_tool(() => {
+    expect edit_outline(text, "remove old PACK/MESH:{removed}") == failure(
+      1,
+      "PACK/MESH:{other} would be lost with PACK, which is unfamiliar and depends on MESH",
+    )
+    expect read_file_bytes("new") is none
+  })
+}
+
+test "a refusal names the outermost dropped group, by its path in the original file"
+    with scenarios {
+  text = """
+    XTRA:
+      PACK:
+        MESH =
+      PACK depends LEFT,PACK,THMB:
+        CACH depends MESH:
+          NORM =
+    THMB depends MESH =
+    """
+  group = "XTRA/PACK:2"
+  with_tool(() => {
+    expect edit_outline(text, "remove old XTRA/PACK:1") == failure(
+      1,
+      "{group}/CACH/NORM would be lost with {group}, which is unfamiliar and depends on THMB",
+    )
   })
 }
