@@ -37,6 +37,7 @@ fn check_edit(tree: [Chunk], request: Edit, expected: model.Edited?) {
   (kept, lost) = edited.settle(known_tags())
   if lost.any(node => known_tags().has(node.chunk.tag)) {
     expect apply(tree, known_tags(), request) fails Refusal.would_lose(_)
+    check_refusal_gives_cause(tree, request, edited, lost)
     return
   }
 
@@ -51,6 +52,31 @@ fn check_edit(tree: [Chunk], request: Edit, expected: model.Edited?) {
   check_every_loss_is_listed(tree, request, kept, outcome)
   check_nothing_stale_is_kept(tree, outcome.tree)
   check_nothing_fresh_is_lost(tree, request, outcome)
+}
+
+fn check_refusal_gives_cause(
+  tree: [Chunk],
+  request: Edit,
+  edited: model.Edited,
+  lost: [model.Node],
+) {
+  var message = ""
+  _ = apply(tree, known_tags(), request) catch Refusal(refusal) { message = "{refusal}" }
+
+  names = Names(tree)
+  if lost.first_where(node => known_tags().has(node.chunk.tag))?.origin is some(origin) {
+    expect message.starts_with("{names.path(origin)} would be lost")
+  }
+
+  // A group comes before all that's inside it, so the first is the outermost.
+  group = lost.first_where(node => {
+    model.flatten(node.children).any(chunk => known_tags().has(chunk.tag))
+  })?.origin else panic("a familiar chunk is only lost with a group")
+
+  expect not known_tags().has(tree[group].tag)
+  expect edited.causes(known_tags(), group).any(name => {
+    message.ends_with(" with {names.path(group)}, which is unfamiliar and depends on {name}")
+  })
 }
 
 // Goes through the original file, so it doesn't matter how a chunk came to be lost.

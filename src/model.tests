@@ -128,18 +128,34 @@ fn prune(nodes: [Node], known: Set<Tag>, affected: Set<Tag>, edit lost: List<Nod
   kept
 }
 
-// Returns the final tree and the nodes that were dropped.
-pub fn Edited.settle(self, known: Set<Tag>) -> (List<Node>, List<Node>) {
+// Returns the tags that the change reaches.
+fn Edited.affected(self, known: Set<Tag>) -> Set<Tag> {
   var affected = Set.of(@changed)
   loop {
     var lost = List<Node>()
-    kept = prune(@nodes, known, affected, edit lost)
+    _ = prune(@nodes, known, affected, edit lost)
     spoiled =
       all_nodes(@nodes).filter(node => all_nodes([node]).any(inner => is_stale(inner, affected)))
     next = Set.of(@changed + (lost + spoiled).map(node => node.chunk.tag))
-    if next == affected { return (kept, lost) }
+    if next == affected { return affected }
     affected = next
   }
+}
+
+// Returns the final tree and the nodes that were dropped.
+pub fn Edited.settle(self, known: Set<Tag>) -> (List<Node>, List<Node>) {
+  var lost = List<Node>()
+  kept = prune(@nodes, known, @affected(known), edit lost)
+  (kept, lost)
+}
+
+// Returns the dependencies that may be blamed for a node's going stale. The change would reach them
+// even if the node depended on nothing, so none is just a cycle through it.
+pub fn Edited.causes(self, known: Set<Tag>, origin: Int) -> List<Tag> {
+  node = node_at(@nodes, origin)
+  independent = Node { ..node, chunk: Chunk { ..node.chunk, depends_on: [] } }
+  affected = Edited { ..self, nodes: substitute(@nodes, origin, [independent]) }.affected(known)
+  node.chunk.depends_on.filter(tag => affected.has(tag))
 }
 
 // Returns the origins of the nodes that get a line, in order.
