@@ -8,11 +8,18 @@ import ./chunks {
 import ./edits { Draft, Edit }
 import ./staleness { Effect }
 
+// A familiar chunk that an edit can't keep, because it's inside a group that has to be dropped.
+pub data Loss {
+  chunk: ChunkPath,
+  group: ChunkPath,  // the outermost such group
+  cause: Tag,        // the dependency that the group would be dropped for
+}
+
 pub type Refusal =
   | locked(ChunkPath)         // this chunk is required and unfamiliar
   | unfamiliar_addition(Tag)  // the edit would write a chunk with this tag
-  | would_lose(ChunkPath)     // this familiar chunk is in a group that has to be dropped
-  | stale_move(ChunkPath)     // this unfamiliar chunk would be dropped by its own move
+  | would_lose(Loss)
+  | stale_move(ChunkPath)  // this unfamiliar chunk would be dropped by its own move
 
 pub Refusal is Shown {
   fn text(self) -> Text {
@@ -20,8 +27,8 @@ pub Refusal is Shown {
       :locked(path) => "{path} is required and unfamiliar, so this file can't be edited"
       :unfamiliar_addition(tag) =>
         "an edit only adds familiar chunks, and --known doesn't list {tag}"
-      :would_lose(path) =>
-        "{path} would be lost with a stale unfamiliar group, so move it out or remove it first"
+      :would_lose(Loss { chunk, group, cause }) =>
+        "{chunk} would be lost with {group}, which is unfamiliar and depends on {cause}"
       :stale_move(path) =>
         "{path} would be dropped as stale by this move, so it can't be moved there"
     }
@@ -164,6 +171,20 @@ fn path_for_user(original: [Chunk], draft: Draft, at: Size) -> ChunkPath {
   Names(original).path(origin)
 }
 
+fn explain_loss(original: [Chunk], draft: Draft, effects: Set<Effect>, at: Size) -> Loss {
+  proved require is_nested(original) and is_nested(draft.tree)
+
+  dropped_groups = draft.groups_around(at).filter(group => effects.has(:dropped(group)))
+  outermost = dropped_groups.min() else panic("a familiar chunk is only dropped with a group")
+  cause = staleness.cause_of_drop(effects, draft.tree, outermost)
+    else panic("no group around the outermost is dropped")
+  Loss {
+    chunk: path_for_user(original, draft, at),
+    group: path_for_user(original, draft, outermost),
+    cause,
+  }
+}
+
 fn settle(original: [Chunk], draft: Draft, known: Set<Tag>) -> Outcome {
   proved require is_nested(original) and is_nested(draft.tree)
   claim if succeeds {
@@ -199,7 +220,7 @@ fn settle(original: [Chunk], draft: Draft, known: Set<Tag>) -> Outcome {
   effects = staleness.effects_of(draft.changed, draft.tree, known)
   for at, chunk in draft.tree {
     if known.has(chunk.tag) and effects.has(:dropped(at)) {
-      fail Refusal.would_lose(path_for_user(original, draft, at))
+      fail Refusal.would_lose(explain_loss(original, draft, effects, at))
     }
   }
 

@@ -100,6 +100,13 @@ fn groups_around(tree: [Chunk], slot: Slot) -> List<Size> {
   groups
 }
 
+// Returns the positions of the groups that hold the chunk at `at`.
+pub fn Draft.groups_around(self, at: Size) -> List<Size> {
+  require at < @tree.size
+
+  groups_around(@tree, slot_of(@tree, at))
+}
+
 fn tags_around(tree: [Chunk], slot: Slot) -> List<Tag> {
   proved require slot.at <= tree.size
   claim every tag: Tag {

@@ -419,7 +419,7 @@ test "a refusal names the outermost dropped group, by its path in the original f
   with_tool(() => {
     expect edit_outline(text, "remove old XTRA/PACK:1") == failure(
       1,
-      "{group}/CACH/NORM would be lost with {group}, which is unfamiliar and depends on THMB",
+      "{group}/CACH/NORM would be lost with {group}, which is unfamiliar and depends on PACK",
     )
   })
 }

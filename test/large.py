@@ -34,6 +34,13 @@ def check(arguments, chunks, dropped=b"", stdin=b""):
     Path("new").unlink()
 
 
+def check_refused(arguments, message):
+    command = [os.environ["PROGRAM"], *arguments.split(), "-o", "new"]
+    result = subprocess.run(command, capture_output=True, timeout=TIME_LIMIT)
+    assert (result.returncode, result.stdout, result.stderr) == (1, b"", b"chunks: %s\n" % message), arguments
+    assert not Path("new").exists(), arguments
+
+
 def check_edits(chunks, kept, dropped):
     """Edits a MESH that comes before `chunks`, of which only `kept` should be left."""
     mesh = header(b"MESH")
@@ -98,6 +105,11 @@ def nested(inner, tags=(b"PACK",) * COUNT):
 # A stale chunk at the bottom of very deep groups.
 bottom = b"dropped " + b"PACK/" * COUNT + b"THMB (depends on MESH)\n"
 check_edits(nested(header(b"THMB", depends=[b"MESH"])), nested(b""), bottom)
+
+# A familiar chunk at the bottom of very deep groups, which are all stale.
+Path("old").write_bytes(file_of(header(b"MESH") + group(b"CACH", nested(header(b"LITE")), [b"MESH"])))
+refusal = b"CACH/" + b"PACK/" * COUNT + b"LITE would be lost with CACH, which is unfamiliar and depends on MESH"
+check_refused("remove old MESH -k MESH,LITE", refusal)
 
 # A long chain of dependencies that runs backward through the file, and one large chunk.
 tags = [bytes(DIGITS[n >> shift & 31] for shift in (0, 5, 10, 15)) for n in range(COUNT)] + [b"MESH"]
