@@ -41,9 +41,12 @@ pub type Fate =
   | in_stale_group
   | in_removed_group
   | in_replaced_group
+  | stale_for(Tag)  // it depends on this tag, but it's familiar and so it stays
 
 // `origin` is the chunk's position before the edit.
 pub data Notice { origin: Size, fate: Fate }
+
+pub fn Notice.is_drop(self) -> Bool { @fate is not :stale_for(_) }
 
 pub data Outcome { tree: List<Chunk> = [], notices: List<Notice> = [] }
 
@@ -68,14 +71,22 @@ spec fn survivors(draft: Draft, effects: Set<Effect>, count: Int) -> List<Chunk>
   if effects.has(:dropped(count - 1)) { earlier } else { earlier + [draft.tree[count - 1]] }
 }
 
-// The positions of the dropped chunks, among the first `count` of a draft.
-spec fn drops(effects: Set<Effect>, count: Size) -> List<Size> {
+// Whether the chunk at `at` in a draft is dropped, or is carried over from the old file stale.
+spec fn needs_line(draft: Draft, effects: Set<Effect>, at: Size) -> Bool {
+  effects.has(:dropped(at))
+    or (effects.has(:left_stale(at)) and at < draft.origins.size and draft.origins[at] is not none)
+}
+
+// The positions of the chunks that need a line, among the first `count` of a draft.
+spec fn reported(draft: Draft, effects: Set<Effect>, count: Size) -> List<Size> {
   decreases count
-  claim every at: Size { result.has(at) == (at < count and effects.has(:dropped(at))) }
+  claim every at: Size {
+    result.has(at) == (at < count and needs_line(draft, effects, at))
+  }
 
   if count == 0 { return [] }
-  earlier = drops(effects, count - 1)
-  if effects.has(:dropped(count - 1)) { earlier + [count - 1] } else { earlier }
+  earlier = reported(draft, effects, count - 1)
+  if needs_line(draft, effects, count - 1) { earlier + [count - 1] } else { earlier }
 }
 
 // Whether this is what the rules did to the chunk at `at` in a draft.
@@ -83,32 +94,34 @@ spec fn is_fate(fate: Fate, draft: Draft, effects: Set<Effect>, at: Size) -> Boo
   match fate {
     :dropped_for(tag) => staleness.is_cause(effects, draft.tree, at, tag)
     :in_stale_group => staleness.is_cause(effects, draft.tree, at, none)
+    :stale_for(tag) => staleness.is_stale_for(effects, draft.tree, at, tag)
     :in_removed_group | :in_replaced_group => false
   }
 }
 
-// Whether the list has each dropped chunk once, in order and with a true reason, and nothing else.
-spec fn lists_drops(notices: [Notice], draft: Draft, effects: Set<Effect>, count: Size) -> Bool {
-  notices.size == drops(effects, count).size and every n, at in drops(effects, count) {
-    draft.origins.get(at) is some(origin)
-      and origin == notices[n].origin
-      and is_fate(notices[n].fate, draft, effects, at)
-  }
+// Whether the list has each of those chunks once, in order and with a true reason, and no other.
+spec fn lists_effects(notices: [Notice], draft: Draft, effects: Set<Effect>, count: Size) -> Bool {
+  notices.size == reported(draft, effects, count).size
+    and every n, at in reported(draft, effects, count) {
+      draft.origins.get(at) is some(origin)
+        and origin == notices[n].origin
+        and is_fate(notices[n].fate, draft, effects, at)
+    }
 }
 
-// Whether an outcome lists the dropped chunks, and keeps all the others as they are.
+// Whether an outcome has that list, and keeps all the chunks that aren't dropped as they are.
 spec fn is_outcome(outcome: Outcome, draft: Draft, effects: Set<Effect>) -> Bool {
   outcome.tree == survivors(draft, effects, draft.tree.size)
-    and lists_drops(outcome.notices, draft, effects, draft.tree.size)
-    and outcome.tree.size + outcome.notices.size == draft.tree.size
+    and lists_effects(outcome.notices, draft, effects, draft.tree.size)
+    and outcome.tree.size + outcome.notices.count(listed => listed.is_drop()) == draft.tree.size
 }
 
-// Whether an entry in the list names an unfamiliar chunk of the original file, and blames only a
-// dependency that this chunk declares.
-spec fn is_droppable(listed: Notice, original: [Chunk], known: Set<Tag>) -> Bool {
+// Whether an entry in the list names a chunk of the original file, calls it dropped just if it's
+// unfamiliar, and blames only a dependency that this chunk declares.
+spec fn fits_its_chunk(listed: Notice, original: [Chunk], known: Set<Tag>) -> Bool {
   original.get(listed.origin) is some(chunk)
-    and not known.has(chunk.tag)
-    and if listed.fate is :dropped_for(tag) { chunk.depends_on.has(tag) }
+    and listed.is_drop() != known.has(chunk.tag)
+    and if listed.fate is :dropped_for(tag) | :stale_for(tag) { chunk.depends_on.has(tag) }
 }
 
 // Whether the chunk that was at `origin` is in the new file.
@@ -122,7 +135,11 @@ spec fn is_named(request: Edit, original: [Chunk], origin: Int) -> Bool {
 }
 
 spec fn is_listed_as_dropped(notices: [Notice], origin: Int) -> Bool {
-  any listed in notices { listed.origin == origin }
+  any listed in notices { listed.origin == origin and listed.is_drop() }
+}
+
+spec fn is_listed_as_stale(notices: [Notice], origin: Int) -> Bool {
+  any listed in notices { listed.origin == origin and listed.fate is :stale_for(_) }
 }
 
 // A list without the lines for what's inside a removed or replaced group.
@@ -131,8 +148,9 @@ spec fn without_contents(notices: [Notice]) -> List<Notice> {
 }
 
 spec fn drops_moved_chunk(outcome: Outcome, original: [Chunk], request: Edit) -> Bool {
-  request is :move(path, _)
-    and any listed in outcome.notices { path.position(original) == listed.origin }
+  request is :move(path, _) and any listed in outcome.notices {
+    path.position(original) == listed.origin and listed.is_drop()
+  }
 }
 
 fn drop_stale(draft: Draft, effects: Set<Effect>) -> Outcome {
@@ -141,7 +159,7 @@ fn drop_stale(draft: Draft, effects: Set<Effect>) -> Outcome {
 
   var outcome = Outcome {}
   for at, chunk in draft.tree {
-    invariant lists_drops(outcome.notices, draft, effects, at)
+    invariant lists_effects(outcome.notices, draft, effects, at)
 
     if effects.has(:dropped(at)) {
       origin = draft.origins[at] else panic("a new chunk is familiar, so it's never dropped")
@@ -153,6 +171,10 @@ fn drop_stale(draft: Draft, effects: Set<Effect>) -> Outcome {
       outcome.notices.push(Notice { origin, fate })
     } else {
       outcome.tree.push(chunk)
+      if effects.has(:left_stale(at)) and draft.origins[at] is some(origin) {
+        cause = staleness.cause_of_staleness(effects, draft.tree, at)
+        outcome.notices.push(Notice { origin, fate: :stale_for(cause) })
+      }
     }
   }
 
@@ -211,7 +233,7 @@ fn settle(original: [Chunk], draft: Draft, known: Set<Tag>) -> Outcome {
   claim if succeeds { has_nothing_stale(draft.tree, result.tree, known) }
 
   claim if succeeds and edits.traces_back(draft, original) {
-    every listed in result.notices { is_droppable(listed, original, known) }
+    every listed in result.notices { fits_its_chunk(listed, original, known) }
   }
 
   // If nothing changed, nothing is dropped.
@@ -273,7 +295,7 @@ pub fn apply(tree: [Chunk], known: Set<Tag>, request: Edit) -> Outcome {
   claim if succeeds { has_nothing_stale(tree, result.tree, known) }
 
   claim if succeeds {
-    every listed in result.notices { is_droppable(listed, tree, known) }
+    every listed in result.notices { fits_its_chunk(listed, tree, known) }
   }
 
   // However an unfamiliar chunk is lost, it's listed, unless it was named. No other is.
@@ -283,6 +305,19 @@ pub fn apply(tree: [Chunk], known: Set<Tag>, request: Edit) -> Outcome {
     every at, chunk in tree {
       is_listed_as_dropped(result.notices, at)
         == not (known.has(chunk.tag) or is_kept(draft, effects, at) or is_named(request, tree, at))
+    }
+  }
+
+  // Just the familiar chunks that are carried over, and whose dependencies the change has reached,
+  // are listed as stale.
+  claim if succeeds {
+    draft = request.draft(tree)
+    effects = staleness.effects_of(draft.changed, draft.tree, known)
+    every at, chunk in tree {
+      is_listed_as_stale(result.notices, at)
+        == (known.has(chunk.tag)
+          and is_kept(draft, effects, at)
+          and any tag in chunk.depends_on { effects.has(:tag_affected(tag)) })
     }
   }
 
@@ -320,7 +355,9 @@ pub fn apply(tree: [Chunk], known: Set<Tag>, request: Edit) -> Outcome {
       // Such a move would only be a removal, and would drop chunks for a group that it never
       // entered.
       moved = path.find(tree)
-      if outcome.notices.any(listed => listed.origin == moved) { fail Refusal.stale_move(path) }
+      if outcome.notices.any(listed => listed.origin == moved and listed.is_drop()) {
+        fail Refusal.stale_move(path)
+      }
     }
   }
 

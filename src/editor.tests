@@ -51,7 +51,15 @@ fn check_edit(tree: [Chunk], request: Edit, expected: model.Edited?) {
   expect outcome.notices.map(notice => Int(notice.origin)) == edited.listed(known_tags())
   check_every_loss_is_listed(tree, request, kept, outcome)
   check_nothing_stale_is_kept(tree, outcome.tree)
-  check_nothing_fresh_is_lost(tree, request, outcome)
+
+  changed = changes_between(tree, outcome.tree, request)
+  check_nothing_fresh_is_lost(tree, request, changed, outcome)
+  check_every_stale_chunk_is_listed(tree, kept, changed, outcome)
+  for notice in outcome.notices {
+    if notice.fate is :dropped_for(name) | :stale_for(name) {
+      expect edited.causes(known_tags(), notice.origin).has(name)
+    }
+  }
 }
 
 fn check_refusal_gives_cause(
@@ -84,7 +92,7 @@ fn check_every_loss_is_listed(tree: [Chunk], request: Edit, kept: [model.Node], 
   for at, chunk in tree {
     is_lost = not model.all_nodes(kept).any(node => node.origin == at)
     is_named = request is :remove(path) | :replace(path, _) and path.find(tree) == at
-    expect outcome.notices.count(listed => listed.origin == at)
+    expect outcome.notices.count(listed => listed.origin == at and listed.is_drop())
       == Int(is_lost and not is_named and not known_tags().has(chunk.tag))
   }
 }
@@ -118,25 +126,44 @@ fn visibly_changed(was: [model.Node], now: [model.Node], moved: [model.Node]) ->
   }
 }
 
-// The user can check each reason in the list against the old file and the new one.
-fn check_nothing_fresh_is_lost(tree: [Chunk], request: Edit, outcome: Outcome) {
-  was = model.nest(tree)
-  moved: List<model.Node> = if request is :move(path, _) {
-    [model.node_at(was, path.find(tree))]
+fn changes_between(was: [Chunk], now: [Chunk], request: Edit) -> Set<Tag> {
+  nodes = model.nest(was)
+  moved: List<model.Node> = if request is :move(path, _) and now != was {
+    [model.node_at(nodes, path.find(was))]
   } else {
     []
   }
 
-  changed = visibly_changed(was, model.nest(outcome.tree), moved)
-  in_lost_groups = outcome.notices.flat_map(lost => model.node_at(was, lost.origin).children)
-  for lost in outcome.notices {
-    match lost.fate {
-      :dropped_for(name) => expect changed.has(name)
-      :in_stale_group => expect in_lost_groups.any(node => node.origin == lost.origin)
+  visibly_changed(nodes, model.nest(now), moved)
+}
+
+fn check_every_stale_chunk_is_listed(
+  tree: [Chunk],
+  kept: [model.Node],
+  changed: Set<Tag>,
+  outcome: Outcome,
+) {
+  carried = model.all_nodes(kept).filter_map(node => node.origin)
+  for at, chunk in tree {
+    expect outcome.notices.count(listed => listed.origin == at and listed.fate is :stale_for(_))
+      == Int(carried.has(at) and chunk.depends_on.any(name => changed.has(name)))
+  }
+}
+
+// The user can check each reason in the list against the old file and the new one.
+fn check_nothing_fresh_is_lost(tree: [Chunk], request: Edit, changed: Set<Tag>, outcome: Outcome) {
+  was = model.nest(tree)
+  in_lost_groups = outcome.notices
+    .filter(listed => listed.is_drop())
+    .flat_map(lost => model.node_at(was, lost.origin).children)
+  for listed in outcome.notices {
+    match listed.fate {
+      :dropped_for(name) | :stale_for(name) => expect changed.has(name)
+      :in_stale_group => expect in_lost_groups.any(node => node.origin == listed.origin)
       :in_removed_group => expect request is :remove(path)
-        and model.holds(model.node_at(was, path.find(tree)), lost.origin)
+        and model.holds(model.node_at(was, path.find(tree)), listed.origin)
       :in_replaced_group => expect request is :replace(path, _)
-        and model.holds(model.node_at(was, path.find(tree)), lost.origin)
+        and model.holds(model.node_at(was, path.find(tree)), listed.origin)
     }
   }
 }

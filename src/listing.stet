@@ -27,15 +27,17 @@ pub fn notice_line(names: Names, notice: Notice) -> Text {
         :in_stale_group => "dropped {path} (in a stale group)\n"
         :in_removed_group => "dropped {path} (in a removed group)\n"
         :in_replaced_group => "dropped {path} (in a replaced group)\n"
+        :stale_for(tag) => "stale {path} (depends on {tag})\n"
       }
   }
 
   reason: Text = match notice.fate {
-    :dropped_for(tag) => "depends on {tag}"
+    :dropped_for(tag) | :stale_for(tag) => "depends on {tag}"
     :in_stale_group => "in a stale group"
     :in_removed_group => "in a removed group"
     :in_replaced_group => "in a replaced group"
   }
 
-  "dropped {names.path(notice.origin)} ({reason})\n"
+  verdict = if notice.is_drop() { "dropped" } else { "stale" }
+  "{verdict} {names.path(notice.origin)} ({reason})\n"
 }

@@ -328,7 +328,7 @@ fn edit_outline(text: Str, command: Str, input: Str = "") -> CommandResult {
   run_command("{command} -k SCEN,LEFT,RITE,MESH,NORM -o new", input: input)
 }
 
-fn prints(lines: [Str]) -> CommandResult {
+fn prints(lines: [Text]) -> CommandResult {
   CommandResult { stdout: lines.map(line => "{line}\n").join("") }
 }
 
@@ -421,5 +421,68 @@ test "a refusal names the outermost dropped group, by its path in the original f
       1,
       "{group}/CACH/NORM would be lost with {group}, which is unfamiliar and depends on PACK",
     )
+  })
+}
+
+const studio_mesh_lines: List<Text> = [
+  "dropped THMB (depends on MESH)",
+  "stale NORM (depends on MESH)",
+  "dropped INDX (depends on NORM)",
+]
+
+test "a stale familiar chunk stays, and is listed in order among the lost ones" with scenarios {
+  (command, reason, scene) = each(
+    ("remove old SCEN", "in a removed group", ""),
+    ("replace old SCEN -", "in a replaced group", "SCEN:\n  LEFT:\n  RITE:\n    MESH = \"cube\"\n"),
+  )
+  contents = ["NOTE", "XTRA", "XTRA/BLOB"].map(path => "dropped SCEN/{path} ({reason})")
+  with_tool(() => {
+    expect edit_outline(studio, command, scene) == prints(contents + studio_mesh_lines)
+    expect run_command("outline new").stdout == "{scene}NORM required depends MESH = \"normals\"\n"
+  })
+}
+
+test "a chunk that the edit adds isn't listed as stale" with scenarios {
+  command = each("replace old SCEN/LEFT/MESH -", "insert old - before NORM")
+  with_tool(() => {
+    expect edit_outline(studio, command, "MESH = \"cone\"\nNORM depends MESH = \"fresh\"")
+      == prints(studio_mesh_lines)
+  })
+}
+
+test "a familiar chunk may go stale by its own move, and is listed by its old path" with scenarios {
+  with_tool(() => {
+    expect edit_outline("SCEN:\nNORM depends SCEN =", "move old NORM into SCEN")
+      == prints(["stale NORM (depends on SCEN)"])
+    expect run_command("outline new").stdout == "SCEN:\n  NORM depends SCEN = \"\"\n"
+  })
+}
+
+test "a group is stale for its own dependencies, even if the change reaches its contents first"
+    with scenarios {
+  text = """
+    MESH =
+    SCEN:
+      LEFT depends RITE,INDX:
+        NORM depends NORM,MESH =
+    THMB depends NORM =
+    INDX depends THMB =
+    """
+  with_tool(() => {
+    expect edit_outline(text, "remove old MESH") == prints([
+      "stale SCEN/LEFT (depends on INDX)",
+      "stale SCEN/LEFT/NORM (depends on MESH)",
+      "dropped THMB (depends on NORM)",
+      "dropped INDX (depends on THMB)",
+    ])
+  })
+}
+
+test "a stale chunk's reason is the one that it would be dropped for" with scenarios {
+  (dependencies, cause) = each(("SCEN,MESH", "SCEN"), ("MESH,SCEN", "MESH"), ("THMB,MESH", "MESH"))
+  text = "SCEN:\n MESH =\nNORM depends {dependencies} =\nTHMB depends {dependencies} ="
+  with_tool(() => {
+    expect edit_outline(text, "remove old SCEN/MESH")
+      == prints(["stale NORM (depends on {cause})", "dropped THMB (depends on {cause})"])
   })
 }

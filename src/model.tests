@@ -161,8 +161,10 @@ pub fn Edited.causes(self, known: Set<Tag>, origin: Int) -> List<Tag> {
 // Returns the origins of the nodes that get a line, in order.
 pub fn Edited.listed(self, known: Set<Tag>) -> List<Int> {
   (_, lost) = @settle(known)
+  affected = @affected(known)
+  lost_or_stale = all_nodes(@nodes).filter(node => lost.has(node) or is_stale(node, affected))
   discarded = all_nodes(@discarded).filter(node => not known.has(node.chunk.tag))
-  origins = (lost + discarded).filter_map(node => node.origin)
+  origins = (lost_or_stale + discarded).filter_map(node => node.origin)
 
   // Only a move changes the order of the old nodes, and it discards none.
   if discarded.is_empty() { origins } else { origins.sorted() }

@@ -1,4 +1,4 @@
-// Follows a change through a tree's dependencies, to find the chunks that can't be carried over.
+// Follows a change through a tree's dependencies, to find the chunks that it makes stale.
 import ./chunks { Chunk, Tag, is_parent, parents_of }
 
 // Something that follows from an edit. A chunk is named by its position in the edited tree.
@@ -6,12 +6,14 @@ pub type Effect =
   | tag_affected(Tag)     // whatever depends on this tag is stale
   | chunk_affected(Size)  // this chunk, or one inside it, is stale or dropped
   | dropped(Size)
+  | left_stale(Size)  // this chunk is stale, but familiar
 
 // The rules: whether one effect leads directly to another.
 pub spec fn leads_to(tree: [Chunk], known: Set<Tag>, cause: Effect, effect: Effect) -> Bool {
   match (cause, effect) {
     // A stale chunk is dropped if it's unfamiliar. A familiar one stays, for its owner to update.
     (:tag_affected(tag), :dropped(at)) => depends(tree, at, tag) and not known.has(tree[at].tag)
+    (:tag_affected(tag), :left_stale(at)) => depends(tree, at, tag) and known.has(tree[at].tag)
     (:tag_affected(tag), :chunk_affected(at)) => depends(tree, at, tag) and known.has(tree[at].tag)
     (:dropped(group), :dropped(at)) => is_parent(tree, group, at)
     (:dropped(at), :chunk_affected(same)) => at == same and at < tree.size
@@ -144,7 +146,8 @@ fn Links.consequences(self, cause: Effect, known: Set<Tag>) -> List<Effect> {
   match cause {
     :tag_affected(tag) => {
       stale = @dependents.get(tag) else return []
-      stale.map(at => if known.has(@tree[at].tag) {
+      left_stale = stale.filter(at => known.has(@tree[at].tag)).map(at => Effect.left_stale(at))
+      left_stale + stale.map(at => if known.has(@tree[at].tag) {
         Effect.chunk_affected(at)
       } else {
         Effect.dropped(at)
@@ -155,6 +158,7 @@ fn Links.consequences(self, cause: Effect, known: Set<Tag>) -> List<Effect> {
       [:tag_affected(@tree[at].tag), :chunk_affected(group)]
     }
     :dropped(at) => @children[at].map(child => Effect.dropped(child)) + [:chunk_affected(at)]
+    :left_stale(_) => []
   }
 }
 
@@ -203,6 +207,11 @@ pub spec fn is_cause(effects: Set<Effect>, tree: [Chunk], at: Size, cause: Tag?)
   }
 }
 
+// The same, for a familiar chunk that stays.
+pub spec fn is_stale_for(effects: Set<Effect>, tree: [Chunk], at: Size, tag: Tag) -> Bool {
+  depends(tree, at, tag) and precedes(effects, :tag_affected(tag), :left_stale(at))
+}
+
 spec fn precedes(effects: Set<Effect>, first: Effect, second: Effect) -> Bool {
   effects.position(first) is some(earlier)
     and effects.position(second) is some(later)
@@ -245,8 +254,21 @@ pub proof fn drops_have_causes(
 pub fn cause_of_drop(effects: Set<Effect>, tree: [Chunk], at: Size) -> Tag? {
   claim if explain_drops(effects, tree) { is_cause(effects, tree, at, result) }
 
-  dropped = effects.position(:dropped(at)) else panic("only a dropped chunk has a cause")
-  tree[at].depends_on.first_where(tag => {
-    effects.position(:tag_affected(tag)) is some(affected) and affected < dropped
+  first_cause(effects, tree[at].depends_on, :dropped(at))
+}
+
+// Returns the dependency that a familiar chunk is stale for.
+pub fn cause_of_staleness(effects: Set<Effect>, tree: [Chunk], at: Size) -> Tag {
+  claim is_stale_for(effects, tree, at, result)
+
+  first_cause(effects, tree[at].depends_on, :left_stale(at))
+    else panic("only its own dependencies make a familiar chunk stale")
+}
+
+// Returns the first of these tags that the change had reached before it had this effect.
+fn first_cause(effects: Set<Effect>, tags: [Tag], effect: Effect) -> Tag? {
+  reached = effects.position(effect) else panic("only what happened has a cause")
+  tags.first_where(tag => {
+    effects.position(:tag_affected(tag)) is some(affected) and affected < reached
   })
 }

@@ -106,7 +106,7 @@ def nested(inner, tags=(b"PACK",) * COUNT):
 bottom = b"dropped " + b"PACK/" * COUNT + b"THMB (depends on MESH)\n"
 check_edits(nested(header(b"THMB", depends=[b"MESH"])), nested(b""), bottom)
 
-# A familiar chunk at the bottom of very deep groups, which are all stale.
+# A familiar chunk at the bottom of very deep groups, of which the outermost is stale.
 Path("old").write_bytes(file_of(header(b"MESH") + group(b"CACH", nested(header(b"LITE")), [b"MESH"])))
 refusal = b"CACH/" + b"PACK/" * COUNT + b"LITE would be lost with CACH, which is unfamiliar and depends on MESH"
 check_refused("remove old MESH -k MESH,LITE", refusal)
@@ -128,6 +128,12 @@ check_group_edits(blob + mesh)
 check_new_group(nested(mesh, [b"PACK"] * 3_000))
 check_new_group(mesh * COUNT)
 check_new_group(nested(mesh * 50_000, [b"PACK"] * 300))
+
+# Very many familiar chunks that go stale.
+normals = header(b"NORM", depends=[b"MESH"]) * COUNT
+Path("old").write_bytes(file_of(mesh + normals))
+stale = b"".join(b"stale NORM:%d (depends on MESH)\n" % (n + 1) for n in range(COUNT))
+check("remove old MESH -k NORM", normals, stale)
 
 # A very wide group that goes stale, is removed or is replaced.
 Path("old").write_bytes(file_of(mesh + group(b"CACH", header(b"PAGE") * COUNT, [b"MESH"]) + blob))
