@@ -103,6 +103,8 @@ pub spec fn home_after(front: [Chunk], depth: Int) -> List<Tag> {
 
 // For each chunk that has this tag, in order, the tags of the groups around it.
 pub spec fn homes(chunks: [Chunk], tag: Tag) -> List<List<Tag>> {
+  claim (result.size > 0) == any chunk in chunks { chunk.tag == tag }
+
   last = chunks.last() else return []
   rest = chunks[..chunks.size - 1]
   if last.tag == tag { homes(rest, tag) + [home_after(rest, last.depth)] } else { homes(rest, tag) }

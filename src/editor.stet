@@ -3,7 +3,8 @@ part proofs/editor, proofs/freshness
 
 import ./chunk_paths { ChunkPath, Names }
 import ./chunks {
-  Chunk, Tag, depth_limit, end_of, homes, is_nested, is_parent, parent_from, subtree_end, tagged,
+  Chunk, Tag, depth_limit, end_of, home_after, homes, is_nested, is_parent, parent_from,
+  subtree_end, tagged,
 }
 import ./edits { Draft, Edit }
 import ./staleness { Effect }
@@ -252,6 +253,7 @@ fn settle(original: [Chunk], draft: Draft, known: Set<Tag>) -> Outcome {
   prove every tag: Tag {
     if not effects.has(:tag_affected(tag)) {
       tagged(survivors(draft, effects, draft.tree.size), tag) == tagged(draft.tree, tag)
+        and homes(survivors(draft, effects, draft.tree.size), tag) == homes(draft.tree, tag)
     }
   } by {
     unaffected_tags_survive(draft, effects, known, tag)

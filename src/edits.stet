@@ -1,10 +1,10 @@
 // Makes the change that was asked for and no other, and says which tags it changed.
-part edit_rules, proofs/edits, proofs/changed_tags
+part edit_rules, proofs/edits, proofs/changed_tags, proofs/homes
 
 import ./chunk_paths { BadPath, ChunkPath }
 import ./chunks {
-  Chunk, Tag, depth_limit, end_of, home_after, homes, is_nested, is_parent, parents_of, subtree_end,
-  tagged,
+  Chunk, Tag, depth_limit, end_of, home_after, homes, is_nested, is_parent, parent_from, parents_of,
+  subtree_end, tagged,
 }
 
 pub type Relation = before | after | into
@@ -202,8 +202,21 @@ fn Side.new(chunks: [Chunk]) -> Side {
 // Whether two chunks are inside groups with the same tags, in the same order. This takes a step for
 // each level of the new chunk, for which its outline had at least a space.
 fn have_same_home(was: Side, in_was: Size, now: Side, in_now: Size) -> Bool {
+  require in_was < was.chunks.size and in_now < now.chunks.size
+  spec is_same = home_of(was.chunks, in_was) == home_of(now.chunks, in_now)
+  claim result == is_same
+
+  proof parents_lead_home(was, in_was)
+  proof parents_lead_home(now, in_now)
   var left = was.parents[in_was], right = now.parents[in_now]
   while left is some(old_group) and right is some(new_group) {
+    invariant if left is some(group) { group < was.chunks.size }
+    invariant if right is some(group) { group < now.chunks.size }
+    invariant is_same == (home_inside(was.chunks, left) == home_inside(now.chunks, right))
+    decreases if left is some(group) { group + 1 } else { 0 }
+
+    proof parents_lead_home(was, old_group)
+    proof parents_lead_home(now, new_group)
     if was.chunks[old_group].tag != now.chunks[new_group].tag { return false }
     left = was.parents[old_group]
     right = now.parents[new_group]
@@ -223,6 +236,8 @@ fn are_same_chunks(was: Side, in_was: [Size], now: Side, in_now: [Size]) -> Bool
   } by {
     positions_lead_to_tagged(was.chunks, tag, 0)
     positions_lead_to_tagged(now.chunks, tag, 0)
+    positions_lead_to_homes(was.chunks, tag, 0)
+    positions_lead_to_homes(now.chunks, tag, 0)
   }
 
   in_was.size == in_now.size and every n in 0..in_was.size {

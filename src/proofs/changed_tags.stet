@@ -36,7 +36,7 @@ proof fn a_group_around_differs(
     is_run(was, depth),
     is_run(now, depth),
     was != now
-  claim differs(front + was + back, front + now + back, front[group].tag)
+  claim tagged(front + was + back, front[group].tag) != tagged(front + now + back, front[group].tag)
 
   if group > 0 {
     a_group_around_differs(front[1..], was, now, back, depth, group - 1)
@@ -55,10 +55,11 @@ proof fn what_a_swap_changes(
   claim differs(front + was + back, front + now + back, tag)
     == (differs(was, now, tag) or (was != now and is_tag_around(front, tag, front.size, depth)))
 
+  what_a_swap_regroups(front, was, now, back, depth, tag)
   if is_tag_around(front, tag, front.size, depth) {
     prove every group in 0..front.size {
       if is_around(front, group, front.size, depth) and was != now {
-        differs(front + was + back, front + now + back, front[group].tag)
+        tagged(front + was + back, front[group].tag) != tagged(front + now + back, front[group].tag)
       }
     } by {
       a_group_around_differs(front, was, now, back, depth, group)

@@ -107,11 +107,50 @@ proof fn later_tags_survive(
   }
 }
 
+// The groups around a chunk that's kept are kept too.
+proof fn a_home_survives(draft: Draft, effects: Set<Effect>, count: Size, at: Size) {
+  require drops_whole_groups(draft.tree, effects), count <= at < draft.tree.size
+  require not effects.has(:dropped(at))
+  require every between in count..at { draft.tree[between].depth >= draft.tree[at].depth }
+  decreases count
+  claim home_after(survivors(draft, effects, count), draft.tree[at].depth)
+    == home_after(draft.tree[..count], draft.tree[at].depth)
+
+  if count > 0 {
+    if is_parent(draft.tree, count - 1, at) {
+      prove not effects.has(:dropped(count - 1))
+      a_home_survives(draft, effects, count - 1, count - 1)
+    } else {
+      a_home_survives(draft, effects, count - 1, at)
+    }
+  }
+}
+
+proof fn homes_survive(draft: Draft, effects: Set<Effect>, known: Set<Tag>, tag: Tag, count: Size) {
+  require staleness.are_complete(effects, draft.changed, draft.tree, known)
+  require count <= draft.tree.size, not effects.has(:tag_affected(tag))
+  decreases count
+  claim homes(survivors(draft, effects, count), tag) == homes(draft.tree[..count], tag)
+
+  if count > 0 {
+    homes_survive(draft, effects, known, tag, count - 1)
+    if draft.tree[count - 1].tag == tag {
+      prove not effects.has(:dropped(count - 1)) by {
+        a_subtree_survives(draft, effects, known, count - 1)
+      }
+
+      a_home_survives(draft, effects, count - 1, count - 1)
+    }
+  }
+}
+
 proof fn unaffected_tags_survive(draft: Draft, effects: Set<Effect>, known: Set<Tag>, tag: Tag) {
   require staleness.are_complete(effects, draft.changed, draft.tree, known)
   require not effects.has(:tag_affected(tag))
   claim tagged(survivors(draft, effects, draft.tree.size), tag) == tagged(draft.tree, tag)
+  claim homes(survivors(draft, effects, draft.tree.size), tag) == homes(draft.tree, tag)
 
+  homes_survive(draft, effects, known, tag, draft.tree.size)
   survivors_split(draft, effects, draft.tree.size)
   later_tags_survive(draft, effects, known, tag, 0)
 }
