@@ -78,6 +78,17 @@ pub spec fn Edit.results_in(self, tree: [Chunk], draft: Draft) -> Bool {
   }
 }
 
+// Whether the chunk at `at` is the one that an edit removes or replaces, or is inside it.
+pub spec fn Edit.discards(self, tree: [Chunk], at: Int) -> Bool {
+  self is :remove(path) | :replace(path, _)
+    and path.position(tree) is some(start)
+    and start <= at < subtree_end(tree, start)
+}
+
+pub spec fn Draft.has_origin(self, origin: Int) -> Bool {
+  any source in @origins { source == origin }
+}
+
 spec fn is_replacement(draft: Draft, tree: [Chunk], start: Int, added: [Chunk]) -> Bool {
   0 <= start < tree.size
     and is_splice(draft, tree, start, subtree_end(tree, start), added, tree[start].depth)

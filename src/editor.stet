@@ -1,5 +1,5 @@
 // Decides whether an edit is allowed, and which chunks are carried through it.
-part proofs/editor, proofs/freshness
+part proofs/editor, proofs/freshness, proofs/notices
 
 import ./chunk_paths { ChunkPath, Names }
 import ./chunks {
@@ -85,6 +85,10 @@ spec fn reported(draft: Draft, effects: Set<Effect>, count: Size) -> List<Size> 
     result.has(at) == (at < count and needs_line(draft, effects, at))
   }
 
+  claim every n, at in result {
+    at < count and every earlier in 0..n { result[earlier] < at }
+  }
+
   if count == 0 { return [] }
   earlier = reported(draft, effects, count - 1)
   if needs_line(draft, effects, count - 1) { earlier + [count - 1] } else { earlier }
@@ -141,6 +145,21 @@ spec fn is_listed_as_dropped(notices: [Notice], origin: Int) -> Bool {
 
 spec fn is_listed_as_stale(notices: [Notice], origin: Int) -> Bool {
   any listed in notices { listed.origin == origin and listed.fate is :stale_for(_) }
+}
+
+spec fn has_no_repeats(notices: [Notice]) -> Bool {
+  every n, listed in notices {
+    every earlier in 0..n { notices[earlier].origin != listed.origin }
+  }
+}
+
+// Whether a line that blames a removal or a replacement is for a chunk that went that way.
+spec fn fits_the_edit(listed: Notice, original: [Chunk], request: Edit) -> Bool {
+  match listed.fate {
+    :in_removed_group => request is :remove(_) and request.discards(original, listed.origin)
+    :in_replaced_group => request is :replace(_, _) and request.discards(original, listed.origin)
+    :dropped_for(_) | :in_stale_group | :stale_for(_) => true
+  }
 }
 
 // A list without the lines for what's inside a removed or replaced group.
@@ -234,8 +253,27 @@ fn settle(original: [Chunk], draft: Draft, known: Set<Tag>) -> Outcome {
   claim if succeeds { has_nothing_stale(draft.tree, result.tree, known) }
 
   claim if succeeds and edits.traces_back(draft, original) {
-    every listed in result.notices { fits_its_chunk(listed, original, known) }
+    has_no_repeats(result.notices) and every listed in result.notices {
+      fits_its_chunk(listed, original, known) and draft.has_origin(listed.origin)
+    }
+  } by {
+    lines_fit_their_chunks(result.notices, original, known, draft, stale)
   }
+
+  claim every origin in 0..original.size {
+    if succeeds and edits.traces_back(draft, original) {
+      has_right_lines(result.notices, original, known, draft, stale, origin)
+    }
+  } by {
+    carried_chunks_have_right_lines(result.notices, original, known, draft, stale, origin)
+  }
+
+  claim if succeeds {
+    every listed in result.notices { listed.fate is not :in_removed_group | :in_replaced_group }
+  }
+
+  claim if succeeds { without_contents(result.notices) == result.notices }
+  claim succeeds or fails Refusal.would_lose(_)
 
   // If nothing changed, nothing is dropped.
   claim if draft.changed.is_empty() { succeeds and result.tree == draft.tree }
@@ -272,12 +310,32 @@ fn list_contents(
   group: Size,
   fate: Fate,
 ) {
-  later = notices.split_off(notices.find_where(listed => listed.origin > group) else notices.size)
-  for origin in group + 1..end_of(tree, group) {
-    if not known.has(tree[origin].tag) { notices.push(Notice { origin, fate }) }
+  proved require group < tree.size and fate is :in_removed_group | :in_replaced_group
+  spec end = subtree_end(tree, group)
+  claim every listed: Notice {
+    notices.has(listed)
+      == ((old notices).has(listed)
+        or (listed.fate == fate
+          and group < listed.origin < end
+          and not known.has(tree[listed.origin].tag)))
   }
 
-  notices.append(later)
+  claim without_contents(notices) == without_contents(old notices)
+  claim if has_no_repeats(old notices)
+      and every listed in old notices { not (group < listed.origin < end) } {
+    has_no_repeats(notices)
+  }
+
+  var contents = List<Notice>()
+  for origin in group + 1..end_of(tree, group) {
+    invariant has_no_repeats(contents)
+    invariant every listed in contents { group < listed.origin < origin }
+
+    if not known.has(tree[origin].tag) { contents.push(Notice { origin, fate }) }
+  }
+
+  place = notices.find_where(listed => listed.origin > group) else notices.size
+  notices = notices[..place] + contents + notices[place..]
 }
 
 pub fn apply(tree: [Chunk], known: Set<Tag>, request: Edit) -> Outcome {
@@ -297,8 +355,12 @@ pub fn apply(tree: [Chunk], known: Set<Tag>, request: Edit) -> Outcome {
   claim if succeeds { has_nothing_stale(tree, result.tree, known) }
 
   claim if succeeds {
-    every listed in result.notices { fits_its_chunk(listed, tree, known) }
+    every listed in result.notices {
+      fits_its_chunk(listed, tree, known) and fits_the_edit(listed, tree, request)
+    }
   }
+
+  claim if succeeds { has_no_repeats(result.notices) }
 
   // However an unfamiliar chunk is lost, it's listed, unless it was named. No other is.
   claim if succeeds {
@@ -347,6 +409,7 @@ pub fn apply(tree: [Chunk], known: Set<Tag>, request: Edit) -> Outcome {
   }
 
   var outcome = settle(tree, request.draft(tree), known)
+  spec by_rules = outcome.notices
   match request {
     :insert(_, _) => {}
     :remove(path) =>
@@ -363,5 +426,7 @@ pub fn apply(tree: [Chunk], known: Set<Tag>, request: Edit) -> Outcome {
     }
   }
 
+  prove adds_contents(outcome.notices, by_rules, tree, known, request)
+  proof what_contents_add(outcome.notices, by_rules, tree, known, request)
   outcome
 }

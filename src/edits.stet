@@ -337,6 +337,13 @@ pub fn Edit.draft(self, tree: [Chunk]) -> Draft {
 
   claim if succeeds { traces_back(result, tree) }
 
+  // It has every chunk but those that were removed or replaced.
+  claim if succeeds {
+    every origin in 0..tree.size { result.has_origin(origin) == not @discards(tree, origin) }
+  } by {
+    what_is_carried(self, tree, result, origin)
+  }
+
   // The tags that are listed as changed are just those that the rules say.
   claim if succeeds {
     every tag: Tag { result.changed.has(tag) == @changes(tree, result.tree, tag) }

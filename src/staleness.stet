@@ -147,6 +147,10 @@ fn Links.consequences(self, cause: Effect, known: Set<Tag>) -> List<Effect> {
     :tag_affected(tag) => {
       stale = @dependents.get(tag) else return []
       left_stale = stale.filter(at => known.has(@tree[at].tag)).map(at => Effect.left_stale(at))
+      prove every at: Size {
+        left_stale.has(:left_stale(at)) == (stale.has(at) and known.has(@tree[at].tag))
+      }
+
       left_stale + stale.map(at => if known.has(@tree[at].tag) {
         Effect.chunk_affected(at)
       } else {
@@ -247,6 +251,25 @@ pub proof fn drops_have_causes(
   } by {
     dropped = effects.position(:dropped(at)) else 0
     prove effects.keys()[dropped] == :dropped(at)
+  }
+}
+
+pub proof fn what_is_left_stale(
+  effects: Set<Effect>,
+  changed: [Tag],
+  tree: [Chunk],
+  known: Set<Tag>,
+  at: Size,
+) {
+  require are_all_caused(effects, changed, tree, known), are_complete(effects, changed, tree, known)
+  require at < tree.size
+  claim effects.has(:left_stale(at))
+    == (known.has(tree[at].tag)
+      and any tag in tree[at].depends_on { effects.has(:tag_affected(tag)) })
+
+  if effects.position(:left_stale(at)) is some(n) { prove effects.keys()[n] == :left_stale(at) }
+  prove every tag in tree[at].depends_on {
+    leads_to(tree, known, :tag_affected(tag), :left_stale(at)) == known.has(tree[at].tag)
   }
 }
 

@@ -68,3 +68,76 @@ proof fn edits_stay_nested(request: Edit, tree: [Chunk], draft: Draft) {
     }
   }
 }
+
+proof fn a_run_is_carried(
+  draft: Draft,
+  at: Int,
+  tree: [Chunk],
+  start: Int,
+  end: Int,
+  shift: Int,
+  origin: Int,
+) {
+  require carries(draft, at, tree, start, end, shift)
+  claim if start <= origin < end { draft.has_origin(origin) }
+
+  if start <= origin < end { prove draft.origins[at + origin - start] == origin }
+}
+
+proof fn what_a_splice_carries(
+  draft: Draft,
+  tree: [Chunk],
+  start: Int,
+  end: Int,
+  added: [Chunk],
+  depth: Int,
+  origin: Int,
+) {
+  require is_splice(draft, tree, start, end, added, depth), 0 <= origin < tree.size
+  claim draft.has_origin(origin) == not (start <= origin < end)
+
+  a_run_is_carried(draft, 0, tree, 0, start, 0, origin)
+  a_run_is_carried(draft, start + added.size, tree, end, tree.size, 0, origin)
+}
+
+proof fn a_move_carries_all(
+  draft: Draft,
+  tree: [Chunk],
+  start: Int,
+  to: Int,
+  depth: Int,
+  origin: Int,
+) {
+  require is_move(draft, tree, start, to, depth), 0 <= origin < tree.size
+  claim draft.has_origin(origin)
+
+  end = subtree_end(tree, start)
+  (count, shift) = (end - start, depth - tree[start].depth)
+  a_run_is_carried(draft, 0, tree, 0, min(start, to), 0, origin)
+  a_run_is_carried(draft, max(end, to), tree, max(end, to), tree.size, 0, origin)
+  if to <= start {
+    a_run_is_carried(draft, to, tree, start, end, shift, origin)
+    a_run_is_carried(draft, to + count, tree, to, start, 0, origin)
+  } else {
+    a_run_is_carried(draft, start, tree, end, to, 0, origin)
+    a_run_is_carried(draft, to - count, tree, start, end, shift, origin)
+  }
+}
+
+proof fn what_is_carried(request: Edit, tree: [Chunk], draft: Draft, origin: Int) {
+  require request.results_in(tree, draft), 0 <= origin < tree.size
+  claim draft.has_origin(origin) == not request.discards(tree, origin)
+
+  match request {
+    :remove(path) | :replace(path, _) => if path.position(tree) is some(start) {
+      (end, depth) = (subtree_end(tree, start), tree[start].depth)
+      what_a_splice_carries(draft, tree, start, end, request.new_chunks(), depth, origin)
+    }
+    :insert(chunks, place) => if place.gap(tree) is some(to) {
+      what_a_splice_carries(draft, tree, to.at, to.at, chunks, to.depth, origin)
+    }
+    :move(path, place) => if path.position(tree) is some(start) and place.gap(tree) is some(to) {
+      a_move_carries_all(draft, tree, start, to.at, to.depth, origin)
+    }
+  }
+}
