@@ -205,16 +205,67 @@ spec fn familiar(tree: [Chunk], known: Set<Tag>) -> List<Chunk> {
   tree.filter(chunk => known.has(chunk.tag))
 }
 
+// Whether a path leads to the chunk at `at` in a draft, by way of the original file if it was
+// there.
+spec fn is_path_for(path: ChunkPath, original: [Chunk], draft: Draft, at: Size) -> Bool {
+  draft.origins.get(at) is some(origin)
+    and if origin is none {
+      path.position(draft.tree) == at
+    } else {
+      path.position(original) == origin
+    }
+}
+
 // The user has only the original file, so a chunk that's in it is named by its path there.
 fn path_for_user(original: [Chunk], draft: Draft, at: Size) -> ChunkPath {
   proved require is_nested(original) and is_nested(draft.tree)
+  claim is_path_for(result, original, draft, at)
 
   origin = draft.origins[at] else return Names(draft.tree).path(at)
   Names(original).path(origin)
 }
 
+spec fn is_dropped_around(tree: [Chunk], effects: Set<Effect>, group: Size, at: Size) -> Bool {
+  at < tree.size
+    and edits.is_around(tree, group, at, tree[at].depth)
+    and effects.has(:dropped(group))
+}
+
+// Whether a loss names the chunk at `at`, the outermost dropped group around it, and a true cause.
+spec fn explains(
+  loss: Loss,
+  original: [Chunk],
+  draft: Draft,
+  effects: Set<Effect>,
+  at: Size,
+) -> Bool {
+  is_path_for(loss.chunk, original, draft, at) and any group: Size {
+    is_path_for(loss.group, original, draft, group)
+      and is_dropped_around(draft.tree, effects, group, at)
+      and staleness.is_cause(effects, draft.tree, group, loss.cause)
+      and every other: Size {
+        if is_dropped_around(draft.tree, effects, other, at) { other >= group }
+      }
+  }
+}
+
+// Whether this is why some familiar chunk can't be kept.
+spec fn is_true_loss(
+  loss: Loss,
+  original: [Chunk],
+  known: Set<Tag>,
+  draft: Draft,
+  effects: Set<Effect>,
+) -> Bool {
+  any at, chunk in draft.tree {
+    known.has(chunk.tag) and explains(loss, original, draft, effects, at)
+  }
+}
+
 fn explain_loss(original: [Chunk], draft: Draft, effects: Set<Effect>, at: Size) -> Loss {
   proved require is_nested(original) and is_nested(draft.tree)
+  proved require staleness.explain_drops(effects, draft.tree)
+  claim explains(result, original, draft, effects, at)
 
   dropped_groups = draft.groups_around(at).filter(group => effects.has(:dropped(group)))
   outermost = dropped_groups.min() else panic("a familiar chunk is only dropped with a group")
@@ -238,6 +289,8 @@ fn settle(original: [Chunk], draft: Draft, known: Set<Tag>) -> Outcome {
   // It's refused only if a familiar chunk would be dropped.
   spec stale = staleness.effects_of(draft.changed, draft.tree, known)
   claim fails == any at, chunk in draft.tree { known.has(chunk.tag) and stale.has(:dropped(at)) }
+  claim succeeds
+    or (fails Refusal.would_lose(loss) and is_true_loss(loss, original, known, draft, stale))
 
   // No familiar chunk is lost, altered or reordered.
   claim if succeeds { familiar(result.tree, known) == familiar(draft.tree, known) }
@@ -273,12 +326,12 @@ fn settle(original: [Chunk], draft: Draft, known: Set<Tag>) -> Outcome {
   }
 
   claim if succeeds { without_contents(result.notices) == result.notices }
-  claim succeeds or fails Refusal.would_lose(_)
 
   // If nothing changed, nothing is dropped.
   claim if draft.changed.is_empty() { succeeds and result.tree == draft.tree }
 
   effects = staleness.effects_of(draft.changed, draft.tree, known)
+  proof staleness.drops_have_causes(effects, draft.changed, draft.tree, known)
   for at, chunk in draft.tree {
     if known.has(chunk.tag) and effects.has(:dropped(at)) {
       fail Refusal.would_lose(explain_loss(original, draft, effects, at))
@@ -297,7 +350,6 @@ fn settle(original: [Chunk], draft: Draft, known: Set<Tag>) -> Outcome {
     unaffected_tags_survive(draft, effects, known, tag)
   }
 
-  proof staleness.drops_have_causes(effects, draft.changed, draft.tree, known)
   proof all_survive(draft, effects, draft.tree.size)
   drop_stale(draft, effects)
 }
@@ -387,6 +439,11 @@ pub fn apply(tree: [Chunk], known: Set<Tag>, request: Edit) -> Outcome {
 
   // A chunk that's moved arrives, so the groups that it enters really do change.
   claim if succeeds { not drops_moved_chunk(result, tree, request) }
+
+  claim if fails Refusal.would_lose(loss) {
+    draft = request.draft(tree)
+    is_true_loss(loss, tree, known, draft, staleness.effects_of(draft.changed, draft.tree, known))
+  }
 
   // There are no other reasons to refuse an edit.
   spec is_allowed = not is_locked(tree, known)
