@@ -206,6 +206,7 @@ fn have_same_home(was: Side, in_was: Size, now: Side, in_now: Size) -> Bool {
   spec is_same = home_of(was.chunks, in_was) == home_of(now.chunks, in_now)
   claim result == is_same
 
+  // On each side, a chunk's home is its parent's home, and then its parent's tag.
   proof parents_lead_home(was, in_was)
   proof parents_lead_home(now, in_now)
   var left = was.parents[in_was], right = now.parents[in_now]
@@ -215,8 +216,6 @@ fn have_same_home(was: Side, in_was: Size, now: Side, in_now: Size) -> Bool {
     invariant is_same == (home_inside(was.chunks, left) == home_inside(now.chunks, right))
     decreases if left is some(group) { group + 1 } else { 0 }
 
-    proof parents_lead_home(was, old_group)
-    proof parents_lead_home(now, new_group)
     if was.chunks[old_group].tag != now.chunks[new_group].tag { return false }
     left = was.parents[old_group]
     right = now.parents[new_group]
@@ -234,6 +233,7 @@ fn are_same_chunks(was: Side, in_was: [Size], now: Side, in_now: [Size]) -> Bool
       result == not differs(was.chunks, now.chunks, tag)
     }
   } by {
+    // On each side, the positions pick out just what `differs` compares.
     positions_lead_to_tagged(was.chunks, tag, 0)
     positions_lead_to_tagged(now.chunks, tag, 0)
     positions_lead_to_homes(was.chunks, tag, 0)

@@ -17,10 +17,7 @@ proof fn tagged_splits(front: [Chunk], back: [Chunk], depth: Int, tag: Tag) {
   require starts_by(back, depth), not is_tag_around(front, tag, front.size, depth)
   claim tagged(front + back, tag) == tagged(front, tag) + tagged(back, tag)
 
-  if front.size > 0 {
-    tagged_splits(front[1..], back, depth, tag)
-    if front[0].tag == tag { prove subtree_end(front + back, 0) == subtree_end(front, 0) }
-  }
+  if front.size > 0 { tagged_splits(front[1..], back, depth, tag) }
 }
 
 // A group changes if what's in it does.

@@ -96,7 +96,6 @@ proof fn what_a_splice_carries(
   require is_splice(draft, tree, start, end, added, depth), 0 <= origin < tree.size
   claim draft.has_origin(origin) == not (start <= origin < end)
 
-  a_run_is_carried(draft, 0, tree, 0, start, 0, origin)
   a_run_is_carried(draft, start + added.size, tree, end, tree.size, 0, origin)
 }
 
@@ -113,8 +112,6 @@ proof fn a_move_carries_all(
 
   end = subtree_end(tree, start)
   (count, shift) = (end - start, depth - tree[start].depth)
-  a_run_is_carried(draft, 0, tree, 0, min(start, to), 0, origin)
-  a_run_is_carried(draft, max(end, to), tree, max(end, to), tree.size, 0, origin)
   if to <= start {
     a_run_is_carried(draft, to, tree, start, end, shift, origin)
     a_run_is_carried(draft, to + count, tree, to, start, 0, origin)

@@ -118,7 +118,6 @@ proof fn a_home_survives(draft: Draft, effects: Set<Effect>, count: Size, at: Si
 
   if count > 0 {
     if is_parent(draft.tree, count - 1, at) {
-      prove not effects.has(:dropped(count - 1))
       a_home_survives(draft, effects, count - 1, count - 1)
     } else {
       a_home_survives(draft, effects, count - 1, at)

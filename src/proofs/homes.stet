@@ -82,13 +82,6 @@ proof fn homes_in_a_run(front: [Chunk], run: [Chunk], depth: Int, tag: Tag) {
   }
 }
 
-proof fn same_ends_cancel<T: Exact>(front: [T], left: [T], right: [T], back: [T]) {
-  claim (front + left + back == front + right + back) == (left == right)
-
-  prove (front + left + back)[front.size..front.size + left.size] == left
-  prove (front + right + back)[front.size..front.size + right.size] == right
-}
-
 proof fn what_a_swap_regroups(
   front: [Chunk],
   was: [Chunk],
@@ -105,27 +98,16 @@ proof fn what_a_swap_regroups(
   (in_was, in_now) = (homes_after(front, was, tag), homes_after(front, now, tag))
   prove homes(front + was + back, tag) == before + in_was + after by {
     homes_split(front + was, back, tag)
-    homes_split(front, was, tag)
     homes_skip_a_run(front, was, back, depth, tag)
   }
 
-  prove homes(front + now + back, tag) == before + in_now + after by {
-    homes_split(front + now, back, tag)
-    homes_split(front, now, tag)
-    homes_skip_a_run(front, now, back, depth, tag)
-  }
+  // The same steps give this.
+  prove homes(front + now + back, tag) == before + in_now + after
 
   prove (in_was == in_now) == (homes(was, tag) == homes(now, tag)) by {
     homes_in_a_run(front, was, depth, tag)
     homes_in_a_run(front, now, depth, tag)
-    prove every n in 0..min(in_was.size, in_now.size) {
-      (in_was[n] == in_now[n]) == (homes(was, tag)[n] == homes(now, tag)[n])
-    } by {
-      same_ends_cancel(home_after(front, depth), homes(was, tag)[n], homes(now, tag)[n], [])
-    }
   }
-
-  same_ends_cancel(before, in_was, in_now, after)
 }
 
 proof fn parents_lead_home(side: Side, at: Size) {
@@ -141,7 +123,6 @@ proof fn parents_lead_home(side: Side, at: Size) {
   }
 
   home_skips_deeper_chunks(chunks[..start], chunks[start..at], chunks[at].depth)
-  prove chunks[..start] + chunks[start..at] == chunks[..at]
 }
 
 proof fn positions_lead_to_homes(chunks: [Chunk], tag: Tag, start: Int) {

@@ -51,12 +51,6 @@ proof fn lines_follow_effects(
   claim is_listed_as_dropped(notices, origin) == effects.has(:dropped(at))
   claim is_listed_as_stale(notices, origin) == effects.has(:left_stale(at))
   claim is_kept(draft, effects, origin) == not effects.has(:dropped(at))
-
-  positions = reported(draft, effects, draft.tree.size)
-  prove every n, listed in notices { (listed.origin == origin) == (positions[n] == at) }
-  if positions.find(at) is some(n) {
-    prove notices[n].origin == origin and is_fate(notices[n].fate, draft, effects, at)
-  }
 }
 
 proof fn carried_chunks_have_right_lines(
@@ -73,8 +67,6 @@ proof fn carried_chunks_have_right_lines(
   if draft.origins.find_where(source => source == origin) is some(at) {
     staleness.what_is_left_stale(effects, draft.changed, draft.tree, known, at)
     lines_follow_effects(notices, tree, draft, effects, at, origin)
-    prove draft.tree[at].tag == tree[origin].tag
-      and draft.tree[at].depends_on == tree[origin].depends_on
   }
 }
 
@@ -151,12 +143,5 @@ proof fn what_contents_add(
     if is_lost_inside(request, tree, known, origin) {
       prove now.has(Notice { origin: Size(origin), fate: fate_of_contents(request) })
     }
-  }
-
-  prove every listed in was { now.has(listed) }
-  prove every listed in now {
-    was.has(listed)
-      or (listed.fate == fate_of_contents(request)
-        and is_lost_inside(request, tree, known, listed.origin))
   }
 }
