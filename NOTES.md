@@ -39,10 +39,11 @@
 - A familiar chunk gets a `stale` line only for a dependency of its own, and not for holding a stale
   chunk. All the chunks in a replacement count as added, so none gets one, even if it repeats an old
   chunk.
-- The tag in a `dropped` or `stale` line is the first of the chunk's dependencies that the change
-  had reached before it reached the chunk.
+- The tag in a `dropped` or `stale` line, or in a refusal, is the first of the chunk's dependencies
+  that the change had reached when the chunk went stale or was dropped.
 - A refusal names a chunk by its path in the original file, or a new one by the path that it would
-  have.
+  have. If several familiar chunks would be lost, it names the first.
+- A familiar chunk that its own move makes stale is moved, and gets a `stale` line.
 - `save` isn't an edit, so it also works on a file with an unfamiliar required chunk.
 - Every command refuses a file whose structure is damaged, and says at which byte.
 - Tags are case-sensitive.
