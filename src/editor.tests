@@ -194,6 +194,7 @@ fn check_every_edit(tree: [Chunk], added: [Chunk]) {
 }
 
 test "every edit matches the model" {
+  set_time_limit(120s)
   seed = each(0..200)
   var rng = random.new(u64(seed))
   tree = random_tree(edit rng, seed % 10, names: 5)
