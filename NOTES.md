@@ -1,8 +1,11 @@
 # Notes
 
 ## Open questions
-- **After a move, which file's order is the list in?** We keep the edited file's, so the lines for
-  what's inside a moved group come where it lands. For any other edit, both files give one order.
+- **May a script remove a chunk from inside a group that it has moved?** We allow it. "A chunk that
+  a step moves" is read as the one that the step names, as it is for `move`.
+- **Which line does a refusal give?** For an unfamiliar new chunk it's the step's, and not the
+  outline's. For a moved chunk that would be lost it's the move's. A locked file, or a familiar chunk
+  in a stale group, isn't about one step, so those give none.
 
 ## Rules that must always hold
 1. A file that I save without edits is identical, byte for byte.
@@ -19,6 +22,10 @@
 9. A chunk that I move is in the new file.
 10. A `stale` line is printed for exactly the familiar chunks that were carried over stale, and its
     reason is true.
+11. A script is all or nothing. The new file has every step, made on the chunks that I named in the
+    original, and the rules above hold between the two files.
+12. A script of one step gives the same file, list and exit code as that step's own command.
+13. A dry run writes nothing, and prints just what the real run would.
 
 ## Other rules
 - No tag is built in. Each run lists the familiar ones with `--known`.
@@ -44,6 +51,12 @@
 - A refusal names a chunk by its path in the original file, or a new one by the path that it would
   have. If several familiar chunks would be lost, it names the first.
 - A familiar chunk that its own move makes stale is moved, and gets a `stale` line.
+- If a script has several faults, a mistake in its text is reported first, then a locked file, then
+  the first step that can't be made. After those come a moved chunk that a later step takes away, a
+  familiar chunk that would be dropped, and a moved chunk that would be.
+- A step that moves a chunk past identical ones changes no tag, but later steps find it where it
+  was put.
+- A dry run has no NEW, so it can't tell that a name is taken or that the disk is full.
 - `save` isn't an edit, so it also works on a file with an unfamiliar required chunk.
 - Every command refuses a file whose structure is damaged, and says at which byte.
 - Tags are case-sensitive.
