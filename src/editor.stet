@@ -162,9 +162,19 @@ spec fn fits_the_edit(listed: Notice, original: [Chunk], request: Edit) -> Bool 
   }
 }
 
-// A list without the lines for what's inside a removed or replaced group.
-spec fn without_contents(notices: [Notice]) -> List<Notice> {
-  notices.filter(listed => listed.fate is not :in_removed_group | :in_replaced_group)
+spec fn is_in_file_order(notices: [Notice]) -> Bool {
+  every n, listed in notices {
+    every earlier in 0..n { notices[earlier].origin < listed.origin }
+  }
+}
+
+// Whether two lists have the same lines, apart from those for a removed or replaced group's
+// contents.
+spec fn agree_on_staleness(notices: [Notice], others: [Notice]) -> Bool {
+  every listed: Notice {
+    listed.fate is :in_removed_group | :in_replaced_group
+      or notices.has(listed) == others.has(listed)
+  }
 }
 
 spec fn drops_moved_chunk(outcome: Outcome, original: [Chunk], request: Edit) -> Bool {
@@ -325,8 +335,6 @@ fn settle(original: [Chunk], draft: Draft, known: Set<Tag>) -> Outcome {
     every listed in result.notices { listed.fate is not :in_removed_group | :in_replaced_group }
   }
 
-  claim if succeeds { without_contents(result.notices) == result.notices }
-
   // If nothing changed, nothing is dropped.
   claim if draft.changed.is_empty() { succeeds and result.tree == draft.tree }
 
@@ -354,7 +362,7 @@ fn settle(original: [Chunk], draft: Draft, known: Set<Tag>) -> Outcome {
   drop_stale(draft, effects)
 }
 
-// Adds the unfamiliar chunks inside `group` to a list that's in the order of `tree`.
+// Adds the unfamiliar chunks inside `group` to a list.
 fn list_contents(
   edit notices: List<Notice>,
   tree: [Chunk],
@@ -372,7 +380,6 @@ fn list_contents(
           and not known.has(tree[listed.origin].tag)))
   }
 
-  claim without_contents(notices) == without_contents(old notices)
   claim if has_no_repeats(old notices)
       and every listed in old notices { not (group < listed.origin < end) } {
     has_no_repeats(notices)
@@ -386,8 +393,15 @@ fn list_contents(
     if not known.has(tree[origin].tag) { contents.push(Notice { origin, fate }) }
   }
 
-  place = notices.find_where(listed => listed.origin > group) else notices.size
-  notices = notices[..place] + contents + notices[place..]
+  notices.append(contents)
+}
+
+fn in_file_order(notices: [Notice]) -> List<Notice> {
+  proved require has_no_repeats(notices)
+  claim is_in_file_order(result)
+  claim every listed: Notice { result.has(listed) == notices.has(listed) }
+
+  notices.sorted_by(listed => listed.origin)
 }
 
 pub fn apply(tree: [Chunk], known: Set<Tag>, request: Edit) -> Outcome {
@@ -400,7 +414,7 @@ pub fn apply(tree: [Chunk], known: Set<Tag>, request: Edit) -> Outcome {
 
   claim if succeeds {
     settled = settle(tree, request.draft(tree), known)
-    result.tree == settled.tree and without_contents(result.notices) == settled.notices
+    result.tree == settled.tree and agree_on_staleness(result.notices, settled.notices)
   }
 
   // This doesn't go by the rules for what an edit changes. It just compares the two files.
@@ -412,7 +426,9 @@ pub fn apply(tree: [Chunk], known: Set<Tag>, request: Edit) -> Outcome {
     }
   }
 
-  claim if succeeds { has_no_repeats(result.notices) }
+  claim if succeeds {
+    has_no_repeats(result.notices) and is_in_file_order(result.notices)
+  }
 
   // However an unfamiliar chunk is lost, it's listed, unless it was named. No other is.
   claim if succeeds {
@@ -483,6 +499,7 @@ pub fn apply(tree: [Chunk], known: Set<Tag>, request: Edit) -> Outcome {
     }
   }
 
+  outcome.notices = in_file_order(outcome.notices)
   prove adds_contents(outcome.notices, by_rules, tree, known, request)
   proof what_contents_add(outcome.notices, by_rules, tree, known, request)
   outcome

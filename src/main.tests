@@ -486,3 +486,11 @@ test "a stale chunk's reason is the one that it would be dropped for" with scena
       == prints(["stale NORM (depends on {cause})", "dropped THMB (depends on {cause})"])
   })
 }
+
+test "a move's list is in the original file's order" with scenarios {
+  text = "SCEN:\n MESH =\n UVMP depends MESH =\nTHMB depends MESH ="
+  with_tool(() => {
+    expect edit_outline(text, "move old SCEN into /")
+      == prints(["dropped SCEN/UVMP (depends on MESH)", "dropped THMB (depends on MESH)"])
+  })
+}

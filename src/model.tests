@@ -158,14 +158,11 @@ pub fn Edited.causes(self, known: Set<Tag>, origin: Int) -> List<Tag> {
   node.chunk.depends_on.filter(tag => affected.has(tag))
 }
 
-// Returns the origins of the nodes that get a line, in order.
+// Returns the origins of the nodes that get a line, in the original file's order.
 pub fn Edited.listed(self, known: Set<Tag>) -> List<Int> {
   (_, lost) = @settle(known)
   affected = @affected(known)
   lost_or_stale = all_nodes(@nodes).filter(node => lost.has(node) or is_stale(node, affected))
   discarded = all_nodes(@discarded).filter(node => not known.has(node.chunk.tag))
-  origins = (lost_or_stale + discarded).filter_map(node => node.origin)
-
-  // Only a move changes the order of the old nodes, and it discards none.
-  if discarded.is_empty() { origins } else { origins.sorted() }
+  (lost_or_stale + discarded).filter_map(node => node.origin).sorted()
 }
