@@ -42,8 +42,9 @@ data TreeOptions {
 
 data EditOptions {
   known: List<TagList>,  // the familiar tags
-  out: cli.File,         // the new file, which mustn't exist yet
-}
+  out: cli.File?,        // the new file, which mustn't exist yet
+  dry_run: Bool,         // in place of --out: print what the edit would, and write nothing
+} where dry_run == (out is none), "give either --out or --dry-run, and not both"
 
 Command is cli.Cli
 EditOptions is cli.Cli { known as "-k --known TAG,...", out as "-o --out NEW" }
@@ -150,9 +151,12 @@ fn edit_file(file: cli.File, request: Edit, options: EditOptions) {
       and editor.has_nothing_stale(original, saved, known)
   }
 
-  // An edit that succeeds has saved its file, and printed its list and nothing else.
+  claim if options.dry_run { io.save_new never called }
+
+  // An edit that succeeds has saved its file, unless it's a dry run. Either way it has printed its
+  // list and nothing else.
   claim if succeeds {
-    save returned _
+    (options.dry_run or save returned _)
       and last load returned original
       and last editor.apply returned edited
       and last print_notices(names, notices) returned _
@@ -169,7 +173,7 @@ fn edit_file(file: cli.File, request: Edit, options: EditOptions) {
     }
   }
 
-  save(options.out.path(), outcome.tree)
+  if options.out.map(out => out.path()) is some(out) { save(out, outcome.tree) }
   print_notices(Names(tree), outcome.notices)
 }
 

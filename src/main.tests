@@ -1,7 +1,7 @@
 // These tests run the real main on a simulated machine.
 import server/scenarios {
-  CommandResult, check_all_or_nothing, check_concurrent, read_file, read_file_bytes, run_command,
-  write_file,
+  CommandResult, check_all_or_nothing, check_concurrent, main_host, read_file, read_file_bytes,
+  run_command, write_file,
 }
 
 fn tiny_file() -> List<u8> {
@@ -492,5 +492,41 @@ test "a move's list is in the original file's order" with scenarios {
   with_tool(() => {
     expect edit_outline(text, "move old SCEN into /")
       == prints(["dropped SCEN/UVMP (depends on MESH)", "dropped THMB (depends on MESH)"])
+  })
+}
+
+test "a dry run prints what the real run would, and writes nothing" with scenarios {
+  (command, exit_code) = each(
+    ("remove project SCEN/MESH:1", 0),
+    ("insert project - into SCEN", 0),
+    ("replace project SCEN -", 0),
+    ("move project SCEN into /", 0),
+    ("move project THMB into INDX", 2),
+    ("remove gone SCEN", 2),
+    ("move project INDX into SCEN -k NOTE", 0),
+    ("remove locked HEAD", 1),
+  )
+  with_tool(() => {
+    _ = run_command("build - -o locked", input: "HEAD =\nRIGS required =")
+    before = files_on_disk()
+    tried = run_command("{command} -k HEAD,SCEN,MESH,LITE --dry-run", input: "MESH =")
+    expect files_on_disk() == before
+    expect tried.exit_code == exit_code
+    expect tried == run_command("{command} {to_new}", input: "MESH =")
+  })
+}
+
+fn files_on_disk() -> Map<Text, List<u8>> {
+  var files = Map<Text, List<u8>>()
+  main_host().edit_disk(disk => { files = disk.files })
+  files
+}
+
+test "an edit needs either a new file or a dry run" with scenarios {
+  options = each("", " -o new --dry-run")
+  with_tool(() => {
+    expect run_command("remove project NOTE -k HEAD,SCEN{options}")
+      == failure(2, "give either --out or --dry-run, and not both (see --help)")
+    expect read_file_bytes("new") is none
   })
 }
