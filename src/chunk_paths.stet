@@ -149,6 +149,57 @@ pub fn ChunkPath.find(self, tree: [Chunk]) -> Size {
   found else fail BadPath { path: self, mismatch: :top_level }
 }
 
+// For following many paths in one tree. It costs more than a `find`, but only once.
+pub type PathIndex {
+  pub readonly tree: ProofOnly<List<Chunk>>,
+  children: Map<(Size?, Tag), List<Size>>,  // by their group and their tag
+}
+  claim every group: Size? {
+    every tag: Tag {
+      (@children.get((group, tag)) else []) == children_tagged(@tree, group, tag, @tree.size)
+    }
+  }
+
+pub fn PathIndex.new(tree: [Chunk]) -> PathIndex {
+  proved require is_nested(tree)
+  claim result.tree == tree
+
+  parents = parents_of(tree)
+  var children = Map<(Size?, Tag), List<Size>>()
+  for at, chunk in tree {
+    invariant every group: Size? {
+      every tag: Tag {
+        (children.get((group, tag)) else []) == children_tagged(tree, group, tag, at)
+      }
+    }
+
+    prove every group: Size? { (parents[at] == group) == is_child(tree, group, at) } by {
+      parents_match_children(tree, parents, group, at)
+    }
+
+    children.get_or_insert((parents[at], chunk.tag), []).push(at)
+  }
+
+  PathIndex { tree: proof_only(tree), children }
+}
+
+pub fn PathIndex.find(self, path: ChunkPath) -> Size {
+  claim if succeeds { path.position(@tree) == result } else { path.position(@tree) is none }
+
+  var found: Size? = none
+  for depth, step in path.steps {
+    invariant found == follow(path.steps[..depth], @tree)
+
+    siblings: [Size] = if @children.get((found, step.tag)) is some(tagged) { tagged } else { [] }
+    found = choose(siblings, step.number) catch mismatch {
+      proof no_way_on(path.steps, depth + 1, @tree)
+      fail BadPath { path: ChunkPath { steps: path.steps[..depth + 1] }, mismatch }
+    }
+  }
+
+  found else fail BadPath { path, mismatch: :top_level }
+}
+
 // ## From a chunk to its path
 
 // The paths of all the chunks in a tree, by position.

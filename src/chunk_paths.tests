@@ -3,7 +3,14 @@ import ./samples { Seed, grow }
 
 fn find(text: Str) -> Size {
   tree = outline.parse("SCEN:\n MESH =\n MESH:\n  MESH =\nSCEN:\n MESH =\nNOTE =")
-  (ChunkPath.read(text) else panic("a test has an invalid path")).find(tree)
+  path = ChunkPath.read(text) else panic("a test has an invalid path")
+  found = path.find(tree) catch bad {
+    expect PathIndex(tree).find(path) fails BadPath { path: bad.path, mismatch: bad.mismatch }
+    fail bad
+  }
+
+  expect PathIndex(tree).find(path) == found
+  found
 }
 
 test "a step counts only the children of its own group" {
@@ -26,8 +33,9 @@ test "a malformed path isn't read" {
 
 test "each chunk's printed path leads back to it" (seeds: List<Seed>) {
   tree = grow(seeds)
-  names = Names(tree)
+  (names, index) = (Names(tree), PathIndex(tree))
   for at in 0..tree.size {
     expect ChunkPath.read("{names.path(at)}") is some(path) and path.find(tree) == at
+    expect index.find(names.path(at)) == at
   }
 }
