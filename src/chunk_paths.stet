@@ -45,6 +45,7 @@ pub table Mismatch | message: Str {
   top_level        | "this is the whole file, and not a chunk"
   not_a_group      | "this chunk holds bytes, so no chunk can go into it"
   into_itself      | "a group can't be moved into itself"
+  gone             | "an earlier step has removed or replaced this chunk"
 }
 
 // `path` stops at the step that went wrong.

@@ -55,7 +55,7 @@ fn Draft.add(edit self, chunks: [Chunk], depth: Size) {
 }
 
 // A place for a chunk: just before position `at`, inside `depth` groups.
-data Slot { at: Size, depth: Size }
+pub data Slot { at: Size, depth: Size }
 
 fn slot_of(tree: [Chunk], at: Size) -> Slot { Slot { at, depth: tree[at].depth } }
 
@@ -247,7 +247,7 @@ fn are_same_chunks(was: Side, in_was: [Size], now: Side, in_now: [Size]) -> Bool
 }
 
 // Returns each tag whose chunks, taken in order, aren't the same in both lists.
-fn differing_tags(was: [Chunk], now: [Chunk]) -> List<Tag> {
+pub fn differing_tags(was: [Chunk], now: [Chunk]) -> List<Tag> {
   claim every tag: Tag { result.has(tag) == differs(was, now, tag) } by {
     positions_lead_to_tagged(was, tag, 0)
     positions_lead_to_tagged(now, tag, 0)

@@ -1,5 +1,6 @@
 // Builds trees from generated values. There are few tags, so that chunks often depend on each
 // other.
+import ./chunk_paths { ChunkPath }
 import ./chunks { Body, Chunk, Tag }
 
 pub table Name | text: Str {
@@ -11,6 +12,10 @@ pub table Name | text: Str {
 }
 
 pub fn tag(text: Str) -> Tag { Tag.from_bytes(text) else panic("a test has an invalid tag") }
+
+pub fn path(text: Str) -> ChunkPath {
+  ChunkPath.read(text) else panic("a test has an invalid path")
+}
 
 type Closed = Int where 0 <= it <= 2
 
