@@ -1,13 +1,14 @@
 // Decides whether an edit is allowed, and which chunks are carried through it.
-part proofs/editor, proofs/freshness, proofs/notices
+part editor_steps, proofs/editor, proofs/freshness, proofs/notices
 
-import ./chunk_paths { ChunkPath, Names }
+import ./chunk_paths { BadPath, ChunkPath, Names }
 import ./chunks {
   Chunk, Tag, depth_limit, end_of, home_after, homes, is_nested, is_parent, parent_from,
   subtree_end, tagged,
 }
 import ./edits { Draft, Edit }
 import ./staleness { Effect }
+import ./workbench { Workbench }
 
 // A familiar chunk that an edit can't keep, because it's inside a group that has to be dropped.
 pub data Loss {
@@ -20,7 +21,9 @@ pub type Refusal =
   | locked(ChunkPath)         // this chunk is required and unfamiliar
   | unfamiliar_addition(Tag)  // the edit would write a chunk with this tag
   | would_lose(Loss)
-  | stale_move(ChunkPath)  // this unfamiliar chunk would be dropped by its own move
+  | stale_move(ChunkPath)        // this unfamiliar chunk would be dropped by its own move
+  | moved_then_taken(ChunkPath)  // a later step removes or replaces this chunk
+  | moved_then_stale(ChunkPath)  // the steps together would drop this chunk
 
 pub Refusal is Shown {
   fn text(self) -> Text {
@@ -32,6 +35,8 @@ pub Refusal is Shown {
         "{chunk} would be lost with {group}, which is unfamiliar and depends on {cause}"
       :stale_move(path) =>
         "{path} would be dropped as stale by this move, so it can't be moved there"
+      :moved_then_taken(path) => "{path} is moved, but a later step would take it away"
+      :moved_then_stale(path) => "{path} is moved, but would then be dropped as stale"
     }
   }
 }
@@ -404,6 +409,21 @@ fn in_file_order(notices: [Notice]) -> List<Notice> {
   notices.sorted_by(listed => listed.origin)
 }
 
+fn check_unlocked(tree: [Chunk], known: Set<Tag>) {
+  proved require is_nested(tree)
+
+  if tree.find_where(chunk => chunk.is_required and not known.has(chunk.tag)) is some(at) {
+    fail Refusal.locked(Names(tree).path(at))
+  }
+}
+
+// Nothing could tell us whether a new unfamiliar chunk fits this file.
+fn check_additions(request: Edit, known: Set<Tag>) {
+  if request.new_chunks().first_where(chunk => not known.has(chunk.tag)) is some(chunk) {
+    fail Refusal.unfamiliar_addition(chunk.tag)
+  }
+}
+
 pub fn apply(tree: [Chunk], known: Set<Tag>, request: Edit) -> Outcome {
   proved require is_nested(tree) and is_nested(request.new_chunks())
   claim if succeeds { is_nested(result.tree) }
@@ -472,14 +492,8 @@ pub fn apply(tree: [Chunk], known: Set<Tag>, request: Edit) -> Outcome {
         and not drops_moved_chunk(settled, tree, request))
   }
 
-  if tree.find_where(chunk => chunk.is_required and not known.has(chunk.tag)) is some(at) {
-    fail Refusal.locked(Names(tree).path(at))
-  }
-
-  // Nothing could tell us whether a new unfamiliar chunk fits this file.
-  if request.new_chunks().first_where(chunk => not known.has(chunk.tag)) is some(chunk) {
-    fail Refusal.unfamiliar_addition(chunk.tag)
-  }
+  check_unlocked(tree, known)
+  check_additions(request, known)
 
   var outcome = settle(tree, request.draft(tree), known)
   spec by_rules = outcome.notices

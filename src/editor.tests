@@ -252,3 +252,118 @@ test "a replacement that regroups the same chunks matches the model" {
     check_edit(tree, :replace(Names(tree).path(at), added), expected)
   }
 }
+
+// Half of the new chunks repeat an old one, so that steps often undo each other.
+fn random_addition(edit rng: random.Rng, tree: [Chunk]) -> List<model.Node> {
+  copied = model.flatten([model.node_at(model.nest(tree), rng.below(tree.size))])
+  is_usable = rng.below(2) == 0 and copied.all(chunk => known_tags().has(chunk.tag))
+  size = 1 + rng.below(2)
+  model.nest(if is_usable { copied } else { random_tree(edit rng, size, names: 2) }, is_new: true)
+}
+
+fn random_action(edit rng: random.Rng, tree: [Chunk]) -> model.Action {
+  (at, other) = (rng.below(tree.size), rng.below(tree.size + 1))
+  target: Int? = if other < tree.size { other } else { none }
+  relation = if target is none { Relation.into } else { Relation.all[rng.below(3)] }
+  match rng.below(5) {
+    0 => :remove(at)
+    1 => :replace(at, random_addition(edit rng, tree))
+    2 => :insert(random_addition(edit rng, tree), relation, target)
+    else => :move(at, relation, target)
+  }
+}
+
+fn place_for(names: Names, relation: Relation, target: Int?) -> Place {
+  Place { relation, target: target.map(at => names.path(at)) else samples.path("/") }
+}
+
+fn request_for(action: model.Action, names: Names) -> Edit {
+  match action {
+    :remove(at) => :remove(names.path(at))
+    :replace(at, added) => :replace(names.path(at), model.flatten(added))
+    :insert(added, relation, target) =>
+      :insert(model.flatten(added), place_for(names, relation, target))
+    :move(at, relation, target) => :move(names.path(at), place_for(names, relation, target))
+  }
+}
+
+// Returns the line and the chunk of the first move whose chunk isn't among `nodes`.
+fn first_lost_move(actions: [model.Action], nodes: [model.Node]) -> (Int, Int)? {
+  for step, action in actions {
+    if action is :move(at, _, _) and not model.has_origin(nodes, at) { return (step + 1, at) }
+  }
+
+  none
+}
+
+// Returns the line that a chunk should have, if a step takes it away with its group.
+fn fate_with_group(tree: [Chunk], actions: [model.Action], origin: Int) -> Fate? {
+  var nodes = model.nest(tree)
+  for action in actions {
+    edited = try action.made_on(nodes)
+    if model.has_origin(edited.discarded, origin) {
+      return if action is :remove(_) { :in_removed_group } else { :in_replaced_group }
+    }
+
+    nodes = edited.nodes
+  }
+
+  none
+}
+
+fn check_script(tree: [Chunk], actions: [model.Action]) {
+  (names, known) = (Names(tree), known_tags())
+  steps = List.filled_by(actions.size, n => {
+    Step { request: request_for(actions[n], names), line: n + 1 }
+  })
+
+  edited = model.scripted(model.nest(tree), actions) catch impossible {
+    expect rejection_of(tree, steps) is some(Rejection { objection: :bad_path(_), line })
+      and line == impossible.step + 1
+    return
+  }
+
+  (kept, lost) = edited.settle(known)
+  if first_lost_move(actions, edited.nodes) is some((line, at)) {
+    expect rejection_of(tree, steps) == refused(:moved_then_taken(names.path(at)), line)
+  } else if lost.any(node => known.has(node.chunk.tag)) {
+    expect rejection_of(tree, steps)
+      is some(Rejection { objection: :refusal(:would_lose(_)), line: none })
+  } else if first_lost_move(actions, kept) is some((line, at)) {
+    expect rejection_of(tree, steps) == refused(:moved_then_stale(names.path(at)), line)
+  } else {
+    outcome = apply_together(tree, known, steps)
+    expect outcome.tree == model.flatten(kept)
+    expect outcome.notices.map(notice => Int(notice.origin)) == edited.listed(known)
+    check_nothing_stale_is_kept(tree, outcome.tree)
+    for Notice { origin, fate } in outcome.notices {
+      expect (fate is :stale_for(_)) == model.has_origin(kept, origin)
+      match fate {
+        :dropped_for(name) | :stale_for(name) => expect edited.causes(known, origin).has(name)
+        :in_stale_group => expect lost.any(node => model.holds(node, origin))
+        :in_removed_group | :in_replaced_group =>
+          expect fate_with_group(tree, actions, origin) == fate
+      }
+    }
+  }
+}
+
+fn rejection_of(tree: [Chunk], steps: [Step]) -> Rejection? {
+  _ = apply_together(tree, known_tags(), steps) catch rejection { return rejection }
+  none
+}
+
+test "a script matches the model after each of its steps" {
+  set_time_limit(120s)
+  seed = each(0..600)
+  var rng = random.new(u64(seed))
+  tree = random_tree(edit rng, 2 + seed % 10, names: 2 + seed % 4)
+  var actions = List<model.Action>()
+  for _ in 0..8 {
+    actions.push(random_action(edit rng, tree))
+    check_script(tree, actions)
+
+    // A step that can't be made would hide all those after it.
+    _ = model.scripted(model.nest(tree), actions) catch _ { actions.truncate(actions.size - 1) }
+  }
+}

@@ -66,7 +66,7 @@ pub fn chunks_tagged(
   found
 }
 
-// `discarded` is what was inside the node that was removed or replaced.
+// `discarded` is what was inside the nodes that were removed or replaced.
 pub data Edited { nodes: List<Node>, changed: List<Tag>, discarded: List<Node> = [] }
 
 pub fn removed(nodes: [Node], origin: Int) -> Edited {
@@ -107,8 +107,51 @@ pub fn moved(nodes: [Node], origin: Int, relation: Relation, target: Int?) -> Ed
 
   without = removed(nodes, origin)
   after = try inserted(without.nodes, [node], relation, target)
-  if flatten(after.nodes) == flatten(nodes) { return Edited { nodes, changed: [] } }
+  if flatten(after.nodes) == flatten(nodes) { return Edited { nodes: after.nodes, changed: [] } }
   Edited { nodes: after.nodes, changed: without.changed + after.changed }
+}
+
+// A script's step. Its numbers are positions in the original file.
+pub type Action =
+  | remove(Int)
+  | replace(Int, List<Node>)
+  | insert(List<Node>, Relation, Int?)
+  | move(Int, Relation, Int?)
+
+pub fn has_origin(nodes: [Node], origin: Int?) -> Bool {
+  origin is none or all_nodes(nodes).any(node => node.origin == origin)
+}
+
+// Returns none if the step names a chunk that's gone, or makes no sense.
+pub fn Action.made_on(self, nodes: [Node]) -> Edited? {
+  match self {
+    :remove(at) if has_origin(nodes, at) => removed(nodes, at)
+    :replace(at, added) if has_origin(nodes, at) => replaced(nodes, at, added)
+    :insert(added, relation, target) if has_origin(nodes, target) =>
+      inserted(nodes, added, relation, target)
+    :move(at, relation, target) if has_origin(nodes, at) and has_origin(nodes, target) =>
+      moved(nodes, at, relation, target)
+    else => none
+  }
+}
+
+// `step` counts from 0.
+pub data Impossible { step: Int }
+
+pub fn scripted(original: [Node], actions: [Action]) -> Edited {
+  var nodes = copy original, changed = List<Tag>(), discarded = List<Node>()
+  for step, action in actions {
+    edited = action.made_on(nodes) else fail Impossible { step }
+    if action is :move(_, _, _) { changed += edited.changed }
+    discarded += edited.discarded
+    nodes = edited.nodes
+  }
+
+  if flatten(nodes) == flatten(original) { return Edited { nodes, changed: [], discarded } }
+  changed += tags_in(original + nodes)
+    .filter(tag => { chunks_tagged(original, tag) != chunks_tagged(nodes, tag) })
+
+  Edited { nodes, changed, discarded }
 }
 
 fn is_stale(node: Node, affected: Set<Tag>) -> Bool {
