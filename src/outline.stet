@@ -108,20 +108,34 @@ fn depth_of(line: Str, edit indents: List<Int>, follows_group: Bool) -> Size {
   depth
 }
 
+// A carriage return may have been meant to end the line, and then a comment would hide what's after
+// it.
+pub fn check_ending(text: Str, line: Int) {
+  if text.trim_end().has('\r') { fail BadLine { line, mistake: :stray_return } }
+}
+
+pub fn is_ignored(line: Str) -> Bool { line.is_blank() or line.trim_start().starts_with("#") }
+
 pub fn parse(text: Str) -> List<Chunk> {
   claim if succeeds { is_nested(result) }
 
+  parse_lines(text.lines(), 1)
+}
+
+// `first` is the number of the first of these lines.
+pub fn parse_lines(lines: [Str], first: Int) -> List<Chunk> {
+  claim if succeeds { is_nested(result) }
+
   var tree = List<Chunk>(), indents = List<Int>()
-  for index, line in text.lines() {
+  for index, line in lines {
     invariant indents.size == if tree.last() is some(last) { last.depth + 1 } else { 0 }
 
-    // It may have been meant to end the line, and then a comment would hide the chunks after it.
-    if line.trim_end().has('\r') { fail BadLine { line: index + 1, mistake: :stray_return } }
-    if line.is_blank() or line.trim_start().starts_with("#") { continue }
+    check_ending(line, first + index)
+    if is_ignored(line) { continue }
 
     follows_group = tree.last() is some(previous) and previous.body is :group
     chunk = parse_chunk(line, depth_of(line, edit indents, follows_group)) catch mistake {
-      fail BadLine { line: index + 1, mistake }
+      fail BadLine { line: first + index, mistake }
     }
 
     tree.push(chunk)
