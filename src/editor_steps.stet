@@ -4,6 +4,10 @@ part of editor
 // `line` is where the step is in its script, if it has one.
 pub data Step { request: Edit, line: Int? = none }
 
+pub spec fn add_only_trees(steps: [Step]) -> Bool {
+  every step in steps { is_nested(step.request.new_chunks()) }
+}
+
 pub type Objection = refusal(Refusal) | bad_path(BadPath)
 
 // `line` is that of the step that's to blame, if one is.

@@ -3,12 +3,13 @@ import cli
 import io
 import system
 import ./binary
-import ./chunk_paths { BadPath, ChunkPath, Names }
+import ./chunk_paths { ChunkPath, Names }
 import ./chunks { Chunk, Tag, is_nested, join_tags }
-import ./editor { Notice }
+import ./editor { Notice, Rejection, Step }
 import ./edits { Edit, Place, Relation }
 import ./listing
 import ./outline
+import ./script
 
 // The only way that we write is one that refuses a name that's taken.
 claim never uses files except [files.read, io.save_new]
@@ -31,6 +32,8 @@ type Command =
   | replace(file: cli.File, path: ChunkPath, outline: cli.FileOrDash, EditOptions)
   // remove a chunk
   | remove(file: cli.File, path: ChunkPath, EditOptions)
+  // make a script's edits, all or none
+  | apply(file: cli.File, script: cli.FileOrDash, EditOptions)
 
 data SaveOptions {
   out: cli.File,  // the new file, which mustn't exist yet
@@ -90,17 +93,24 @@ fn load(file: cli.File) -> List<Chunk> {
   }
 }
 
-fn read_outline(source: cli.FileOrDash) -> List<Chunk> {
-  claim if succeeds { is_nested(result) }
-
+// `kind` is what the text should be, for a message.
+fn read_text(source: cli.FileOrDash, kind: Str) -> Text {
   contents = io.reader_or_stdin(source.path()).read_all() catch e {
     fail Failure.bad_input("{e.unquoted()}")
   }
 
-  text = contents.utf8() else fail Failure.bad_input("{source.text()}: the outline isn't UTF-8")
-  outline.parse(text) catch e {
-    fail Failure.bad_input("{source.text()}: line {e.line}: {e.mistake.message}")
-  }
+  contents.into_text() else fail Failure.bad_input("{source.text()}: the {kind} isn't UTF-8")
+}
+
+fn bad_line(source: cli.FileOrDash, line: Int, message: Str) -> Failure {
+  :bad_input("{source.text()}: line {line}: {message}")
+}
+
+fn read_outline(source: cli.FileOrDash) -> List<Chunk> {
+  claim if succeeds { is_nested(result) }
+
+  text = read_text(source, "outline")
+  outline.parse(text) catch e { fail bad_line(source, e.line, e.mistake.message) }
 }
 
 // An empty outline is likelier to come from a broken pipe than to be meant.
@@ -111,6 +121,24 @@ fn read_new_chunks(source: cli.FileOrDash) -> List<Chunk> {
   }
 
   added
+}
+
+fn read_script(source: cli.FileOrDash) -> List<Step> {
+  claim if succeeds { editor.add_only_trees(result) }
+
+  text = read_text(source, "script")
+  steps = script.parse(text) catch e {
+    fail match e {
+      script.BadStep(bad) => bad_line(source, bad.line, bad.mistake.message)
+      outline.BadLine(bad) => bad_line(source, bad.line, bad.mistake.message)
+    }
+  }
+
+  if steps.is_empty() {
+    fail Failure.bad_input("{source.text()}: the script has no steps")
+  }
+
+  steps
 }
 
 fn print(write: fn(fn([u8]) fails io.Error) fails io.Error) {
@@ -132,21 +160,29 @@ fn save(out: Path, tree: [Chunk]) {
   io.save_new(out, binary.encode(tree)) catch e { fail Failure.write_failed("{e.unquoted()}") }
 }
 
-fn edit_file(file: cli.File, request: Edit, options: EditOptions) {
-  proved require is_nested(request.new_chunks())
+fn failure_for(rejection: Rejection) -> Failure {
+  prefix = rejection.line.map(line => "line {line}: ") else ""
+  match rejection.objection {
+    :refusal(refusal) => :refused("{prefix}{refusal}")
+    :bad_path(bad) => :bad_input("{prefix}{bad.path}: {bad.mismatch.message}")
+  }
+}
+
+fn edit_file(file: cli.File, steps: [Step], options: EditOptions) {
+  proved require editor.add_only_trees(steps)
 
   // Nothing is saved if the file has an unfamiliar required chunk.
   claim before io.save_new(_, _, _) {
     last load returned original and not editor.is_locked(original, tag_set(options.known))
   }
 
-  // What's saved is the result of this edit on the file that was read, with nothing stale in it.
+  // What's saved is the result of these steps on the file that was read, with nothing stale in it.
   claim before save(_, saved) {
     last load returned original
-      and last editor.apply(given, known, asked) returned edited
+      and last editor.apply_steps(given, known, asked) returned edited
       and given == original
       and identical(known, tag_set(options.known))
-      and asked == request
+      and asked == steps
       and saved == edited.tree
       and editor.has_nothing_stale(original, saved, known)
   }
@@ -158,7 +194,7 @@ fn edit_file(file: cli.File, request: Edit, options: EditOptions) {
   claim if succeeds {
     (options.dry_run or save returned _)
       and last load returned original
-      and last editor.apply returned edited
+      and last editor.apply_steps returned edited
       and last print_notices(names, notices) returned _
       and names.tree == original
       and notices == edited.notices
@@ -166,21 +202,22 @@ fn edit_file(file: cli.File, request: Edit, options: EditOptions) {
   }
 
   tree = load(file)
-  outcome = editor.apply(tree, tag_set(options.known), request) catch e {
-    fail match e {
-      editor.Refusal(refusal) => Failure.refused("{refusal}")
-      BadPath(bad) => Failure.bad_input("{bad.path}: {bad.mismatch.message}")
-    }
-  }
-
+  outcome = editor.apply_steps(tree, tag_set(options.known), steps) catch e { fail failure_for(e) }
   if options.out.map(out => out.path()) is some(out) { save(out, outcome.tree) }
   print_notices(Names(tree), outcome.notices)
+}
+
+// Each edit's own command is a script of one step.
+fn edit_once(file: cli.File, request: Edit, options: EditOptions) {
+  proved require is_nested(request.new_chunks())
+
+  edit_file(file, [Step { request }], options)
 }
 
 fn run(command: Command) {
   // All that's ever saved is what the editor allowed, an outline, or the very bytes that were read.
   claim before io.save_new(_, bytes, _) {
-    (last editor.apply returned edited and bytes == binary.encode(edited.tree))
+    (last editor.apply_steps returned edited and bytes == binary.encode(edited.tree))
       or (command is :build(_, _)
         and last read_outline returned tree
         and bytes == binary.encode(tree))
@@ -190,7 +227,7 @@ fn run(command: Command) {
   claim io.save_new.calls.size <= 1
 
   // `save` is never an edit, and if it succeeds, it has written its file.
-  claim if command is :save(_, _) { editor.apply never called }
+  claim if command is :save(_, _) { editor.apply_steps never called }
   claim if command is :save(_, _) and succeeds { io.save_new returned _ }
 
   match command {
@@ -206,15 +243,16 @@ fn run(command: Command) {
     }
     :save(file, options) => save(options.out.path(), load(file))
     :insert(file, source, relation, target, options) => {
-      edit_file(file, :insert(read_new_chunks(source), Place { relation, target }), options)
+      edit_once(file, :insert(read_new_chunks(source), Place { relation, target }), options)
     }
     :move(file, path, relation, target, options) => {
-      edit_file(file, :move(path, Place { relation, target }), options)
+      edit_once(file, :move(path, Place { relation, target }), options)
     }
     :replace(file, path, source, options) => {
-      edit_file(file, :replace(path, read_new_chunks(source)), options)
+      edit_once(file, :replace(path, read_new_chunks(source)), options)
     }
-    :remove(file, path, options) => edit_file(file, :remove(path), options)
+    :remove(file, path, options) => edit_once(file, :remove(path), options)
+    :apply(file, source, options) => edit_file(file, read_script(source), options)
   }
 }
 

@@ -530,3 +530,178 @@ test "an edit needs either a new file or a dry run" with scenarios {
     expect read_file_bytes("new") is none
   })
 }
+
+const stage = """
+  SCEN:
+    MESH = "cube"
+    MESH = "cone"
+    MESH = "ball"
+    NOTE = "review"
+    UVMP depends MESH = "map"
+  PACK depends LITE:
+    LITE = "sun"
+    LITE = "lamp"
+  THMB depends MESH = "picture"
+  NORM depends MESH = "normals"
+  INDX depends NORM = "index"
+
+  """
+
+const stage_tags = "-k SCEN,MESH,LITE,NORM"
+
+// Tries a script on the stage, and then runs it and saves the result as new.
+fn apply_script(script: Str) -> CommandResult {
+  expect run_command("build - -o old", input: stage) == CommandResult {}
+  before = files_on_disk()
+  tried = run_command("apply old - {stage_tags} --dry-run", input: script)
+  expect files_on_disk() == before
+  expect run_command("apply old - {stage_tags} -o new", input: script) == tried
+  expect (files_on_disk() == before) == (tried.exit_code != 0)
+  tried
+}
+
+const keep_the_ball = """
+  # Keep the ball and the lamp.
+  remove SCEN/MESH:1
+  remove SCEN/MESH:2
+
+  remove PACK/LITE:1
+  move PACK/LITE:2 into SCEN
+  insert after SCEN/MESH:3
+    MESH = "ring"
+  replace NORM
+    NORM depends MESH = "fresh"
+
+  """
+
+test "a script's steps name the original's chunks, and it has one list" with scenarios {
+  expected = """
+    SCEN:
+      MESH = "ball"
+      MESH = "ring"
+      NOTE = "review"
+      LITE = "lamp"
+    NORM depends MESH = "fresh"
+
+    """
+  with_tool(() => {
+    expect apply_script(keep_the_ball) == prints([
+      "dropped SCEN/UVMP (depends on MESH)",
+      "dropped PACK (depends on LITE)",
+      "dropped THMB (depends on MESH)",
+      "dropped INDX (depends on NORM)",
+    ])
+    expect run_command("outline new").stdout == expected
+  })
+}
+
+test "whatever fails, a script's file is whole or missing" with scenarios {
+  with_tool(() => {
+    _ = run_command("build - -o old", input: stage)
+    write_file("steps", keep_the_ball)
+    check_all_or_nothing("apply old steps {stage_tags} -o new")
+  })
+}
+
+test "a script's list is in the original order, without the chunks that it names" with scenarios {
+  script = "move NORM before SCEN\nmove SCEN/MESH:3 into /\nremove SCEN/UVMP\nremove SCEN\n"
+  with_tool(() => {
+    expect apply_script(script)
+      == prints(["dropped SCEN/NOTE (in a removed group)"] + studio_mesh_lines)
+  })
+}
+
+test "a chunk that goes with its group is listed by the step that took it" with scenarios {
+  with_tool(() => {
+    _ = run_command("build - -o old", input: "SCEN:\n PACK:\n  BLOB =\n NOTE =")
+    script = "replace SCEN/PACK\n MESH =\nremove SCEN"
+    expect run_command("apply old - {to_new}", input: script) == prints([
+      "dropped SCEN/PACK/BLOB (in a replaced group)",
+      "dropped SCEN/NOTE (in a removed group)",
+    ])
+  })
+}
+
+test "a chunk that's removed and put back hasn't changed" with scenarios {
+  script = "remove SCEN/MESH:1\nremove SCEN/NOTE\ninsert before SCEN/MESH:2\n  MESH = \"cube\"\n"
+  with_tool(() => {
+    expect apply_script(script) == prints([])
+    expect run_command("outline new").stdout == stage.replace("  NOTE = \"review\"\n", "")
+  })
+}
+
+test "a script that's bad input says where, and does nothing" with scenarios {
+  (script, message) = each(
+    ("# Nothing yet.\n\n", "-: the script has no steps"),
+    (
+      "remove SCEN\n# That took the meshes too.\nremove SCEN/MESH:1\n",
+      "line 3: SCEN/MESH:1: an earlier step has removed or replaced this chunk",
+    ),
+    ("insert into /\n LITE =\nremove LITE", "line 3: LITE: there's no such chunk"),
+    ("\nremove LITE", "line 2: LITE: there's no such chunk"),
+    ("remove THMB\nmove NORM onto SCEN", "-: line 2: expected before, after or into"),
+    ("remove THMB\nreplace NORM\n NORM = \"a", "-: line 3: the closing quote is missing"),
+  )
+  with_tool(() => { expect apply_script(script) == failure(2, message) })
+}
+
+test "a script that's refused says why, and does nothing" with scenarios {
+  (script, message) = each(
+    (
+      "move NORM into SCEN\nremove SCEN\n",
+      "line 1: NORM is moved, but a later step would take it away",
+    ),
+    (
+      "remove INDX\nmove NORM after NORM\nreplace NORM\n NORM =",
+      "line 2: NORM is moved, but a later step would take it away",
+    ),
+    (
+      "move THMB into /\nremove SCEN/MESH:1",
+      "line 1: THMB is moved, but would then be dropped as stale",
+    ),
+    (
+      "remove INDX\ninsert into /\n RIGS =\nremove GONE",
+      "line 2: an edit only adds familiar chunks, and --known doesn't list RIGS",
+    ),
+    (
+      "remove INDX\nremove PACK/LITE:1",
+      "PACK/LITE:2 would be lost with PACK, which is unfamiliar and depends on LITE",
+    ),
+  )
+  with_tool(() => { expect apply_script(script) == failure(1, message) })
+}
+
+test "a script can't edit a locked file, even to unlock it" with scenarios {
+  with_tool(() => {
+    expect run_command("apply project - -k SCEN -o new", input: "remove HEAD\nremove NOTE")
+      == failure(1, "HEAD is required and unfamiliar, so this file can't be edited")
+  })
+}
+
+test "a script of one step does what that step's command does" with scenarios {
+  (command, step, added) = each(
+    ("remove old SCEN", "remove SCEN", ""),
+    ("remove old PACK/LITE:1", "remove PACK/LITE:1", ""),
+    ("move old SCEN into /", "move SCEN into /", ""),
+    ("move old SCEN into SCEN", "move SCEN into SCEN", ""),
+    ("move old THMB into PACK", "move THMB into PACK", ""),
+    ("insert old - into SCEN", "insert into SCEN", " MESH ="),
+    ("insert old - into SCEN", "insert into SCEN", " RIGS ="),
+    ("replace old SCEN -", "replace SCEN", " SCEN:\n  MESH ="),
+    ("replace old SCEN -", "replace SCEN", ""),
+  )
+  with_tool(() => {
+    scripted = apply_script("{step}\n{added}")
+    direct = run_command("{command} {stage_tags} -o direct", input: added)
+    expect (scripted.exit_code, scripted.stdout) == (direct.exit_code, direct.stdout)
+    expect read_file_bytes("new") == read_file_bytes("direct")
+  })
+}
+
+test "a move's dry run lists the moved group's contents where they were" with scenarios {
+  with_tool(() => {
+    _ = run_command("build - -o old", input: stage)
+    expect run_command("move old SCEN into / {stage_tags} --dry-run")
+      == prints(["dropped SCEN/UVMP (depends on MESH)"] + studio_mesh_lines)
+  })
+}

@@ -82,9 +82,7 @@ fn parse_step(text: Str, below: [Str], line: Int) -> Edit {
 }
 
 pub fn parse(text: Str) -> List<Step> {
-  claim if succeeds {
-    every step in result { is_nested(step.request.new_chunks()) }
-  }
+  claim if succeeds { editor.add_only_trees(result) }
 
   lines = text.lines()
   var steps = List<Step>(), start = next_step(lines, 0)
