@@ -253,6 +253,20 @@ test "a replacement that regroups the same chunks matches the model" {
   }
 }
 
+test "two trees that regroup the same chunks are compared as the model compares them" {
+  var rng = random.new(u64(each(0..100)))
+  was = random_grouping(edit rng)
+  for _ in 0..30 {
+    now = random_grouping(edit rng)
+    changed = edits.compare_trees(was, now)
+    for name in known_tags() {
+      expect changed.has(name)
+        == (model.chunks_tagged(model.nest(was), name)
+          != model.chunks_tagged(model.nest(now), name))
+    }
+  }
+}
+
 // Half of the new chunks repeat an old one, so that steps often undo each other.
 fn random_addition(edit rng: random.Rng, tree: [Chunk]) -> List<model.Node> {
   copied = model.flatten([model.node_at(model.nest(tree), rng.below(tree.size))])

@@ -1,5 +1,5 @@
 // Makes the change that was asked for and no other, and says which tags it changed.
-part edit_rules, proofs/edits, proofs/changed_tags, proofs/homes
+part comparison, edit_rules, proofs/edits, proofs/changed_tags, proofs/homes
 
 import ./chunk_paths { BadPath, ChunkPath }
 import ./chunks {
@@ -247,7 +247,7 @@ fn are_same_chunks(was: Side, in_was: [Size], now: Side, in_now: [Size]) -> Bool
 }
 
 // Returns each tag whose chunks, taken in order, aren't the same in both lists.
-pub fn differing_tags(was: [Chunk], now: [Chunk]) -> List<Tag> {
+fn differing_tags(was: [Chunk], now: [Chunk]) -> List<Tag> {
   claim every tag: Tag { result.has(tag) == differs(was, now, tag) } by {
     positions_lead_to_tagged(was, tag, 0)
     positions_lead_to_tagged(now, tag, 0)

@@ -162,6 +162,6 @@ pub fn Workbench.draft(self) -> Draft {
     @entries.map(entry => if entry.id < @original.size { entry.id } else { none })
   if tree == @original { return Draft { tree, origins, changed: [] } }
 
-  changed = edits.differing_tags(@original, tree) + @touched_tags()
+  changed = edits.compare_trees(@original, tree) + @touched_tags()
   Draft { tree, origins, changed }
 }

@@ -157,3 +157,47 @@ check(f"replace old aaaa - {known} -k PACK", flat, stdin=b"".join(tag + b":\n" f
 # A path that's nearly as long as an argument may be, into very deep groups.
 Path("old").write_bytes(file_of(nested(mesh)))
 check("remove old -k PACK,MESH " + "/".join(["PACK"] * 20_000), nested(b"", [b"PACK"] * 19_999))
+
+# Scripts of a thousand steps on 300,000 chunks.
+SIZE, STEPS = 300_000, 1_000
+thumbnail, dropped = header(b"THMB", depends=[b"MESH"]), b"dropped THMB (depends on MESH)\n"
+lite, glow = header(b"LITE"), header(b"GLOW", depends=[b"LITE"])
+apply = "apply old - -k SCEN,PACK,BULK,MESH,LITE"
+
+
+def numbered_mesh(n):
+    return header(b"MESH", 4) + struct.pack(">I", n)
+
+
+# Every kind of step, all over a wide group. The moves go to its far end.
+meshes = [numbered_mesh(n) for n in range(SIZE)]
+Path("old").write_bytes(file_of(group(b"SCEN", b"".join(meshes)) + thumbnail + glow))
+script, moved = b"", b""
+for step in range(STEPS):
+    at = step * (SIZE // STEPS)
+    line, added = [(b"remove %s", b""), (b"move %s into SCEN", b""), (b"replace %s\n MESH =", mesh),
+                   (b"insert before %s\n MESH =", mesh + meshes[at])][step % 4]
+    script += line % (b"SCEN/MESH:%d" % (at + 1)) + b"\n"
+    moved += meshes[at] if step % 4 == 1 else b""
+    meshes[at] = added
+check(apply, group(b"SCEN", b"".join(meshes) + moved) + glow, dropped, script)
+assert run(f"{apply} --dry-run", script) == dropped
+
+# Moves past identical chunks, which change nothing.
+Path("old").write_bytes(file_of(mesh * SIZE + thumbnail + header(b"NOTE")))
+script = b"".join(b"move MESH:%d before THMB\n" % (n + 1) for n in range(STEPS))
+check(apply, mesh * SIZE + thumbnail, stdin=script + b"remove NOTE")
+
+# A whole wide or deep group, moved back and forth. Then it stays, and is compared with itself.
+for inside in [mesh * SIZE, nested(mesh, [b"PACK"] * SIZE), nested(mesh, tags[:SIZE])]:
+    bulk, scene = group(b"BULK", inside), group(b"SCEN", lite)
+    Path("old").write_bytes(file_of(bulk + scene + thumbnail + glow))
+    script = b"move BULK into SCEN\nmove BULK before SCEN\n" * (STEPS // 2)
+    check(apply, bulk + scene + thumbnail + glow, stdin=script)
+    check(apply, bulk + scene, dropped, script + b"remove GLOW")
+    check(apply, bulk + thumbnail, stdin=b"remove GLOW\nremove SCEN")
+
+# A change at the bottom of very deep groups, which all have different tags.
+Path("old").write_bytes(file_of(nested(mesh, tags[:SIZE]) + thumbnail + lite))
+path = b"/".join(tags[:SIZE]) + b"/MESH"
+check(apply, nested(b"", tags[:SIZE]), dropped, b"remove LITE\nremove " + path)
