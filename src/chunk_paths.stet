@@ -155,7 +155,7 @@ pub type PathIndex {
   pub readonly tree: ProofOnly<List<Chunk>>,
   children: Map<(Size?, Tag), List<Size>>,  // by their group and their tag
 }
-  claim every group: Size? {
+  claim @tree.size <= Size.max_items() and every group: Size? {
     every tag: Tag {
       (@children.get((group, tag)) else []) == children_tagged(@tree, group, tag, @tree.size)
     }
@@ -189,9 +189,11 @@ pub fn PathIndex.find(self, path: ChunkPath) -> Size {
 
   var found: Size? = none
   for depth, step in path.steps {
-    invariant found == follow(path.steps[..depth], @tree)
+    invariant found == follow(path.steps[..depth], @tree) and (found is none) == (depth == 0)
 
     siblings: [Size] = if @children.get((found, step.tag)) is some(tagged) { tagged } else { [] }
+    prove siblings == children_tagged(@tree, found, step.tag, @tree.size)
+    prove follow(path.steps[..depth + 1], @tree) == child_named(step, @tree, found)
     found = choose(siblings, step.number) catch mismatch {
       proof no_way_on(path.steps, depth + 1, @tree)
       fail BadPath { path: ChunkPath { steps: path.steps[..depth + 1] }, mismatch }

@@ -21,6 +21,10 @@ fn bad_path(bad: BadPath, line: Int?) -> Rejection { Rejection { objection: :bad
 
 // Returns the path and the line of the first step that moves a chunk which is lost.
 fn first_move(steps: [Step], bench: Workbench, is_lost: fn(Size) -> Bool) -> (ChunkPath, Int?)? {
+  claim (result is not none) == any step in steps {
+    step.request is :move(path, _) and path.position(bench.original) is some(at) and is_lost(at)
+  }
+
   for step in steps {
     :move(path, _) = step.request else continue
     origin = bench.origin_of(path) catch _ { panic("the step has been made") }
@@ -30,10 +34,71 @@ fn first_move(steps: [Step], bench: Workbench, is_lost: fn(Size) -> Bool) -> (Ch
   none
 }
 
+fn dropped_origins(notices: [Notice]) -> Set<Size> {
+  claim every origin: Size { result.has(origin) == is_listed_as_dropped(notices, origin) }
+
+  Set.of(notices.filter(listed => listed.is_drop()).map(listed => listed.origin))
+}
+
+// What holds of any outcome. This doesn't go by the rules for what the steps change. It just
+// compares the two files.
+spec fn is_sound(outcome: Outcome, tree: [Chunk], known: Set<Tag>) -> Bool {
+  is_nested(outcome.tree)
+    and has_nothing_stale(tree, outcome.tree, known)
+    and is_in_file_order(outcome.notices)
+    and every listed in outcome.notices { fits_its_chunk(listed, tree, known) }
+}
+
+// Whether a line that blames a removal or a replacement is for a chunk that went that way.
+spec fn fits_its_exit(listed: Notice, bench: Workbench) -> Bool {
+  listed.origin < bench.original.size and match listed.fate {
+    :in_removed_group => bench.exits[listed.origin] == :with_removed_group
+    :in_replaced_group => bench.exits[listed.origin] == :with_replaced_group
+    :dropped_for(_) | :in_stale_group | :stale_for(_) => bench.exits[listed.origin] is none
+  }
+}
+
+spec fn is_lost_content(listed: Notice, bench: Workbench, known: Set<Tag>) -> Bool {
+  listed.fate is :in_removed_group | :in_replaced_group
+    and fits_its_exit(listed, bench)
+    and not known.has(bench.original[listed.origin].tag)
+}
+
+// However an unfamiliar chunk is lost, it's listed, unless it was named. No other is. Just the
+// familiar chunks that are carried over, and whose dependencies the change has reached, are stale.
+spec fn has_its_lines(
+  notices: [Notice],
+  bench: Workbench,
+  known: Set<Tag>,
+  draft: Draft,
+  effects: Set<Effect>,
+  origin: Int,
+) -> Bool {
+  require 0 <= origin < bench.original.size
+
+  chunk = bench.original[origin]
+  is_listed_as_dropped(notices, origin)
+      == not (known.has(chunk.tag)
+        or is_kept(draft, effects, origin)
+        or bench.exits[origin] == :by_own_path)
+    and is_listed_as_stale(notices, origin)
+      == (known.has(chunk.tag)
+        and is_kept(draft, effects, origin)
+        and any tag in chunk.depends_on { effects.has(:tag_affected(tag)) })
+}
+
 // Returns a line for each unfamiliar chunk that a step took away with its group.
 fn lost_contents(bench: Workbench, known: Set<Tag>) -> List<Notice> {
+  claim has_no_repeats(result)
+  claim every listed: Notice { result.has(listed) == is_lost_content(listed, bench, known) }
+
   var notices = List<Notice>()
   for origin, chunk in bench.original {
+    invariant has_no_repeats(notices)
+    invariant every listed: Notice {
+      notices.has(listed) == (listed.origin < origin and is_lost_content(listed, bench, known))
+    }
+
     if known.has(chunk.tag) { continue }
     match bench.exits[origin] {
       some(:with_removed_group) => notices.push(Notice { origin, fate: :in_removed_group })
@@ -45,37 +110,191 @@ fn lost_contents(bench: Workbench, known: Set<Tag>) -> List<Notice> {
   notices
 }
 
+// Adds those lines to the ones for stale chunks.
+fn full_list(by_rules: [Notice], bench: Workbench, known: Set<Tag>) -> List<Notice> {
+  proved require has_no_repeats(by_rules) and every listed in by_rules {
+    fits_its_chunk(listed, bench.original, known)
+      and listed.fate is not :in_removed_group | :in_replaced_group
+      and bench.exits[listed.origin] is none
+  }
+
+  claim is_in_file_order(result) and agree_on_staleness(result, by_rules)
+  claim every listed in result {
+    fits_its_chunk(listed, bench.original, known) and fits_its_exit(listed, bench)
+  }
+
+  claim every origin in 0..bench.original.size {
+    is_listed_as_stale(result, origin) == is_listed_as_stale(by_rules, origin)
+  }
+
+  claim every origin in 0..bench.original.size {
+    is_listed_as_dropped(result, origin)
+      == (is_listed_as_dropped(by_rules, origin)
+        or (not known.has(bench.original[origin].tag)
+          and bench.exits[origin] is some(:with_removed_group | :with_replaced_group)))
+  } by {
+    removed = Notice { origin, fate: :in_removed_group }
+    replaced = Notice { origin, fate: :in_replaced_group }
+    prove result.has(removed) == is_lost_content(removed, bench, known)
+    prove result.has(replaced) == is_lost_content(replaced, bench, known)
+  }
+
+  contents = lost_contents(bench, known)
+  prove has_no_repeats(by_rules + contents)
+  in_file_order(by_rules + contents)
+}
+
+spec data History { benches: List<Workbench> }
+
+// Whether a history has a fresh bench for this tree, and then what each step made of the one
+// before.
+spec fn is_history(history: History, tree: [Chunk], known: Set<Tag>, steps: [Step]) -> Bool {
+  benches = history.benches
+  benches.size == steps.size + 1
+    and benches[0].original == tree
+    and benches[0].is_fresh()
+    and every n, step in steps {
+      can_make(benches[n], known, step)
+        and workbench.is_step(benches[n], benches[n + 1], step.request)
+    }
+}
+
+spec fn can_make(bench: Workbench, known: Set<Tag>, step: Step) -> Bool {
+  bench.allows(step.request) and every chunk in step.request.new_chunks() { known.has(chunk.tag) }
+}
+
+fn Step.make(self, edit bench: Workbench, known: Set<Tag>) {
+  proved require is_nested(@request.new_chunks())
+  claim succeeds == can_make(old bench, known, self)
+  claim if succeeds { workbench.is_step(old bench, bench, @request) }
+  claim bench.original == old bench.original
+
+  check_additions(@request, known) catch refusal { fail refused(refusal, @line) }
+  bench.make(@request) catch bad { fail bad_path(bad, @line) }
+}
+
 fn make_steps(tree: [Chunk], known: Set<Tag>, steps: [Step]) -> Workbench {
+  proved require is_nested(tree) and add_only_trees(steps)
+  claim if succeeds {
+    result.original == tree and any history: History {
+      is_history(history, tree, known, steps) and identical(history.benches[steps.size], result)
+    }
+  }
+
+  // It only fails at a step that can't be made after those before it.
+  claim succeeds or any history: History {
+    done = history.benches.size - 1
+    0 <= done < steps.size
+      and is_history(history, tree, known, steps[..done])
+      and not can_make(history.benches[done], known, steps[done])
+  }
+
   var bench = Workbench(tree)
-  for step in steps {
-    check_additions(step.request, known) catch refusal { fail refused(refusal, step.line) }
-    bench.make(step.request) catch bad { fail bad_path(bad, step.line) }
+  spec var history = History { benches: [bench] }
+  for done, step in steps {
+    invariant bench.original == tree and is_history(history, tree, known, steps[..done])
+    invariant identical(history.benches[done], bench)
+
+    step.make(edit bench, known)
+    spec history = History { benches: history.benches + [bench] }
   }
 
   bench
 }
 
-fn apply_together(tree: [Chunk], known: Set<Tag>, steps: [Step]) -> Outcome {
-  check_unlocked(tree, known) catch refusal { fail refused(refusal) }
+spec fn keeps_moved_chunks(
+  steps: [Step],
+  tree: [Chunk],
+  draft: Draft,
+  effects: Set<Effect>,
+) -> Bool {
+  every step in steps {
+    if step.request is :move(path, _) and path.position(tree) is some(origin) {
+      is_kept(draft, effects, origin)
+    }
+  }
+}
 
-  bench = make_steps(tree, known, steps)
+// Drops what the steps have made stale. `draft` is the bench's.
+fn settle_steps(bench: Workbench, draft: Draft, known: Set<Tag>, steps: [Step]) -> Outcome {
+  spec tree = bench.original
+  proved require bench.has_draft(draft)
+  claim if succeeds { is_sound(result, tree, known) }
+
+  // It's refused just if it would lose a familiar chunk, or one that's moved.
+  spec effects = staleness.effects_of(draft.changed, draft.tree, known)
+  claim succeeds
+    == ((settle(tree, draft, known) succeeds) and keeps_moved_chunks(steps, tree, draft, effects))
+
+  claim if succeeds {
+    settled = settle(tree, draft, known)
+    result.tree == settled.tree and agree_on_staleness(result.notices, settled.notices)
+  }
+
+  claim if succeeds {
+    every at in 0..tree.size {
+      has_its_lines(result.notices, bench, known, draft, effects, at)
+    }
+  }
+
+  claim if succeeds {
+    every listed in result.notices { fits_its_exit(listed, bench) }
+  }
+
   if first_move(steps, bench, origin => bench.exits[origin] is not none) is some((path, line)) {
     fail refused(:moved_then_taken(path), line)
   }
 
-  settled = settle(tree, bench.draft(), known) catch refusal { fail refused(refusal) }
-  dropped = Set.of(settled.notices.filter(listed => listed.is_drop()).map(listed => listed.origin))
+  settled = settle(bench.original, draft, known) catch refusal { fail refused(refusal) }
+  dropped = dropped_origins(settled.notices)
+  prove every origin in 0..tree.size {
+    is_kept(draft, effects, origin) == (bench.exits[origin] is none and not dropped.has(origin))
+  } by {
+    prove has_right_lines(settled.notices, tree, known, draft, effects, origin)
+  }
+
   if first_move(steps, bench, origin => dropped.has(origin)) is some((path, line)) {
     fail refused(:moved_then_stale(path), line)
   }
 
-  notices = in_file_order(settled.notices + lost_contents(bench, known))
+  notices = full_list(settled.notices, bench, known)
   Outcome { tree: take settled.tree, notices }
+}
+
+fn apply_together(tree: [Chunk], known: Set<Tag>, steps: [Step]) -> Outcome {
+  proved require is_nested(tree) and add_only_trees(steps)
+  claim if succeeds { is_sound(result, tree, known) and not is_locked(tree, known) }
+  claim succeeds
+    == (not is_locked(tree, known)
+      and make_steps(tree, known, steps) returns bench
+      and settle_steps(bench, bench.draft(), known, steps) succeeds)
+
+  claim if succeeds {
+    bench = make_steps(tree, known, steps)
+    result == settle_steps(bench, bench.draft(), known, steps)
+  }
+
+  check_unlocked(tree, known) catch refusal { fail refused(refusal) }
+
+  bench = make_steps(tree, known, steps)
+  settle_steps(bench, bench.draft(), known, steps)
 }
 
 // One step is made just as its command makes it. That's faster, and where a chunk is stale for
 // several reasons, it picks the same one.
 pub fn apply_steps(tree: [Chunk], known: Set<Tag>, steps: [Step]) -> Outcome {
+  proved require is_nested(tree) and add_only_trees(steps)
+  claim if succeeds { is_sound(result, tree, known) and not is_locked(tree, known) }
+
+  // A script of one step gives just what that step's own command does.
+  claim if steps is [only] {
+    succeeds == (apply(tree, known, only.request) succeeds)
+      and if succeeds { result == apply(tree, known, only.request) }
+  } else {
+    succeeds == (apply_together(tree, known, steps) succeeds)
+      and if succeeds { result == apply_together(tree, known, steps) }
+  }
+
   [only] = steps else return apply_together(tree, known, steps)
   apply(tree, known, only.request) catch e {
     fail match e {

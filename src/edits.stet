@@ -1,10 +1,10 @@
 // Makes the change that was asked for and no other, and says which tags it changed.
-part comparison, edit_rules, proofs/edits, proofs/changed_tags, proofs/homes
+part comparison, edit_rules, proofs/comparison, proofs/edits, proofs/changed_tags, proofs/homes
 
 import ./chunk_paths { BadPath, ChunkPath }
 import ./chunks {
-  Chunk, Tag, depth_limit, end_of, home_after, homes, is_nested, is_parent, parent_from, parents_of,
-  subtree_end, tagged,
+  Chunk, Tag, depth_limit, end_of, held_count, home_after, homes, is_nested, is_parent, parent_from,
+  parents_of, subtree_end, tagged,
 }
 
 pub type Relation = before | after | into

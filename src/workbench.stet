@@ -1,8 +1,10 @@
 // Makes a script's edits one after another, on the chunks that their paths name in the original
 // file. A step only shuffles small entries, so the chunks aren't copied or compared until the end.
+part step_rules, proofs/workbench
+
 import ./chunk_paths { BadPath, ChunkPath, PathIndex }
-import ./chunks { Chunk, Tag, is_nested }
-import ./edits { Draft, Edit, Place, Slot }
+import ./chunks { Chunk, Tag, is_nested, subtree_end }
+import ./edits { Draft, Edit, Place, Slot, differs, is_around, is_gap }
 
 // A chunk's id is its position in the original file. New chunks get the numbers after those.
 data Entry { id: Size, depth: Size }
@@ -20,9 +22,14 @@ pub type Workbench {
   pub readonly exits: List<Exit?>,
   is_touched: List<Bool>,  // whether a move has changed the chunk, or what's inside it
 }
+  claim @index.tree == @original and is_nested(@original)
+  claim @exits.size == @original.size + @added.size and @is_touched.size == @exits.size
+  claim are_in_use(@entries, @exits)
+  claim is_nested(tree_of(@original, @added, @entries))
 
 pub fn Workbench.new(original: [Chunk]) -> Workbench {
   proved require is_nested(original)
+  claim result.original == original and result.is_fresh()
 
   Workbench {
     original,
@@ -40,21 +47,37 @@ fn Workbench.chunk(self, id: Size) -> read Chunk {
 }
 
 // Returns the position in the original file of the chunk that a path names.
-pub fn Workbench.origin_of(self, path: ChunkPath) -> Size { @index.find(path) }
+pub fn Workbench.origin_of(self, path: ChunkPath) -> Size {
+  claim if succeeds { path.position(@original) == result } else { path.position(@original) is none }
+
+  @index.find(path)
+}
 
 // Returns where that chunk is now.
 fn Workbench.find(self, path: ChunkPath) -> Size {
+  claim every at: Size { @has_at(path, at) == (succeeds and result == at) }
+
   id = @origin_of(path)
   @entries.find_where(entry => entry.id == id) else fail BadPath { path, mismatch: :gone }
 }
 
 fn Workbench.end_of(self, at: Size) -> Size {
+  require at < @entries.size
+  claim result == subtree_end(@tree(), at)
+
   var end = at + 1
   while end < @entries.size and @entries[end].depth > @entries[at].depth { end += 1 }
   end
 }
 
 fn Workbench.slot(self, place: Place) -> Slot {
+  claim if succeeds { @is_place(place, result.at, result.depth) }
+  claim every to: Slot {
+    if @is_place(place, to.at, to.depth) { succeeds and result == to }
+  }
+
+  claim if succeeds { is_gap(@tree(), result.at, result.depth) }
+
   if place.relation is :into and place.target.is_top_level() {
     return Slot { at: @entries.size, depth: 0 }
   }
@@ -69,34 +92,87 @@ fn Workbench.slot(self, place: Place) -> Slot {
   }
 }
 
-// Puts new chunks, inside `depth` groups, in place of the entries in `start..end`.
-fn Workbench.splice(edit self, start: Size, end: Size, chunks: [Chunk], depth: Size) {
+fn record_exits(edit exits: List<Exit?>, taken: [Entry], exit: Exit) {
+  proved require are_distinct(taken) and every entry in taken { entry.id < exits.size }
+  claim exits.size == old exits.size and records_exits(old exits, exits, taken, exit)
+
+  for n, entry in taken {
+    invariant exits.size == old exits.size and records_exits(old exits, exits, taken[..n], exit)
+
+    exits[entry.id] = if n == 0 { :by_own_path } else { exit }
+  }
+}
+
+// Puts new chunks at `slot`, in place of the entries from there to `end`. The first of those is
+// the chunk that the step names, and the others leave by `exit`.
+fn Workbench.splice(edit self, slot: Slot, end: Size, chunks: [Chunk], exit: Exit) {
+  proved require is_nested(chunks) and is_gap(@tree(), slot.at, slot.depth)
+  proved require slot.at <= end <= @entries.size
+  proved require end == @entries.size or @entries[end].depth <= slot.depth
+  claim is_splice(old self, self, slot.at, end, chunks, slot.depth)
+  claim records_exits(old @exits, @exits, (old @entries)[slot.at..end], exit)
+
+  spec was = self
   first = @exits.size
-  run = List.filled_by(chunks.size, n => Entry { id: first + n, depth: chunks[n].depth + depth })
-  @entries.replace_range(start, end, run)
+  record_exits(edit @exits, @entries[slot.at..end], exit)
+  run = List.filled_by(chunks.size, n => Entry {
+    id: first + n,
+    depth: chunks[n].depth + slot.depth,
+  })
+
+  @entries.replace_range(slot.at, end, run)
   @added.extend(chunks)
   @exits.grow_by(chunks.size, none)
   @is_touched.grow_by(chunks.size, false)
+  proof splices_stay_nested(was, @entries, slot.at, end, chunks, slot.depth)
+  proof splices_stay_in_use(
+    was.entries, was.exits, @entries, @exits, slot.at, end, chunks, slot.depth, exit,
+  )
 }
 
-// Puts new chunks in place of the one at `start`. All that's inside it leaves by `exit`.
 fn Workbench.replace(edit self, start: Size, chunks: [Chunk], exit: Exit) {
-  end = @end_of(start)
-  for at in start..end {
-    @exits[@entries[at].id] = if at == start { :by_own_path } else { exit }
+  proved require start < @entries.size and is_nested(chunks)
+  claim is_replacement(old self, self, start, chunks, exit)
+
+  @splice(Slot { at: start, depth: @entries[start].depth }, @end_of(start), chunks, exit)
+}
+
+fn touch(edit is_touched: List<Bool>, entries: [Entry]) {
+  claim is_touched.size == old is_touched.size
+  claim every id in 0..is_touched.size {
+    is_touched[id] == ((old is_touched)[id] or has_id(entries, id))
   }
 
-  @splice(start, end, chunks, @entries[start].depth)
+  for entry in entries { is_touched[entry.id] = true }
 }
 
-fn Workbench.touch_groups_around(edit self, slot: Slot) {
-  var depth = slot.depth
+fn groups_around(entries: [Entry], slot: Slot) -> List<Entry> {
+  proved require slot.at <= entries.size
+  claim every id: Size {
+    has_id(result, id) == is_id_around(entries, id, slot.at, slot.depth)
+  }
+
+  var groups = List<Entry>(), depth = slot.depth
   for at in reverse 0..slot.at {
-    if @entries[at].depth < depth {
-      @is_touched[@entries[at].id] = true
-      depth = @entries[at].depth
+    invariant depth <= slot.depth and every later in at..slot.at { entries[later].depth >= depth }
+    invariant depth == slot.depth or any later in at..slot.at { entries[later].depth == depth }
+    invariant every group in groups {
+      any held in at..slot.at {
+        entries[held] == group and is_open(entries, held, slot.at, slot.depth)
+      }
+    }
+
+    invariant every held in at..slot.at {
+      if is_open(entries, held, slot.at, slot.depth) { groups.has(entries[held]) }
+    }
+
+    if entries[at].depth < depth {
+      groups.push(entries[at])
+      depth = entries[at].depth
     }
   }
+
+  groups
 }
 
 fn Workbench.look_alike(self, first: Entry, second: Entry) -> Bool {
@@ -109,44 +185,78 @@ fn Workbench.look_alike(self, first: Entry, second: Entry) -> Bool {
     and a.body == b.body
 }
 
-fn Workbench.move(edit self, start: Size, to: Slot) {
-  (end, from) = (@end_of(start), Slot { at: start, depth: @entries[start].depth })
-  moved = @entries[start..end].map(entry => {
-    Entry { ..entry, depth: entry.depth + to.depth - from.depth }
-  })
+// Whether the tree would come out the same with these entries.
+fn Workbench.looks_like(self, entries: [Entry]) -> Bool {
+  proved require entries.size == @entries.size and every entry in entries { entry.id < @exits.size }
+  claim result == (tree_of(@original, @added, entries) == @tree())
 
-  // The run is what the entries from `low` on become, as far as the move disturbs them.
-  low = min(start, to.at)
-  run = if to.at <= start { moved + @entries[to.at..start] } else { @entries[end..to.at] + moved }
-  if not every n, entry in run { @look_alike(entry, @entries[low + n]) } {
-    for at in start..end { @is_touched[@entries[at].id] = true }
-    @touch_groups_around(from)
-    @touch_groups_around(to)
+  every at, entry in entries { entry == @entries[at] or @look_alike(entry, @entries[at]) }
+}
+
+// Returns the entries with those in `start..end` moved to a slot that's not among them.
+fn with_run_moved(entries: [Entry], start: Size, end: Size, to: Slot) -> List<Entry> {
+  proved require start < end <= entries.size and (to.at <= start or end <= to.at <= entries.size)
+  claim are_moved(entries, result, start, end, to.at, to.depth)
+
+  shift = to.depth - entries[start].depth
+  var moved = copy entries
+  if to.at <= start {
+    moved[to.at..end].rotate_left(start - to.at)
+  } else {
+    moved[start..to.at].rotate_left(end - start)
   }
 
-  @entries.replace_range(low, low + run.size, run)
+  landing = if to.at <= start { to.at } else { to.at - (end - start) }
+  for edit entry in moved[landing..landing + end - start] { entry.depth += shift }
+  moved
+}
+
+fn Workbench.move(edit self, start: Size, to: Slot) {
+  proved require start < @entries.size and is_gap(@tree(), to.at, to.depth)
+  proved require not is_around(@tree(), start, to.at, to.depth)
+  claim is_move(old self, self, start, to.at, to.depth)
+  claim touches_for_move(old self, self, start, to.at, to.depth)
+
+  end = @end_of(start)
+  entries = with_run_moved(@entries, start, end, to)
+  proof moves_stay_nested(self, entries, start, to.at, to.depth)
+  proof moves_stay_in_use(@entries, entries, @exits, start, end, to.at, to.depth)
+  if not @looks_like(entries) {
+    from = Slot { at: start, depth: @entries[start].depth }
+    touch(edit @is_touched, @entries[start..end])
+    touch(edit @is_touched, groups_around(@entries, from))
+    touch(edit @is_touched, groups_around(@entries, to))
+  }
+
+  @entries = entries
 }
 
 pub fn Workbench.make(edit self, request: Edit) {
+  proved require is_nested(request.new_chunks())
+  claim succeeds == (old self).allows(request)
+  claim if succeeds { is_step(old self, self, request) }
+  claim @original == old @original
+
   match request {
     :remove(path) => @replace(@find(path), [], :with_removed_group)
     :replace(path, chunks) => @replace(@find(path), chunks, :with_replaced_group)
     :insert(chunks, place) => {
       to = @slot(place)
-      @splice(to.at, to.at, chunks, to.depth)
+      @splice(to, to.at, chunks, :with_replaced_group)
     }
     :move(path, place) => {
       (start, to) = (@find(path), @slot(place))
-      if start < to.at <= @end_of(start) and to.depth > @entries[start].depth {
-        fail BadPath { path, mismatch: :into_itself }
-      }
-
+      is_inside = start < to.at <= @end_of(start) and to.depth > @entries[start].depth
+      prove is_inside == is_around(@tree(), start, to.at, to.depth)
+      if is_inside { fail BadPath { path, mismatch: :into_itself } }
       @move(start, to)
     }
   }
 }
 
 fn Workbench.touched_tags(self) -> List<Tag> {
+  claim every tag: Tag { result.has(tag) == @has_touched(tag) }
+
   var tags = List<Tag>()
   for id, is_touched in @is_touched {
     if is_touched { tags.push(@chunk(id).tag) }
@@ -157,9 +267,12 @@ fn Workbench.touched_tags(self) -> List<Tag> {
 
 // Returns what all the steps so far have made of the original tree.
 pub fn Workbench.draft(self) -> Draft {
+  claim @has_draft(result)
+
   tree = @entries.map(entry => Chunk { ..@chunk(entry.id), depth: entry.depth })
   origins: List<Size?> =
     @entries.map(entry => if entry.id < @original.size { entry.id } else { none })
+  prove tree == @tree()
   if tree == @original { return Draft { tree, origins, changed: [] } }
 
   changed = edits.compare_trees(@original, tree) + @touched_tags()

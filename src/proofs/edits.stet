@@ -12,7 +12,7 @@ spec fn has_grown(was: Draft, now: Draft, count: Int) -> Bool {
 }
 
 // Whether chunks could go just before position `at`, at this depth, without adopting any others.
-spec fn is_gap(tree: [Chunk], at: Int, depth: Int) -> Bool {
+pub spec fn is_gap(tree: [Chunk], at: Int, depth: Int) -> Bool {
   0 <= at <= tree.size
     and 0 <= depth <= depth_limit(tree, at)
     and (at == tree.size or tree[at].depth <= depth)
