@@ -15,6 +15,7 @@ import ./script
 claim never uses files except [files.read, io.save_new]
 
 // Builds, prints and edits files of nested, tagged chunks.
+// An edit takes -o NEW, or --dry-run to print what it would drop and write nothing.
 type Command =
   // make a file from a text outline
   | build(outline: cli.FileOrDash, SaveOptions)
@@ -32,7 +33,11 @@ type Command =
   | replace(file: cli.File, path: ChunkPath, outline: cli.FileOrDash, EditOptions)
   // remove a chunk
   | remove(file: cli.File, path: ChunkPath, EditOptions)
-  // make a script's edits, all or none
+  // make a script's edits, all or none. Its paths name FILE's chunks, and its steps are:
+  // remove PATH
+  // move PATH PLACE TARGET
+  // insert PLACE TARGET, with an outline indented below
+  // replace PATH, with an outline indented below
   | apply(file: cli.File, script: cli.FileOrDash, EditOptions)
 
 data SaveOptions {

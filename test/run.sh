@@ -28,3 +28,9 @@ expect_text err 'no such file or folder'
 
 expect_exit 0 "$PROGRAM" --help
 expect_text out usage
+expect_text out 'apply FILE SCRIPT'
+expect_text out --dry-run
+
+expect_exit 0 "$PROGRAM" apply --help
+expect_text out 'insert PLACE TARGET'
+expect_text out --dry-run
