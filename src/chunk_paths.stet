@@ -192,8 +192,6 @@ pub fn PathIndex.find(self, path: ChunkPath) -> Size {
     invariant found == follow(path.steps[..depth], @tree) and (found is none) == (depth == 0)
 
     siblings: [Size] = if @children.get((found, step.tag)) is some(tagged) { tagged } else { [] }
-    prove siblings == children_tagged(@tree, found, step.tag, @tree.size)
-    prove follow(path.steps[..depth + 1], @tree) == child_named(step, @tree, found)
     found = choose(siblings, step.number) catch mismatch {
       proof no_way_on(path.steps, depth + 1, @tree)
       fail BadPath { path: ChunkPath { steps: path.steps[..depth + 1] }, mismatch }

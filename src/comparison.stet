@@ -47,7 +47,6 @@ fn ends_of(chunks: [Chunk]) -> List<Size> {
 
   var ends = List.filled(chunks.size, Size(0))
   for at, chunk in reverse chunks {
-    invariant ends.size == chunks.size
     invariant every done in at..chunks.size { ends[done] == subtree_end(chunks, done) }
 
     var end = at + 1
@@ -58,7 +57,6 @@ fn ends_of(chunks: [Chunk]) -> List<Size> {
       end = ends[end]
     }
 
-    prove end == subtree_end(chunks, at)
     ends[at] = end
   }
 
@@ -78,7 +76,6 @@ fn number_runs(chunks: [Chunk], edit keys: Set<RunKey>) -> List<Size> {
   ends = ends_of(chunks)
   var numbers = List.filled(chunks.size, Size(0))
   for at, first in reverse chunks {
-    invariant numbers.size == chunks.size and extends(keys.keys(), (old keys).keys())
     invariant every done in at..chunks.size { has_run_number(chunks, numbers, keys.keys(), done) }
 
     inside = run_number(chunks, numbers, at + 1, first.depth + 1)

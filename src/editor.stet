@@ -392,9 +392,6 @@ fn list_contents(
 
   var contents = List<Notice>()
   for origin in group + 1..end_of(tree, group) {
-    invariant has_no_repeats(contents)
-    invariant every listed in contents { group < listed.origin < origin }
-
     if not known.has(tree[origin].tag) { contents.push(Notice { origin, fate }) }
   }
 

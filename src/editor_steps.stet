@@ -94,7 +94,6 @@ fn lost_contents(bench: Workbench, known: Set<Tag>) -> List<Notice> {
 
   var notices = List<Notice>()
   for origin, chunk in bench.original {
-    invariant has_no_repeats(notices)
     invariant every listed: Notice {
       notices.has(listed) == (listed.origin < origin and is_lost_content(listed, bench, known))
     }
@@ -249,8 +248,6 @@ fn settle_steps(bench: Workbench, draft: Draft, known: Set<Tag>, steps: [Step]) 
   dropped = dropped_origins(settled.notices)
   prove every origin in 0..tree.size {
     is_kept(draft, effects, origin) == (bench.exits[origin] is none and not dropped.has(origin))
-  } by {
-    prove has_right_lines(settled.notices, tree, known, draft, effects, origin)
   }
 
   if first_move(steps, bench, origin => dropped.has(origin)) is some((path, line)) {

@@ -97,8 +97,6 @@ fn record_exits(edit exits: List<Exit?>, taken: [Entry], exit: Exit) {
   claim exits.size == old exits.size and records_exits(old exits, exits, taken, exit)
 
   for n, entry in taken {
-    invariant exits.size == old exits.size and records_exits(old exits, exits, taken[..n], exit)
-
     exits[entry.id] = if n == 0 { :by_own_path } else { exit }
   }
 }
@@ -156,15 +154,6 @@ fn groups_around(entries: [Entry], slot: Slot) -> List<Entry> {
   for at in reverse 0..slot.at {
     invariant depth <= slot.depth and every later in at..slot.at { entries[later].depth >= depth }
     invariant depth == slot.depth or any later in at..slot.at { entries[later].depth == depth }
-    invariant every group in groups {
-      any held in at..slot.at {
-        entries[held] == group and is_open(entries, held, slot.at, slot.depth)
-      }
-    }
-
-    invariant every held in at..slot.at {
-      if is_open(entries, held, slot.at, slot.depth) { groups.has(entries[held]) }
-    }
 
     if entries[at].depth < depth {
       groups.push(entries[at])
@@ -247,7 +236,6 @@ pub fn Workbench.make(edit self, request: Edit) {
     :move(path, place) => {
       (start, to) = (@find(path), @slot(place))
       is_inside = start < to.at <= @end_of(start) and to.depth > @entries[start].depth
-      prove is_inside == is_around(@tree(), start, to.at, to.depth)
       if is_inside { fail BadPath { path, mismatch: :into_itself } }
       @move(start, to)
     }

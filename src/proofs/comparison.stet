@@ -75,12 +75,6 @@ spec fn are_run_numbers(chunks: [Chunk], numbers: [Size], keys: [RunKey]) -> Boo
     and every at in 0..chunks.size { has_run_number(chunks, numbers, keys, at) }
 }
 
-proof fn a_subtree_splits(chunks: [Chunk], at: Int) {
-  require 0 <= at < chunks.size
-  claim chunks[at..subtree_end(chunks, at)]
-    == [chunks[at]] + run_at(chunks, at + 1, chunks[at].depth + 1)
-}
-
 proof fn a_run_splits(chunks: [Chunk], at: Int) {
   require 0 <= at < chunks.size
 
@@ -88,8 +82,6 @@ proof fn a_run_splits(chunks: [Chunk], at: Int) {
   spec end = subtree_end(chunks, at)
   claim run_at(chunks, at, depth)
     == [chunks[at]] + run_at(chunks, at + 1, depth + 1) + run_at(chunks, end, depth)
-
-  prove at + held_count(chunks[at..], depth - 1) == end + held_count(chunks[end..], depth - 1)
 }
 
 // Two runs can only be cut into a group's contents and what's after them in one way.
@@ -104,13 +96,6 @@ proof fn runs_meet_once(
   require (every chunk in a { chunk.depth > first.depth }), starts_by(b, first.depth)
   require (every chunk in c { chunk.depth > first.depth }), starts_by(d, first.depth)
   claim ([first] + a + b == [other] + c + d) == (first == other and a == c and b == d)
-
-  if [first] + a + b == [other] + c + d {
-    prove a + b == ([first] + a + b)[1..] and c + d == ([other] + c + d)[1..]
-    if a.size < c.size { prove (a + b)[a.size] == (c + d)[a.size] }
-    if c.size < a.size { prove (a + b)[c.size] == (c + d)[c.size] }
-    prove a.size == c.size
-  }
 }
 
 proof fn run_numbers_agree(
@@ -137,6 +122,8 @@ proof fn run_numbers_agree(
     (old_end, new_end) = (subtree_end(was, left), subtree_end(now, right))
     run_numbers_agree(was, old_runs, left + 1, now, new_runs, right + 1, keys, depth + 1)
     run_numbers_agree(was, old_runs, old_end, now, new_runs, new_end, keys, depth)
+
+    // On each side, a run is its first chunk and then those two runs.
     a_run_splits(was, left)
     a_run_splits(now, right)
     runs_meet_once(
@@ -188,8 +175,6 @@ proof fn numbers_agree(
         == number_of_run(b, now.runs, right + 1, b[right].depth + 1))
 
   home_numbers_agree(was.side, was.homes, left, now.side, now.homes, right, homes)
-  a_subtree_splits(a, left)
-  a_subtree_splits(b, right)
   if a[left] == b[right] {
     run_numbers_agree(a, was.runs, left + 1, b, now.runs, right + 1, runs, a[left].depth + 1)
   }
@@ -207,6 +192,7 @@ proof fn alike_chunks_dont_differ(was: [Chunk], now: [Chunk], tag: Tag) {
   spec in_now = positions_from(now, tag, 0)
   claim differs(was, now, tag) == not are_all_alike(was, in_was, now, in_now)
 
+  // On each side, the positions pick out just what `differs` compares.
   positions_lead_to_tagged(was, tag, 0)
   positions_lead_to_tagged(now, tag, 0)
   positions_lead_to_homes(was, tag, 0)

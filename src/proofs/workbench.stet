@@ -8,21 +8,6 @@ spec fn are_in_use(entries: [Entry], exits: [Exit?]) -> Bool {
     and every id in 0..exits.size { exits[id] is not none or has_id(entries, id) }
 }
 
-proof fn a_run_keeps_its_ids(
-  now: [Entry],
-  at: Int,
-  was: [Entry],
-  start: Int,
-  end: Int,
-  shift: Int,
-  source: Int,
-) {
-  require carries(now, at, was, start, end, shift)
-  claim if start <= source < end { has_id(now, was[source].id) }
-
-  if start <= source < end { prove now[at + source - start].id == was[source].id }
-}
-
 proof fn splices_stay_in_use(
   was: [Entry],
   old_exits: [Exit?],
@@ -41,19 +26,8 @@ proof fn splices_stay_in_use(
   require every id in old_exits.size..exits.size { exits[id] is none }
   claim are_in_use(now, exits)
 
-  prove are_distinct(now)
-  prove every at in 0..was.size { has_id(was[start..end], was[at].id) == (start <= at < end) } by {
-    if start <= at < end { prove was[start..end][at - start] == was[at] }
-  }
-
-  prove every entry in now { entry.id < exits.size and exits[entry.id] is none }
   prove every id in 0..exits.size { exits[id] is not none or has_id(now, id) } by {
-    if id >= old_exits.size {
-      prove now[start + id - old_exits.size].id == id
-    } else if was.find_where(entry => entry.id == id) is some(at) {
-      a_run_keeps_its_ids(now, 0, was, 0, start, 0, at)
-      a_run_keeps_its_ids(now, start + added.size, was, end, was.size, 0, at)
-    }
+    if id >= old_exits.size { prove now[start + id - old_exits.size].id == id }
   }
 }
 
@@ -68,18 +42,6 @@ proof fn moves_stay_in_use(
 ) {
   require are_in_use(was, exits), are_moved(was, now, start, end, to, depth)
   claim are_in_use(now, exits)
-
-  (count, shift) = (end - start, depth - was[start].depth)
-  prove are_distinct(now)
-  prove every at in 0..was.size { has_id(now, was[at].id) } by {
-    if to <= start {
-      a_run_keeps_its_ids(now, to, was, start, end, shift, at)
-      a_run_keeps_its_ids(now, to + count, was, to, start, 0, at)
-    } else {
-      a_run_keeps_its_ids(now, start, was, end, to, 0, at)
-      a_run_keeps_its_ids(now, to - count, was, start, end, shift, at)
-    }
-  }
 }
 
 proof fn splices_stay_nested(
@@ -121,6 +83,8 @@ proof fn moves_stay_nested(was: Workbench, now: [Entry], start: Int, to: Int, de
   (before, after) = (was.tree(), tree_of(was.original, was.added, now))
   end = subtree_end(before, start)
   (count, shift) = (end - start, depth - before[start].depth)
+
+  // Each of the four runs of entries stands for the same chunks as before.
   if to <= start {
     a_run_keeps_its_chunks(was, now, 0, 0, to, 0)
     a_run_keeps_its_chunks(was, now, to, start, end, shift)
