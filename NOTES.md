@@ -1,11 +1,13 @@
 # Notes
 
 ## Open questions
-- **May a script remove a chunk from inside a group that it has moved?** We allow it. "A chunk that
-  a step moves" is read as the one that the step names, as it is for `move`.
-- **Which line does a refusal give?** For an unfamiliar new chunk it's the step's, and not the
-  outline's. For a moved chunk that would be lost it's the move's. A locked file, or a familiar chunk
-  in a stale group, isn't about one step, so those give none.
+- **Should `extract` carry an unfamiliar chunk that it makes stale?** The ticket says that unfamiliar
+  chunks come along, and rule 3 says that a stale one never does. We keep rule 3: it's dropped and
+  listed, and if it's the chunk that was named, the edit is refused. A nested chunk leaves its
+  groups, so there that's every unfamiliar chunk that depends on a tag in the file, even on one that
+  comes along. Listing its tag in `--known` keeps it, with a `stale` line.
+- **May `extract` leave an unfamiliar required chunk behind?** No. The ticket calls it an edit, so
+  rule 4 refuses the file, wherever that chunk is.
 
 ## Rules that must always hold
 1. A file that I save without edits is identical, byte for byte.
@@ -14,18 +16,21 @@
 3. An unfamiliar chunk that has gone stale is never carried into the new file. After any edit, the
    chunks that a kept one depends on are as they were, inside groups with the same tags as before.
 4. A file with an unfamiliar required chunk can be inspected, but never edited.
-5. Apart from what I asked to remove or replace, I lose no familiar chunk. Every unfamiliar chunk
-   that I lose is listed once, unless I named it by its own path.
+5. Apart from what I asked to remove, replace or leave behind, I lose no familiar chunk. Every
+   unfamiliar chunk that I lose is listed once, unless I named it by its own path, or it's outside
+   the chunk that I extract.
 6. No file that I already have is ever changed, and a new one is either whole or not there.
 7. A file that's written reads back as the same tree.
 8. A `dropped` line names only a chunk that I lose, and its reason is true.
-9. A chunk that I move is in the new file.
+9. A chunk that I move or extract is in the new file.
 10. A `stale` line is printed for exactly the familiar chunks that were carried over stale, and its
     reason is true.
 11. A script is all or nothing. The new file has every step, made on the chunks that I named in the
     original, and the rules above hold between the two files.
 12. A script of one step gives the same file, list and exit code as that step's own command.
 13. A dry run writes nothing, and prints just what the real run would.
+14. Nothing from outside the chunk that I extract is in the new file, or gets a line in the list.
+15. Extracting a file's only top-level chunk gives the same file, byte for byte.
 
 ## Other rules
 - No tag is built in. Each run lists the familiar ones with `--known`.
@@ -51,11 +56,18 @@
 - A refusal names a chunk by its path in the original file, or a new one by the path that it would
   have. If several familiar chunks would be lost, it names the first.
 - A familiar chunk that its own move makes stale is moved, and gets a `stale` line.
+- A script may remove a chunk from inside a group that it has moved. "A chunk that a step moves" is
+  the one that the step names.
+- A script's refusal for an unfamiliar new chunk gives the step's line, and not the outline's. One
+  for a moved chunk that would be lost gives the move's. One for a locked file, or for a familiar
+  chunk in a stale group, gives none.
 - If a script has several faults, a mistake in its text is reported first, then a locked file, then
   the first step that can't be made. After those come a moved chunk that a later step takes away, a
   familiar chunk that would be dropped, and a moved chunk that would be.
 - A step that moves a chunk past identical ones changes no tag, but later steps find it where it
   was put.
+- If `extract` would drop both the chunk that's named and a familiar one inside it, the refusal
+  names the familiar one, as for a move.
 - A dry run has no NEW, so it can't tell that a name is taken or that the disk is full.
 - `save` isn't an edit, so it also works on a file with an unfamiliar required chunk.
 - Every command refuses a file whose structure is damaged, and says at which byte.
