@@ -1,5 +1,5 @@
 // Decides whether an edit is allowed, and which chunks are carried through it.
-part editor_steps, proofs/editor, proofs/freshness, proofs/notices
+part editor_steps, extraction, proofs/editor, proofs/freshness, proofs/notices
 
 import ./chunk_paths { BadPath, ChunkPath, Names }
 import ./chunks {
@@ -21,9 +21,10 @@ pub type Refusal =
   | locked(ChunkPath)         // this chunk is required and unfamiliar
   | unfamiliar_addition(Tag)  // the edit would write a chunk with this tag
   | would_lose(Loss)
-  | stale_move(ChunkPath)        // this unfamiliar chunk would be dropped by its own move
-  | moved_then_taken(ChunkPath)  // a later step removes or replaces this chunk
-  | moved_then_stale(ChunkPath)  // the steps together would drop this chunk
+  | stale_move(ChunkPath)             // this unfamiliar chunk would be dropped by its own move
+  | moved_then_taken(ChunkPath)       // a later step removes or replaces this chunk
+  | moved_then_stale(ChunkPath)       // the steps together would drop this chunk
+  | stale_extraction(ChunkPath, Tag)  // extracting this unfamiliar chunk changes this dependency
 
 pub Refusal is Shown {
   fn text(self) -> Text {
@@ -37,6 +38,8 @@ pub Refusal is Shown {
         "{path} would be dropped as stale by this move, so it can't be moved there"
       :moved_then_taken(path) => "{path} is moved, but a later step would take it away"
       :moved_then_stale(path) => "{path} is moved, but would then be dropped as stale"
+      :stale_extraction(path, cause) =>
+        "{path} is unfamiliar and depends on {cause}, so it would be stale in a file of its own"
     }
   }
 }

@@ -221,6 +221,46 @@ test "a replacement that's nearly the same matches the model" {
   check_edit(tree, :replace(Names(tree).path(at), added), expected)
 }
 
+fn check_extraction(tree: [Chunk], at: Size) {
+  (names, known, nodes) = (Names(tree), known_tags(), model.nest(tree))
+  edited = model.extracted(nodes, at)
+  (kept, lost) = edited.settle(known)
+  outcome = extract(tree, known, names.path(at)) catch Refusal(refusal) {
+    if lost.first_where(node => known.has(node.chunk.tag))?.origin is some(origin) {
+      expect refusal is :would_lose(loss) and loss.chunk == names.path(origin)
+    } else {
+      expect kept.is_empty()
+      expect edited.causes(known, at)
+        .any(name => refusal == :stale_extraction(names.path(at), name))
+    }
+
+    return
+  }
+
+  expect kept.size == 1 and not lost.any(node => known.has(node.chunk.tag))
+  expect outcome.tree == model.flatten(kept)
+  expect outcome.notices.map(notice => Int(notice.origin)) == edited.listed(known)
+  check_nothing_stale_is_kept(tree, outcome.tree)
+
+  changed = visibly_changed(nodes, model.nest(outcome.tree), moved: [])
+  check_every_stale_chunk_is_listed(tree, kept, changed, outcome)
+  for Notice { origin, fate } in outcome.notices {
+    match fate {
+      :dropped_for(name) | :stale_for(name) =>
+        expect changed.has(name) and edited.causes(known, origin).has(name)
+      else => expect fate is :in_stale_group and lost.any(node => model.holds(node, origin))
+    }
+  }
+}
+
+test "every extraction matches the model" {
+  set_time_limit(120s)
+  seed = each(0..1000)
+  var rng = random.new(u64(seed))
+  tree = random_tree(edit rng, 1 + seed % 12, names: 5)
+  for at in 0..tree.size { check_extraction(tree, at) }
+}
+
 // Groups with familiar tags, at random depths, among which are two MESH chunks that look the same.
 fn random_grouping(edit rng: random.Rng) -> List<Chunk> {
   var tree = List<Chunk>()

@@ -328,6 +328,18 @@ fn draft_move(tree: [Chunk], start: Size, to: Slot) -> Draft {
   draft
 }
 
+// Leaves behind all but the chunk at `start` and what's inside it. A nested chunk leaves its groups
+// too, which changes every tag in it.
+pub fn draft_extraction(tree: [Chunk], start: Size) -> Draft {
+  proved require is_nested(tree) and start < tree.size
+
+  (end, depth) = (end_of(tree, start), tree[start].depth)
+  changed = if depth > 0 { tags_of(tree) } else { tags_of(tree[..start]) + tags_of(tree[end..]) }
+  var draft = Draft { changed }
+  draft.carry(tree, start, end, -depth)
+  draft
+}
+
 pub fn Edit.draft(self, tree: [Chunk]) -> Draft {
   proved require is_nested(tree) and is_nested(@new_chunks())
   claim succeeds == @is_possible(tree)

@@ -111,6 +111,13 @@ pub fn moved(nodes: [Node], origin: Int, relation: Relation, target: Int?) -> Ed
   Edited { nodes: after.nodes, changed: without.changed + after.changed }
 }
 
+// What's left behind is changed, but it isn't discarded, since it gets no line.
+pub fn extracted(nodes: [Node], origin: Int) -> Edited {
+  after: List<Node> = [node_at(nodes, origin)]
+  changed = tags_in(nodes).filter(tag => chunks_tagged(nodes, tag) != chunks_tagged(after, tag))
+  Edited { nodes: after, changed }
+}
+
 // A script's step. Its numbers are positions in the original file.
 pub type Action =
   | remove(Int)
