@@ -518,3 +518,34 @@ pub fn apply(tree: [Chunk], known: Set<Tag>, request: Edit) -> Outcome {
   proof what_contents_add(outcome.notices, by_rules, tree, known, request)
   outcome
 }
+
+// All that one run does to a file.
+pub type Job = steps(List<Step>) | extraction(ChunkPath)
+
+pub spec fn Job.adds_only_trees(self) -> Bool {
+  if self is :steps(steps) { add_only_trees(steps) }
+}
+
+pub fn carry_out(tree: [Chunk], known: Set<Tag>, job: Job) -> Outcome {
+  proved require is_nested(tree) and job.adds_only_trees()
+  claim if succeeds { is_sound(result, tree, known) and not is_locked(tree, known) }
+  claim if job is :steps(steps) {
+    succeeds == (apply_steps(tree, known, steps) succeeds)
+      and if succeeds { result == apply_steps(tree, known, steps) }
+  }
+
+  claim if job is :extraction(path) {
+    succeeds == (extract(tree, known, path) succeeds)
+      and if succeeds { result == extract(tree, known, path) }
+  }
+
+  match job {
+    :steps(steps) => apply_steps(tree, known, steps)
+    :extraction(path) => extract(tree, known, path) catch e {
+      fail match e {
+        Refusal(refusal) => refused(refusal)
+        BadPath(bad) => bad_path(bad, none)
+      }
+    }
+  }
+}

@@ -5,7 +5,7 @@ import system
 import ./binary
 import ./chunk_paths { ChunkPath, Names }
 import ./chunks { Chunk, Tag, is_nested, join_tags }
-import ./editor { Notice, Rejection, Step }
+import ./editor { Job, Notice, Rejection, Step }
 import ./edits { Edit, Place, Relation }
 import ./listing
 import ./outline
@@ -33,6 +33,8 @@ type Command =
   | replace(file: cli.File, path: ChunkPath, outline: cli.FileOrDash, EditOptions)
   // remove a chunk
   | remove(file: cli.File, path: ChunkPath, EditOptions)
+  // save a chunk as a file of its own
+  | extract(file: cli.File, path: ChunkPath, EditOptions)
   // make a script's edits, all or none. Its paths name FILE's chunks, and its steps are:
   // remove PATH
   // move PATH PLACE TARGET
@@ -173,21 +175,21 @@ fn failure_for(rejection: Rejection) -> Failure {
   }
 }
 
-fn edit_file(file: cli.File, steps: [Step], options: EditOptions) {
-  proved require editor.add_only_trees(steps)
+fn edit_file(file: cli.File, job: Job, options: EditOptions) {
+  proved require job.adds_only_trees()
 
   // Nothing is saved if the file has an unfamiliar required chunk.
   claim before io.save_new(_, _, _) {
     last load returned original and not editor.is_locked(original, tag_set(options.known))
   }
 
-  // What's saved is the result of these steps on the file that was read, with nothing stale in it.
+  // What's saved is the result of this job on the file that was read, with nothing stale in it.
   claim before save(_, saved) {
     last load returned original
-      and last editor.apply_steps(given, known, asked) returned edited
+      and last editor.carry_out(given, known, asked) returned edited
       and given == original
       and identical(known, tag_set(options.known))
-      and asked == steps
+      and asked == job
       and saved == edited.tree
       and editor.has_nothing_stale(original, saved, known)
   }
@@ -199,7 +201,7 @@ fn edit_file(file: cli.File, steps: [Step], options: EditOptions) {
   claim if succeeds {
     (options.dry_run or save returned _)
       and last load returned original
-      and last editor.apply_steps returned edited
+      and last editor.carry_out returned edited
       and last print_notices(names, notices) returned _
       and names.tree == original
       and notices == edited.notices
@@ -207,22 +209,22 @@ fn edit_file(file: cli.File, steps: [Step], options: EditOptions) {
   }
 
   tree = load(file)
-  outcome = editor.apply_steps(tree, tag_set(options.known), steps) catch e { fail failure_for(e) }
+  outcome = editor.carry_out(tree, tag_set(options.known), job) catch e { fail failure_for(e) }
   if options.out.map(out => out.path()) is some(out) { save(out, outcome.tree) }
   print_notices(Names(tree), outcome.notices)
 }
 
-// Each edit's own command is a script of one step.
+// Each step's own command is a script of one step.
 fn edit_once(file: cli.File, request: Edit, options: EditOptions) {
   proved require is_nested(request.new_chunks())
 
-  edit_file(file, [Step { request }], options)
+  edit_file(file, :steps([Step { request }]), options)
 }
 
 fn run(command: Command) {
   // All that's ever saved is what the editor allowed, an outline, or the very bytes that were read.
   claim before io.save_new(_, bytes, _) {
-    (last editor.apply_steps returned edited and bytes == binary.encode(edited.tree))
+    (last editor.carry_out returned edited and bytes == binary.encode(edited.tree))
       or (command is :build(_, _)
         and last read_outline returned tree
         and bytes == binary.encode(tree))
@@ -232,7 +234,7 @@ fn run(command: Command) {
   claim io.save_new.calls.size <= 1
 
   // `save` is never an edit, and if it succeeds, it has written its file.
-  claim if command is :save(_, _) { editor.apply_steps never called }
+  claim if command is :save(_, _) { editor.carry_out never called }
   claim if command is :save(_, _) and succeeds { io.save_new returned _ }
 
   match command {
@@ -257,7 +259,8 @@ fn run(command: Command) {
       edit_once(file, :replace(path, read_new_chunks(source)), options)
     }
     :remove(file, path, options) => edit_once(file, :remove(path), options)
-    :apply(file, source, options) => edit_file(file, read_script(source), options)
+    :extract(file, path, options) => edit_file(file, :extraction(path), options)
+    :apply(file, source, options) => edit_file(file, :steps(read_script(source)), options)
   }
 }
 

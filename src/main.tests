@@ -148,6 +148,8 @@ test "a file with an unfamiliar required chunk is inspected, but not edited" wit
     "insert locked - into /",
     "replace locked MESH -",
     "move locked MESH after PACK",
+    "extract locked MESH",
+    "extract locked PACK",
   )
   with_tool(() => {
     text = "MESH = 00\nPACK:\n  RIGS required = 01\n"
@@ -704,4 +706,155 @@ test "a move's dry run lists the moved group's contents where they were" with sc
     expect run_command("move old SCEN into / {stage_tags} --dry-run")
       == prints(["dropped SCEN/UVMP (depends on MESH)"] + studio_mesh_lines)
   })
+}
+
+const workshop = """
+  HEAD required = "v1"
+  SCEN required:
+    OBJT:
+      MESH = "cube"
+    OBJT:
+      MESH = "cone"
+      NOTE = "review"
+    NORM depends MESH = "normals"
+  THMB depends MESH = "picture"
+  LITE = 00ff
+
+  """
+
+const workshop_tags = "-k HEAD,SCEN,OBJT,MESH,NORM"
+
+// Tries an extraction from a file that's built from `text`, and then saves it as new.
+fn extract_from(text: Str, arguments: Str) -> CommandResult {
+  expect run_command("build - -o old", input: text) == CommandResult {}
+  before = files_on_disk()
+  tried = run_command("extract old {arguments} {workshop_tags} --dry-run")
+  expect files_on_disk() == before
+  expect run_command("extract old {arguments} {workshop_tags} -o new") == tried
+  expect (files_on_disk() == before) == (tried.exit_code != 0)
+  expect read_file_bytes("old") == before.get("old")
+  tried
+}
+
+test "an extracted chunk is the whole new file, and what's left behind isn't listed"
+    with scenarios {
+  scene = """
+    SCEN required:
+      OBJT:
+        MESH = "cube"
+      OBJT:
+        MESH = "cone"
+        NOTE = "review"
+      NORM depends MESH = "normals"
+
+    """
+  (path, expected) = each(
+    ("SCEN/OBJT:2", "OBJT:\n  MESH = \"cone\"\n  NOTE = \"review\"\n"),
+    ("SCEN", scene),
+    ("LITE", "LITE = 00ff\n"),
+    ("SCEN/OBJT:2/NOTE", "NOTE = \"review\"\n"),
+  )
+  with_tool(() => {
+    expect extract_from(workshop, path) == prints([])
+    expect run_command("outline new").stdout == expected
+  })
+}
+
+test "an extraction's path has the same errors as a removal's" with scenarios {
+  (path, message) = each(
+    ("SCEN/OBJT", "SCEN/OBJT: several chunks have this path, so add a number such as :1"),
+    ("/", "/: this is the whole file, and not a chunk"),
+    ("GONE/MESH", "GONE: there's no such chunk"),
+  )
+  with_tool(() => {
+    expect extract_from(workshop, path) == failure(2, message)
+    expect run_command("remove old {path} {workshop_tags} -o new") == failure(2, message)
+  })
+}
+
+test "an extraction never overwrites a file" with scenarios {
+  with_tool(() => {
+    _ = extract_from(workshop, "SCEN")
+    before = files_on_disk()
+    expect run_command("extract old LITE {workshop_tags} -o new")
+      == failure(3, "new: it already exists")
+    expect files_on_disk() == before
+  })
+}
+
+test "extracting the only top-level chunk gives the same file" with scenarios {
+  text = "PACK depends MESH,GONE:\n MESH = 01\n UVMP depends MESH,PACK =\n NORM depends UVMP ="
+  with_tool(() => {
+    expect extract_from(text, "PACK") == prints([])
+    expect read_file_bytes("new") == read_file_bytes("old")
+  })
+}
+
+test "an extraction drops and lists what depends on a chunk that's left behind" with scenarios {
+  text = """
+    SCEN:
+      MESH =
+    SCEN:
+      MESH = 01
+      OBJT = 02
+      CACH depends MESH:
+        BLOB =
+      NORM depends LITE =
+      INDX depends NORM =
+      UVMP depends OBJT,GONE = 03
+    LITE =
+    THMB depends MESH =
+    """
+  with_tool(() => {
+    expect extract_from(text, "SCEN:2") == prints([
+      "dropped SCEN:2/CACH (depends on MESH)",
+      "dropped SCEN:2/CACH/BLOB (in a stale group)",
+      "stale SCEN:2/NORM (depends on LITE)",
+      "dropped SCEN:2/INDX (depends on NORM)",
+    ])
+    expect run_command("outline new").stdout
+      == "SCEN:\n  MESH = 01\n  OBJT = 02\n  NORM depends LITE = \"\"\n  UVMP depends OBJT,GONE = 03\n"
+  })
+}
+
+test "a chunk that's extracted from its groups has changed, and so has what's in it"
+    with scenarios {
+  text = "SCEN:\n OBJT:\n  MESH = 01\n  UVMP depends MESH = 02\n  NOTE depends GONE = 03"
+  (known, verdict, kept) =
+    each(("", "dropped", ""), (" -k UVMP", "stale", "  UVMP depends MESH = 02\n"))
+  with_tool(() => {
+    expect extract_from(text, "SCEN/OBJT{known}")
+      == prints(["{verdict} SCEN/OBJT/UVMP (depends on MESH)"])
+    expect run_command("outline new").stdout
+      == "OBJT:\n  MESH = 01\n{kept}  NOTE depends GONE = 03\n"
+  })
+}
+
+test "an extraction that would drop its own chunk, or a familiar one, is refused" with scenarios {
+  text = "MESH =\nTHMB depends GONE,MESH =\nSCEN:\n PACK depends MESH:\n  NORM ="
+  loss = "SCEN/PACK/NORM would be lost with SCEN/PACK, which is unfamiliar and depends on MESH"
+  (path, message) = each(
+    ("THMB", "THMB is unfamiliar and depends on MESH, so it would be stale in a file of its own"),
+    ("SCEN", loss),
+    ("SCEN/PACK", loss),
+  )
+  with_tool(() => { expect extract_from(text, path) == failure(1, message) })
+}
+
+test "a familiar chunk is extracted even if that makes it stale" with scenarios {
+  with_tool(() => {
+    expect extract_from(workshop, "SCEN/NORM") == prints(["stale SCEN/NORM (depends on MESH)"])
+    expect run_command("outline new").stdout == "NORM depends MESH = \"normals\"\n"
+  })
+}
+
+test "extract isn't a step in a script" with scenarios {
+  steps = "remove PATH, move PATH PLACE TARGET, insert PLACE TARGET or replace PATH"
+  with_tool(() => {
+    expect apply_script("extract SCEN") == failure(2, "-: line 1: expected {steps}")
+  })
+}
+
+test "whatever fails, an extracted file is whole or missing" with scenarios {
+  with_tool(() => check_all_or_nothing("extract project SCEN {to_new}"))
 }

@@ -29,6 +29,7 @@ expect_text err 'no such file or folder'
 expect_exit 0 "$PROGRAM" --help
 expect_text out usage
 expect_text out 'apply FILE SCRIPT'
+expect_text out 'extract FILE PATH'
 expect_text out --dry-run
 
 expect_exit 0 "$PROGRAM" apply --help
