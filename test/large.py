@@ -66,11 +66,13 @@ def check_group_edits(inside):
     check("move old BULK after SCEN", scene + bulk + glow, dropped)
     check("move old BULK before SCEN/LITE", group(b"SCEN", bulk + lite) + glow, dropped)
     check("move old BULK before SCEN", bulk + scene + thumbnail + glow)
+    check("extract old BULK", bulk)
 
     Path("old").write_bytes(file_of(group(b"SCEN", lite + bulk) + thumbnail + glow))
     check(f"remove old SCEN/BULK {known}", scene + glow, dropped)
     check("move old SCEN/BULK before SCEN", bulk + scene + glow, dropped)
     check("move old SCEN/BULK into /", scene + glow + bulk, dropped)
+    check("extract old SCEN/BULK", bulk)
 
 
 def check_new_group(inside):
@@ -119,6 +121,10 @@ links = b"".join(b"dropped %s (depends on %s)\n" % (tags[n], tags[n + 1]) for n 
 check_edits(chain + blob, blob, links)
 assert run("tree old").count(b"\n") == COUNT + 2
 check("build -", header(b"MESH") + chain + blob, stdin=run("outline old"))
+
+# The same chain, extracted without the MESH that it ends at.
+Path("old").write_bytes(file_of(header(b"MESH") + group(b"BULK", chain + blob)))
+check("extract old BULK", group(b"BULK", blob), links.replace(b"dropped ", b"dropped BULK/"))
 
 # Very deep, very wide and very large groups. An outline indents each level, so it can't be as deep.
 mesh = header(b"MESH")
