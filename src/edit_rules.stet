@@ -130,6 +130,14 @@ spec fn is_move(draft: Draft, tree: [Chunk], start: Int, to: Int, depth: Int) ->
   }
 }
 
+// Whether a draft has the chunk at `start` at its top level, with all that's inside it, and no
+// other.
+pub spec fn is_extraction(draft: Draft, tree: [Chunk], start: Int) -> Bool {
+  0 <= start < tree.size
+    and draft.tree.size == subtree_end(tree, start) - start
+    and carries(draft, 0, tree, start, subtree_end(tree, start), -tree[start].depth)
+}
+
 // Whether a draft has `tree[start..end]` at position `at`, `shift` levels deeper, and knows where
 // each of those chunks came from.
 spec fn carries(draft: Draft, at: Int, tree: [Chunk], start: Int, end: Int, shift: Int) -> Bool {

@@ -1,5 +1,5 @@
 // Decides whether an edit is allowed, and which chunks are carried through it.
-part editor_steps, extraction, proofs/editor, proofs/freshness, proofs/notices
+part editor_steps, extraction, proofs/editor, proofs/extraction, proofs/freshness, proofs/notices
 
 import ./chunk_paths { BadPath, ChunkPath, Names }
 import ./chunks {
@@ -127,6 +127,18 @@ spec fn is_outcome(outcome: Outcome, draft: Draft, effects: Set<Effect>) -> Bool
   outcome.tree == survivors(draft, effects, draft.tree.size)
     and lists_effects(outcome.notices, draft, effects, draft.tree.size)
     and outcome.tree.size + outcome.notices.count(listed => listed.is_drop()) == draft.tree.size
+}
+
+// Whether that's so, and the effects are just those that follow from the draft's changes.
+spec fn follows_rules(
+  outcome: Outcome,
+  draft: Draft,
+  known: Set<Tag>,
+  effects: Set<Effect>,
+) -> Bool {
+  is_outcome(outcome, draft, effects)
+    and staleness.are_all_caused(effects, draft.changed, draft.tree, known)
+    and staleness.are_complete(effects, draft.changed, draft.tree, known)
 }
 
 // Whether an entry in the list names a chunk of the original file, calls it dropped just if it's
@@ -302,6 +314,11 @@ fn settle(original: [Chunk], draft: Draft, known: Set<Tag>) -> Outcome {
     is_outcome(result, draft, staleness.effects_of(draft.changed, draft.tree, known))
   }
 
+  // The same, for a caller's claims that don't call `effects_of`, and so can't suppose it returns.
+  claim if succeeds {
+    any effects: Set<Effect> { follows_rules(result, draft, known, effects) }
+  }
+
   claim if succeeds { is_nested(result.tree) }
 
   // It's refused only if a familiar chunk would be dropped.
@@ -345,6 +362,7 @@ fn settle(original: [Chunk], draft: Draft, known: Set<Tag>) -> Outcome {
 
   // If nothing changed, nothing is dropped.
   claim if draft.changed.is_empty() { succeeds and result.tree == draft.tree }
+  claim if draft.changed.is_empty() { succeeds and result.notices.is_empty() }
 
   effects = staleness.effects_of(draft.changed, draft.tree, known)
   proof staleness.drops_have_causes(effects, draft.changed, draft.tree, known)

@@ -332,6 +332,20 @@ fn draft_move(tree: [Chunk], start: Size, to: Slot) -> Draft {
 // too, which changes every tag in it.
 pub fn draft_extraction(tree: [Chunk], start: Size) -> Draft {
   proved require is_nested(tree) and start < tree.size
+  claim is_extraction(result, tree, start) and is_nested(result.tree) and traces_back(result, tree)
+  claim every origin in 0..tree.size {
+    result.has_origin(origin) == (start <= origin < subtree_end(tree, start))
+  } by {
+    a_run_is_carried(result, 0, tree, start, subtree_end(tree, start), -tree[start].depth, origin)
+  }
+
+  claim every tag: Tag { result.changed.has(tag) == differs(tree, result.tree, tag) } by {
+    what_an_extraction_changes(result, tree, start, tag)
+  }
+
+  claim if start == 0 and subtree_end(tree, 0) == tree.size {
+    result.tree == tree and result.changed.is_empty()
+  }
 
   (end, depth) = (end_of(tree, start), tree[start].depth)
   changed = if depth > 0 { tags_of(tree) } else { tags_of(tree[..start]) + tags_of(tree[end..]) }

@@ -156,3 +156,44 @@ proof fn a_move_leaves_other_tags(
     prove draft.tree == tree[..start] + [] + back
   }
 }
+
+proof fn tagged_counts(chunks: [Chunk], tag: Tag) {
+  claim tagged(chunks, tag).size == chunks.count(chunk => chunk.tag == tag)
+
+  if chunks.size > 0 { tagged_counts(chunks[1..], tag) }
+}
+
+proof fn tagged_starts_with_the_first(chunks: [Chunk], tag: Tag, first: Int) {
+  require 0 <= first < chunks.size, chunks[first].tag == tag
+  require every earlier in 0..first { chunks[earlier].tag != tag }
+  claim tagged(chunks, tag)[0].first() == chunks[first]
+
+  if first > 0 { tagged_starts_with_the_first(chunks[1..], tag, first - 1) }
+}
+
+proof fn what_an_extraction_changes(draft: Draft, tree: [Chunk], start: Int, tag: Tag) {
+  require is_nested(tree), is_extraction(draft, tree, start)
+
+  spec end = subtree_end(tree, start)
+  spec is_outside = (any chunk in tree[..start] { chunk.tag == tag })
+    or (any chunk in tree[end..] { chunk.tag == tag })
+  claim differs(tree, draft.tree, tag)
+    == (is_outside or (tree[start].depth > 0 and any chunk in tree { chunk.tag == tag }))
+
+  (front, inside, back) = (tree[..start], tree[start..end], tree[end..])
+  prove tree == front + inside + back
+  if is_outside {
+    // Fewer chunks have the tag.
+    tagged_counts(tree, tag)
+    tagged_counts(draft.tree, tag)
+    prove draft.tree.count(chunk => chunk.tag == tag) == inside.count(chunk => chunk.tag == tag)
+  } else if tree[start].depth == 0 {
+    prove draft.tree == inside
+    what_a_swap_changes([], front, [], inside + back, 0, tag)
+    what_a_swap_changes(inside, back, [], [], 0, tag)
+  } else if inside.find_where(chunk => chunk.tag == tag) is some(first) {
+    // The first that has it is less deep.
+    tagged_starts_with_the_first(tree, tag, start + first)
+    tagged_starts_with_the_first(draft.tree, tag, first)
+  }
+}
