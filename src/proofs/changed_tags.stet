@@ -181,7 +181,6 @@ proof fn what_an_extraction_changes(draft: Draft, tree: [Chunk], start: Int, tag
     == (is_outside or (tree[start].depth > 0 and any chunk in tree { chunk.tag == tag }))
 
   (front, inside, back) = (tree[..start], tree[start..end], tree[end..])
-  prove tree == front + inside + back
   if is_outside {
     // Fewer chunks have the tag.
     tagged_counts(tree, tag)

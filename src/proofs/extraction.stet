@@ -21,9 +21,6 @@ proof fn survivors_are_from_inside(draft: Draft, effects: Set<Effect>, tree: [Ch
   claim if not effects.has(:dropped(0)) { has_nothing_from_outside(kept, tree, start) }
 
   survivors_come_from_the_draft(draft, effects, draft.tree.size)
-  prove every at in 0..draft.tree.size {
-    edits.is_shifted(draft.tree[at], tree[start + at], -tree[start].depth)
-  }
 }
 
 spec fn drops_first(notices: [Notice], start: Int) -> Bool {
@@ -47,8 +44,4 @@ proof fn lines_of_an_extraction(
   claim if notices.size > 0 and notices[0].origin == start {
     is_fate(notices[0].fate, draft, effects, 0)
   }
-
-  positions = reported(draft, effects, draft.tree.size)
-  prove every n in 0..notices.size { notices[n].origin == start + positions[n] }
-  prove positions.has(0) == (positions.size > 0 and positions[0] == 0)
 }

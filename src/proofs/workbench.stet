@@ -78,8 +78,6 @@ proof fn moves_stay_nested(was: Workbench, now: [Entry], start: Int, to: Int, de
   claim every entry in now { entry.id < was.exits.size }
   claim is_nested(tree_of(was.original, was.added, now))
 
-  prove every entry in now { entry.id < was.exits.size }
-
   (before, after) = (was.tree(), tree_of(was.original, was.added, now))
   end = subtree_end(before, start)
   (count, shift) = (end - start, depth - before[start].depth)
