@@ -66,3 +66,54 @@ I found these by reading the claims. The program gave the right answers for them
 - The claims about a dry run are on `edit_file`, and none says that `run` passes it the user's options.
 - The claims about places share `ChunkPath.is_top_level` with the code, and it has no claim. A slip
   there could make `into SCEN` mean `into /`.
+
+## 2027-01-06, a second review, at eba0924
+I looked where the review above didn't, and found no new bug. The code hasn't changed since then, so
+its bug and its four questions are still open.
+
+### For the owner to decide
+The first five follow the written rules, and each run ends with 0.
+
+1. **Replacing a whole group hides a stale familiar chunk.** SCEN holds `MESH = "cube"` and
+   `NORM depends MESH`, all familiar. Replacing SCEN/MESH with `"cone"` prints
+   `stale SCEN/NORM (depends on MESH)`. Changing that word in SCEN's outline, and replacing SCEN, gives
+   the same file and prints nothing, since NORM counts as added.
+2. **A move can drop a chunk and do nothing else.** The file has only MESH, and then an unfamiliar
+   `THMB depends MESH`. `move FILE MESH after THMB -k MESH` drops and lists THMB, so MESH ends up just
+   where it was. `move FILE THMB before MESH` asks for the same order, and keeps both.
+3. **A script can lose its own new chunks without a word.** `insert into SCEN`, and then
+   `replace SCEN` or `remove SCEN`, saves a file without the inserted chunk. A moved chunk that's
+   taken away like that is refused.
+4. **Commenting out a step's line gives its outline to the step above.** This script adds a second
+   MESH after LITE, and so drops `THMB depends MESH`:
+   ```
+   replace LITE
+     LITE = 01
+   #replace MESH
+     MESH = 01
+   ```
+5. **A script can take a mesh from one object to another, and keep what depended on it.** OBJT:1
+   holds the only MESH and an unfamiliar `UVMP depends MESH`. Removing that MESH and inserting the same
+   bytes into OBJT:2 leaves UVMP alone in OBJT:1, and prints nothing. It's the limit that README.md
+   gives for groups with the same tags.
+6. **README.md's figure for memory is too low.** It says that an edit or a script takes about 3 GB for
+   a 1 GB chunk. Removing a small chunk after it took 3 GB, but a script that removes two took 4 GB.
+   Replacing it from a hex outline took 4 GB, and 6 GB in a script of two steps.
+7. **Ctrl-C during a save leaves a hidden file,** `.NEW.….saving~`, with what was written so far. So
+   does SIGTERM. NEW is rightly missing, but README.md doesn't mention the leftover.
+
+### What else I tried
+- Messages and `tree`: 8,000 random trees and scripts, many with several faults, and with comments
+  and CR LF. The output of `tree`, the fault that's reported first, its line number and its path
+  matched a separate model of NOTES.md. For a refusal about staleness, I only checked that it names
+  an unfamiliar chunk that's moved at that line, or one that has that dependency.
+- The command line: repeated, joined, misspelled and misplaced options, and `-o --dry-run`. File names
+  that aren't UTF-8, have a line break, are 255 bytes long, or have `..` after a link.
+- Closed standard streams, a folder as an outline, and limits on a file's size and on open files.
+- An input that's renamed over, emptied or rewritten as a run starts. Each run saved one whole version
+  or refused. A NEW that another program creates during the save is left as it is.
+- A chunk file, its chunks and its outline, each stored as another chunk's bytes. Outlines with Unicode
+  spaces, NUL bytes, and declarations that are run together or out of order.
+- `tree`, `save` and `extract` on a chunk of over 4 GiB, and a 2 GiB outline through a file and a pipe.
+- Speed: 300,000 chunks with 101 dependencies each, and 1,000 removals or replacements among 300,000
+  identical or nearly identical 1 KB chunks, took under 4 s. A script of 200,000 insertions took 11 s.
