@@ -549,11 +549,11 @@ const stage = """
 
   """
 
-const stage_tags = "-k SCEN,MESH,LITE,NORM"
+const stage_tags = "-k SCEN,OBJT,MESH,LITE,NORM"
 
-// Tries a script on the stage, and then runs it and saves the result as new.
-fn apply_script(script: Str) -> CommandResult {
-  expect run_command("build - -o old", input: stage) == CommandResult {}
+// Tries a script on a file that's built from `text`, and then runs it and saves the result as new.
+fn apply_script(script: Str, text: Str = stage) -> CommandResult {
+  expect run_command("build - -o old", input: text) == CommandResult {}
   before = files_on_disk()
   tried = run_command("apply old - {stage_tags} --dry-run", input: script)
   expect files_on_disk() == before
@@ -671,6 +671,48 @@ test "a script that's refused says why, and does nothing" with scenarios {
     ),
   )
   with_tool(() => { expect apply_script(script) == failure(1, message) })
+}
+
+const sunlit = """
+  SCEN:
+    OBJT:
+      MESH = "cube"
+  LITE = "sun"
+  THMB depends MESH = "picture"
+
+  """
+
+test "a chunk's line below a commented-out step is bad input" with scenarios {
+  (script, line) = each(
+    ("replace LITE\n  LITE = \"lamp\"\n#replace SCEN/OBJT/MESH\n  MESH = \"cone\"\n", 4),
+    (
+      "insert after LITE\r\n  LITE = \"lamp\"\r\n## insert into SCEN\r\n#   MESH = \"cone\"\r\n\r\n  MESH = \"ring\"\r\n  MESH = \"ball\"\r\n",
+      6,
+    ),
+  )
+  message = "this chunk is below a commented-out step, so comment it out too, or restore the step"
+  with_tool(() => {
+    expect apply_script(script, sunlit) == failure(2, "-: line {line}: {message}")
+  })
+}
+
+test "a step may be commented out with its outline, and other comments are skipped" with scenarios {
+  script = """
+    # replace the sun
+    replace LITE
+      LITE = "lamp"
+    # replaces the old fire
+      # insert more here later
+      LITE = "fire"
+    # replace SCEN/OBJT/MESH
+    #   MESH = "cone"
+
+    """
+  with_tool(() => {
+    expect apply_script(script, sunlit) == prints([])
+    expect run_command("outline new").stdout
+      == sunlit.replace("\"sun\"", "\"lamp\"\nLITE = \"fire\"")
+  })
 }
 
 test "a script can't edit a locked file, even to unlock it" with scenarios {
