@@ -76,3 +76,66 @@ test "with any character added, a script is refused or loses no step" (place: u8
   steps = parse(text) catch _ { return }
   expect steps.size == 4
 }
+
+table Verb | line: Str            | has_outline: Bool {
+  remove   | "remove AAAA"        | false
+  move     | "move AAAA into /"   | false
+  insert   | "insert into AAAA"   | true
+  replace  | "replace\tAAAA # it" | true
+}
+
+table Prefix | text: Str {
+  sign       | "#"
+  spaced     | "# "
+  several    | "## #  "
+  tabbed     | "#\t"
+}
+
+// These have nothing to do with any step, however much they look like one.
+table Remark | text: Str {
+  blank      | ""
+  indented   | "  # insert more here"
+  longer     | "# replaces the old one"
+  capital    | "# Insert a ring"
+  later      | "# then replace it"
+  colon      | "#insert: a ring"
+}
+
+// A line that has a prefix is commented out with it.
+data DrawnChunk { remark: Remark?, prefix: Prefix? }
+data DrawnStep { verb: Verb, prefix: Prefix?, chunks: List<DrawnChunk> }
+
+fn commented(line: Str, prefix: Prefix?) -> Text { "{prefix?.text else ""}{line}" }
+
+test "whichever lines are commented out, a step gets just its own chunks" (drawn: List<DrawnStep>) {
+  var lines = List<Text>(), expected = List<(Int?, List<Chunk>)>(), orphans = List<Int>()
+  for DrawnStep { verb, prefix, chunks } in drawn {
+    lines.push(commented(verb.line, prefix))
+    line = lines.size
+    var own = ""
+    for n, chunk in chunks {
+      if chunk.remark is some(remark) { lines.push(remark.text) }
+      if not verb.has_outline { continue }
+
+      text = "  MESH = \"{line} {n}\""
+      lines.push(commented(text, chunk.prefix))
+      if chunk.prefix is not none { continue }
+      if prefix is none { own.add("{text}\n") } else { orphans.push(lines.size) }
+    }
+
+    if prefix is not none { continue }
+    if verb.has_outline and own.is_empty() {
+      own = "  LITE ="
+      lines.push(own)
+    }
+
+    expected.push((line, outline.parse(own)))
+  }
+
+  script = lines.join(each("\n", "\r\n"))
+  if orphans.first() is some(line) {
+    expect parse(script) fails BadStep { line, .. }
+  } else {
+    expect parse(script).map(step => (step.line, copy step.request.new_chunks())) == expected
+  }
+}
