@@ -31,6 +31,7 @@
 13. A dry run writes nothing, and prints just what the real run would.
 14. Nothing from outside the chunk that I extract is in the new file, or gets a line in the list.
 15. Extracting a file's only top-level chunk gives the same file, byte for byte.
+16. A commented-out step's chunks never join another step.
 
 ## Other rules
 - No tag is built in. Each run lists the familiar ones with `--known`.
@@ -61,6 +62,8 @@
 - A script's refusal for an unfamiliar new chunk gives the step's line, and not the outline's. One
   for a moved chunk that would be lost gives the move's. One for a locked file, or for a familiar
   chunk in a stale group, gives none.
+- A tab counts as a space in a commented-out step, as it does in a step. If the step above has no
+  chunks before the comment, the error is still for the chunk's line below it.
 - If a script has several faults, a mistake in its text is reported first, then a locked file, then
   the first step that can't be made. After those come a moved chunk that a later step takes away, a
   familiar chunk that would be dropped, and a moved chunk that would be.

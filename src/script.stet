@@ -15,12 +15,21 @@ pub table Mistake | message: Str {
   bad_place       | "expected before, after or into"
   no_chunks       | "this step needs an outline with at least one chunk, indented below it"
   stray_indent    | "only the outline of an insert or a replace may be indented"
+  orphan_chunk    | "this chunk is below a commented-out step, so comment it out too, or restore the step"
 }
 
 pub data BadStep { line: Int, mistake: Mistake }
 
 fn starts_step(line: Str) -> Bool {
   line.get(0) is some(first) and not first.is_space() and first != '#'
+}
+
+const comment_signs = ascii_set_where(c => c == '#' or c.is_space())
+
+// Only the steps that have an outline count, since the others leave nothing behind.
+fn is_commented_out_step(line: Str) -> Bool {
+  line.starts_with("#")
+    and line[line.skip(0, comment_signs)..].words().first() is some("insert" | "replace")
 }
 
 // Returns the index of the first line from `start` on that starts a step, or the number of lines.
@@ -53,15 +62,23 @@ fn parse_request(line: Str) -> Edit {
 fn check_no_outline(lines: [Str], first: Int) {
   for index, line in lines {
     outline.check_ending(line, first + index)
-    if not outline.is_ignored(line) { fail BadStep { line: first + index, mistake: :stray_indent } }
+    if outline.is_ignored(line) { continue }
+
+    is_orphan = lines[..index].any(is_commented_out_step)
+    fail BadStep {
+      line: first + index,
+      mistake: if is_orphan { :orphan_chunk } else { :stray_indent },
+    }
   }
 }
 
-// Reads the outline below the step that's at `line`.
+// Reads the outline below the step that's at `line`. A commented-out step ends it.
 fn parse_outline(below: [Str], line: Int) -> List<Chunk> {
   claim if succeeds { is_nested(result) }
 
-  added = outline.parse_lines(below, line + 1)
+  end = below.find_where(is_commented_out_step) else below.size
+  added = outline.parse_lines(below[..end], line + 1)
+  check_no_outline(below[end..], line + 1 + end)
   if added.is_empty() { fail BadStep { line, mistake: :no_chunks } }
   added
 }

@@ -44,6 +44,11 @@ test "each mistake in a step is reported, with its line" {
     ("# first\n remove AAAA", 2, Mistake.stray_indent),
     ("remove AAAA\n\n BBBB =", 3, Mistake.stray_indent),
     ("move AAAA into /\n\tremove BBBB", 2, Mistake.stray_indent),
+    ("#insert into /\n BBBB =\nremove AAAA", 2, Mistake.orphan_chunk),
+    ("remove AAAA\n#replace BBBB\n BBBB =", 3, Mistake.orphan_chunk),
+    ("replace AAAA\n# replace the old one\n AAAA =", 3, Mistake.orphan_chunk),
+    ("replace AAAA\n AAAA:\n#insert\n#remove BBBB\n  BBBB = 0", 5, Mistake.orphan_chunk),
+    ("replace AAAA\n#replace BBBB\n# BBBB =", 1, Mistake.no_chunks),
   )
   expect parse(text) fails BadStep { line, mistake }
 }
@@ -54,6 +59,7 @@ test "an outline's mistakes have the script's line numbers" {
     ("replace AAAA\n  AAAA =\n BBBB =", 3, outline.Mistake.bad_indent),
     ("replace AAAA\n\tAAAA =", 2, outline.Mistake.tab_indent),
     ("replace AAAA\n AAAA =\n remove BBBB", 3, outline.Mistake.bad_tag),
+    ("replace AAAA\n AAAA = 0\n#replace BBBB\n BBBB =", 2, outline.Mistake.bad_hex),
   )
   expect parse(text) fails BadLine { line, mistake }
 }
