@@ -715,6 +715,45 @@ test "a step may be commented out with its outline, and other comments are skipp
   })
 }
 
+test "a script is refused if a later step would take away its new chunks" with scenarios {
+  (script, line) = each(
+    ("# Add a ring.\ninsert into SCEN/OBJT\n  MESH = \"ring\"\nremove SCEN\n", 2),
+    (
+      "insert after LITE\n  LITE = \"lamp\"\nreplace SCEN/OBJT/MESH\n  MESH = \"cone\"\ninsert into SCEN\n  MESH = \"ring\"\nreplace SCEN\n  SCEN:\n",
+      3,
+    ),
+    ("insert into SCEN\n LITE =\ninsert into SCEN/OBJT\n MESH =\nremove SCEN/OBJT\nremove SCEN", 1),
+  )
+  message = "this step's new chunks are in a group that a later step would take away"
+  with_tool(() => {
+    expect apply_script(script, sunlit) == failure(1, "line {line}: {message}")
+  })
+}
+
+test "new chunks may be beside a removed group, or be moved out of it in time" with scenarios {
+  script = """
+    insert into SCEN/OBJT
+      MESH = "ring"
+    insert after SCEN
+      LITE = "lamp"
+    move SCEN/OBJT into /
+    remove SCEN
+
+    """
+  expected = """
+    LITE = "lamp"
+    LITE = "sun"
+    OBJT:
+      MESH = "cube"
+      MESH = "ring"
+
+    """
+  with_tool(() => {
+    expect apply_script(script, sunlit) == prints(["dropped THMB (depends on MESH)"])
+    expect run_command("outline new").stdout == expected
+  })
+}
+
 test "a script can't edit a locked file, even to unlock it" with scenarios {
   with_tool(() => {
     expect run_command("apply project - -k SCEN -o new", input: "remove HEAD\nremove NOTE")
