@@ -8,6 +8,17 @@ pub spec fn add_only_trees(steps: [Step]) -> Bool {
   every step in steps { is_nested(step.request.new_chunks()) }
 }
 
+// Whether a tree has every chunk that these steps add, at whatever depth.
+spec fn has_new_chunks(tree: [Chunk], steps: [Step]) -> Bool {
+  every step in steps {
+    every chunk in step.request.new_chunks() { has_at_any_depth(tree, chunk) }
+  }
+}
+
+spec fn has_at_any_depth(tree: [Chunk], chunk: Chunk) -> Bool {
+  any kept in tree { kept == Chunk { ..chunk, depth: kept.depth } }
+}
+
 pub type Objection = refusal(Refusal) | bad_path(BadPath)
 
 // `line` is that of the step that's to blame, if one is.
@@ -220,6 +231,9 @@ fn settle_steps(bench: Workbench, draft: Draft, known: Set<Tag>, steps: [Step]) 
   proved require bench.has_draft(draft)
   claim if succeeds { is_sound(result, tree, known) }
 
+  // Each new chunk is itself still there, and not just one that looks like it.
+  claim if succeeds { bench.keeps_new_chunks() }
+
   // It's refused just if it would lose a familiar chunk, or one that's moved.
   spec effects = staleness.effects_of(draft.changed, draft.tree, known)
   claim succeeds
@@ -261,6 +275,7 @@ fn settle_steps(bench: Workbench, draft: Draft, known: Set<Tag>, steps: [Step]) 
 fn apply_together(tree: [Chunk], known: Set<Tag>, steps: [Step]) -> Outcome {
   proved require is_nested(tree) and add_only_trees(steps)
   claim if succeeds { is_sound(result, tree, known) and not is_locked(tree, known) }
+  claim if succeeds { has_new_chunks(result.tree, steps) }
   claim succeeds
     == (not is_locked(tree, known)
       and make_steps(tree, known, steps) returns bench
@@ -282,6 +297,7 @@ fn apply_together(tree: [Chunk], known: Set<Tag>, steps: [Step]) -> Outcome {
 pub fn apply_steps(tree: [Chunk], known: Set<Tag>, steps: [Step]) -> Outcome {
   proved require is_nested(tree) and add_only_trees(steps)
   claim if succeeds { is_sound(result, tree, known) and not is_locked(tree, known) }
+  claim if succeeds { has_new_chunks(result.tree, steps) }
 
   // A script of one step gives just what that step's own command does.
   claim if steps is [only] {

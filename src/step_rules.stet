@@ -227,6 +227,11 @@ spec fn Workbench.has_touched(self, tag: Tag) -> Bool {
   }
 }
 
+// Whether no step has taken away a chunk that an earlier one added.
+pub spec fn Workbench.keeps_new_chunks(self) -> Bool {
+  every id in @original.size..@exits.size { @exits[id] is none }
+}
+
 // Whether no step has been made on this tree.
 pub spec fn Workbench.is_fresh(self) -> Bool {
   @tree() == @original and @added.size == 0 and every id in 0..@original.size {
