@@ -32,6 +32,7 @@
 14. Nothing from outside the chunk that I extract is in the new file, or gets a line in the list.
 15. Extracting a file's only top-level chunk gives the same file, byte for byte.
 16. A commented-out step's chunks never join another step.
+17. If a script succeeds, every chunk that its steps add is in the new file.
 
 ## Other rules
 - No tag is built in. Each run lists the familiar ones with `--known`.
@@ -66,7 +67,7 @@
   chunks before the comment, the error is still for the chunk's line below it.
 - If a script has several faults, a mistake in its text is reported first, then a locked file, then
   the first step that can't be made. After those come a moved chunk that a later step takes away, a
-  familiar chunk that would be dropped, and a moved chunk that would be.
+  new chunk that one does, a familiar chunk that would be dropped, and a moved chunk that would be.
 - A step that moves a chunk past identical ones changes no tag, but later steps find it where it
   was put.
 - If `extract` would drop both the chunk that's named and a familiar one inside it, the refusal

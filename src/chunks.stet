@@ -80,6 +80,13 @@ pub fn end_of(chunks: [Chunk], at: Size) -> Size {
   end
 }
 
+// Whether a tree has each of these chunks, at whatever depth.
+pub spec fn has_each(tree: [Chunk], chunks: [Chunk]) -> Bool {
+  every chunk in chunks {
+    any kept in tree { kept == Chunk { ..chunk, depth: kept.depth } }
+  }
+}
+
 // Each chunk that has this tag, in order, with all that's inside it. A chunk that depends on the
 // tag can see these, and their `homes`.
 pub spec fn tagged(chunks: [Chunk], tag: Tag) -> List<List<Chunk>> {

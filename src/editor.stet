@@ -3,7 +3,7 @@ part editor_steps, extraction, proofs/editor, proofs/extraction, proofs/freshnes
 
 import ./chunk_paths { BadPath, ChunkPath, Names }
 import ./chunks {
-  Chunk, Tag, depth_limit, end_of, home_after, homes, is_nested, is_parent, parent_from,
+  Chunk, Tag, depth_limit, end_of, has_each, home_after, homes, is_nested, is_parent, parent_from,
   subtree_end, tagged,
 }
 import ./edits { Draft, Edit }
@@ -23,6 +23,7 @@ pub type Refusal =
   | would_lose(Loss)
   | stale_move(ChunkPath)             // this unfamiliar chunk would be dropped by its own move
   | moved_then_taken(ChunkPath)       // a later step removes or replaces this chunk
+  | added_then_taken                  // a later step removes or replaces a group with new chunks
   | moved_then_stale(ChunkPath)       // the steps together would drop this chunk
   | stale_extraction(ChunkPath, Tag)  // extracting this unfamiliar chunk changes this dependency
 
@@ -37,6 +38,7 @@ pub Refusal is Shown {
       :stale_move(path) =>
         "{path} would be dropped as stale by this move, so it can't be moved there"
       :moved_then_taken(path) => "{path} is moved, but a later step would take it away"
+      :added_then_taken => "this step's new chunks are in a group that a later step would take away"
       :moved_then_stale(path) => "{path} is moved, but would then be dropped as stale"
       :stale_extraction(path, cause) =>
         "{path} is unfamiliar and depends on {cause}, so it would be stale in a file of its own"
@@ -489,6 +491,11 @@ pub fn apply(tree: [Chunk], known: Set<Tag>, request: Edit) -> Outcome {
           and is_kept(draft, effects, at)
           and any tag in chunk.depends_on { effects.has(:tag_affected(tag)) })
     }
+  }
+
+  claim if succeeds { has_each(result.tree, request.new_chunks()) } by {
+    edits.new_chunks_are_drafted(request, tree, request.draft(tree))
+    new_chunks_survive(request.draft(tree).tree, result.tree, known, request.new_chunks())
   }
 
   // A chunk that's moved arrives, so the groups that it enters really do change.

@@ -380,6 +380,8 @@ fn check_script(tree: [Chunk], actions: [model.Action]) {
   (kept, lost) = edited.settle(known)
   if first_lost_move(actions, edited.nodes) is some((line, at)) {
     expect rejection_of(tree, steps) == refused(:moved_then_taken(names.path(at)), line)
+  } else if model.first_lost_addition(model.nest(tree), actions) is some(step) {
+    expect rejection_of(tree, steps) == refused(:added_then_taken, step + 1)
   } else if lost.any(node => known.has(node.chunk.tag)) {
     expect rejection_of(tree, steps)
       is some(Rejection { objection: :refusal(:would_lose(_)), line: none })

@@ -8,15 +8,8 @@ pub spec fn add_only_trees(steps: [Step]) -> Bool {
   every step in steps { is_nested(step.request.new_chunks()) }
 }
 
-// Whether a tree has every chunk that these steps add, at whatever depth.
-spec fn has_new_chunks(tree: [Chunk], steps: [Step]) -> Bool {
-  every step in steps {
-    every chunk in step.request.new_chunks() { has_at_any_depth(tree, chunk) }
-  }
-}
-
-spec fn has_at_any_depth(tree: [Chunk], chunk: Chunk) -> Bool {
-  any kept in tree { kept == Chunk { ..chunk, depth: kept.depth } }
+spec fn new_chunks_of(steps: [Step]) -> List<Chunk> {
+  steps.flat_map(step => step.request.new_chunks())
 }
 
 pub type Objection = refusal(Refusal) | bad_path(BadPath)
@@ -43,6 +36,25 @@ fn first_move(steps: [Step], bench: Workbench, is_lost: fn(Size) -> Bool) -> (Ch
   }
 
   none
+}
+
+// Refuses the first step that adds a chunk which a later one takes away.
+fn check_new_chunks_stay(steps: [Step], bench: Workbench) {
+  proved require bench.added == new_chunks_of(steps)
+  claim succeeds == bench.keeps_new_chunks()
+
+  var start = bench.original.size
+  for done, step in steps {
+    invariant start == bench.original.size + new_chunks_of(steps[..done]).size
+    invariant every id in bench.original.size..start { bench.exits[id] is none }
+
+    end = start + step.request.new_chunks().size
+    if bench.exits[start..end].any(exit => exit is not none) {
+      fail refused(:added_then_taken, step.line)
+    }
+
+    start = end
+  }
 }
 
 fn dropped_origins(notices: [Notice]) -> Set<Size> {
@@ -191,6 +203,11 @@ fn make_steps(tree: [Chunk], known: Set<Tag>, steps: [Step]) -> Workbench {
     }
   }
 
+  claim if succeeds { result.added == new_chunks_of(steps) }
+  claim if succeeds {
+    every chunk in result.added { known.has(chunk.tag) }
+  }
+
   // It only fails at a step that can't be made after those before it.
   claim succeeds or any history: History {
     done = history.benches.size - 1
@@ -204,6 +221,8 @@ fn make_steps(tree: [Chunk], known: Set<Tag>, steps: [Step]) -> Workbench {
   for done, step in steps {
     invariant bench.original == tree and is_history(history, tree, known, steps[..done])
     invariant identical(history.benches[done], bench)
+    invariant bench.added == new_chunks_of(steps[..done])
+    invariant every chunk in bench.added { known.has(chunk.tag) }
 
     step.make(edit bench, known)
     spec history = History { benches: history.benches + [bench] }
@@ -228,16 +247,21 @@ spec fn keeps_moved_chunks(
 // Drops what the steps have made stale. `draft` is the bench's.
 fn settle_steps(bench: Workbench, draft: Draft, known: Set<Tag>, steps: [Step]) -> Outcome {
   spec tree = bench.original
-  proved require bench.has_draft(draft)
+  proved require bench.has_draft(draft) and bench.added == new_chunks_of(steps)
+  proved require every chunk in bench.added { known.has(chunk.tag) }
   claim if succeeds { is_sound(result, tree, known) }
 
   // Each new chunk is itself still there, and not just one that looks like it.
-  claim if succeeds { bench.keeps_new_chunks() }
+  claim if succeeds {
+    bench.keeps_new_chunks() and has_each(result.tree, bench.added)
+  }
 
-  // It's refused just if it would lose a familiar chunk, or one that's moved.
+  // It's refused just if it would lose a familiar chunk, or one that's moved or added.
   spec effects = staleness.effects_of(draft.changed, draft.tree, known)
   claim succeeds
-    == ((settle(tree, draft, known) succeeds) and keeps_moved_chunks(steps, tree, draft, effects))
+    == ((settle(tree, draft, known) succeeds)
+      and keeps_moved_chunks(steps, tree, draft, effects)
+      and bench.keeps_new_chunks())
 
   claim if succeeds {
     settled = settle(tree, draft, known)
@@ -258,6 +282,8 @@ fn settle_steps(bench: Workbench, draft: Draft, known: Set<Tag>, steps: [Step]) 
     fail refused(:moved_then_taken(path), line)
   }
 
+  check_new_chunks_stay(steps, bench)
+
   settled = settle(bench.original, draft, known) catch refusal { fail refused(refusal) }
   dropped = dropped_origins(settled.notices)
   prove every origin in 0..tree.size {
@@ -268,6 +294,8 @@ fn settle_steps(bench: Workbench, draft: Draft, known: Set<Tag>, steps: [Step]) 
     fail refused(:moved_then_stale(path), line)
   }
 
+  proof workbench.new_chunks_are_drafted(bench, draft)
+  proof new_chunks_survive(draft.tree, settled.tree, known, bench.added)
   notices = full_list(settled.notices, bench, known)
   Outcome { tree: take settled.tree, notices }
 }
@@ -275,7 +303,7 @@ fn settle_steps(bench: Workbench, draft: Draft, known: Set<Tag>, steps: [Step]) 
 fn apply_together(tree: [Chunk], known: Set<Tag>, steps: [Step]) -> Outcome {
   proved require is_nested(tree) and add_only_trees(steps)
   claim if succeeds { is_sound(result, tree, known) and not is_locked(tree, known) }
-  claim if succeeds { has_new_chunks(result.tree, steps) }
+  claim if succeeds { has_each(result.tree, new_chunks_of(steps)) }
   claim succeeds
     == (not is_locked(tree, known)
       and make_steps(tree, known, steps) returns bench
@@ -297,7 +325,7 @@ fn apply_together(tree: [Chunk], known: Set<Tag>, steps: [Step]) -> Outcome {
 pub fn apply_steps(tree: [Chunk], known: Set<Tag>, steps: [Step]) -> Outcome {
   proved require is_nested(tree) and add_only_trees(steps)
   claim if succeeds { is_sound(result, tree, known) and not is_locked(tree, known) }
-  claim if succeeds { has_new_chunks(result.tree, steps) }
+  claim if succeeds { has_each(result.tree, new_chunks_of(steps)) }
 
   // A script of one step gives just what that step's own command does.
   claim if steps is [only] {

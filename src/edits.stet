@@ -3,8 +3,8 @@ part comparison, edit_rules, proofs/comparison, proofs/edits, proofs/changed_tag
 
 import ./chunk_paths { BadPath, ChunkPath }
 import ./chunks {
-  Chunk, Tag, depth_limit, end_of, held_count, home_after, homes, is_nested, is_parent, parent_from,
-  parents_of, subtree_end, tagged,
+  Chunk, Tag, depth_limit, end_of, has_each, held_count, home_after, homes, is_nested, is_parent,
+  parent_from, parents_of, subtree_end, tagged,
 }
 
 pub type Relation = before | after | into

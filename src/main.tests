@@ -616,10 +616,10 @@ test "a script's list is in the original order, without the chunks that it names
 test "a chunk that goes with its group is listed by the step that took it" with scenarios {
   with_tool(() => {
     _ = run_command("build - -o old", input: "SCEN:\n PACK:\n  BLOB =\n NOTE =")
-    script = "replace SCEN/PACK\n MESH =\nremove SCEN"
+    script = "remove SCEN/PACK\nreplace SCEN\n MESH ="
     expect run_command("apply old - {to_new}", input: script) == prints([
-      "dropped SCEN/PACK/BLOB (in a replaced group)",
-      "dropped SCEN/NOTE (in a removed group)",
+      "dropped SCEN/PACK/BLOB (in a removed group)",
+      "dropped SCEN/NOTE (in a replaced group)",
     ])
   })
 }
@@ -656,6 +656,18 @@ test "a script that's refused says why, and does nothing" with scenarios {
     (
       "remove INDX\nmove NORM after NORM\nreplace NORM\n NORM =",
       "line 2: NORM is moved, but a later step would take it away",
+    ),
+    (
+      "insert into SCEN\n MESH =\nmove NORM into SCEN\nremove SCEN",
+      "line 3: NORM is moved, but a later step would take it away",
+    ),
+    (
+      "move THMB into /\nremove PACK/LITE:1\nreplace SCEN/NOTE\n MESH =\nremove SCEN",
+      "line 3: this step's new chunks are in a group that a later step would take away",
+    ),
+    (
+      "remove INDX\ninsert into PACK\n MESH =\nremove PACK/LITE:1\nremove PACK/LITE:2",
+      "PACK/MESH would be lost with PACK, which is unfamiliar and depends on LITE",
     ),
     (
       "move THMB into /\nremove SCEN/MESH:1",

@@ -161,6 +161,31 @@ pub fn scripted(original: [Node], actions: [Action]) -> Edited {
   Edited { nodes, changed, discarded }
 }
 
+// Returns the first step with a new chunk that isn't there after the last. Each step's new nodes
+// are marked with an origin of their own, which no original node has.
+pub fn first_lost_addition(original: [Node], actions: [Action]) -> Int? {
+  var nodes = copy original, sizes = List<Int>()
+  for step, action in actions {
+    edited = action.made_on(nodes) else fail Impossible { step }
+    sizes.push(all_nodes(edited.nodes).count(node => node.origin is none))
+    nodes = marked(edited.nodes, -1 - step)
+  }
+
+  for step, size in sizes {
+    if all_nodes(nodes).count(node => node.origin == -1 - step) < size { return step }
+  }
+
+  none
+}
+
+fn marked(nodes: [Node], mark: Int) -> List<Node> {
+  nodes.map(node => Node {
+    ..node,
+    origin: node.origin else mark,
+    children: marked(node.children, mark),
+  })
+}
+
 fn is_stale(node: Node, affected: Set<Tag>) -> Bool {
   node.chunk.depends_on.any(tag => affected.has(tag))
 }

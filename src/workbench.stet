@@ -3,7 +3,7 @@
 part step_rules, proofs/workbench
 
 import ./chunk_paths { BadPath, ChunkPath, PathIndex }
-import ./chunks { Chunk, Tag, is_nested, subtree_end }
+import ./chunks { Chunk, Tag, has_each, is_nested, subtree_end }
 import ./edits { Draft, Edit, Place, Slot, differs, is_around, is_gap }
 
 // A chunk's id is its position in the original file. New chunks get the numbers after those.
@@ -15,7 +15,7 @@ pub type Exit = by_own_path | with_removed_group | with_replaced_group
 pub type Workbench {
   pub readonly original: [Chunk],
   index: PathIndex,
-  added: List<Chunk>,
+  pub readonly added: List<Chunk>,
   entries: List<Entry>,  // the tree as it stands, in file order
 
   // These are by id.

@@ -9,6 +9,14 @@ proof fn familiar_chunks_survive(draft: Draft, effects: Set<Effect>, known: Set<
   if count > 0 { familiar_chunks_survive(draft, effects, known, count - 1) }
 }
 
+proof fn new_chunks_survive(was: [Chunk], now: [Chunk], known: Set<Tag>, added: [Chunk]) {
+  require familiar(now, known) == familiar(was, known), has_each(was, added)
+  require every chunk in added { known.has(chunk.tag) }
+  claim has_each(now, added)
+
+  prove every chunk in was { familiar(was, known).has(chunk) == known.has(chunk.tag) }
+}
+
 proof fn survivors_are_fresh(draft: Draft, effects: Set<Effect>, known: Set<Tag>, count: Size) {
   require count <= draft.tree.size,
     staleness.are_complete(effects, draft.changed, draft.tree, known)

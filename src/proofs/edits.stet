@@ -138,3 +138,8 @@ proof fn what_is_carried(request: Edit, tree: [Chunk], draft: Draft, origin: Int
     }
   }
 }
+
+pub proof fn new_chunks_are_drafted(request: Edit, tree: [Chunk], draft: Draft) {
+  require request.results_in(tree, draft)
+  claim has_each(draft.tree, request.new_chunks())
+}

@@ -142,3 +142,10 @@ proof fn moved_chunks_stay_nested(was: [Chunk], now: [Chunk], start: Int, to: In
 
   claim is_nested(now)
 }
+
+pub proof fn new_chunks_are_drafted(bench: Workbench, draft: Draft) {
+  require bench.has_draft(draft), bench.keeps_new_chunks()
+  claim has_each(draft.tree, bench.added)
+
+  prove every n in 0..bench.added.size { has_id(bench.entries, bench.original.size + n) }
+}
