@@ -1,0 +1,62 @@
+#!/usr/bin/env python3
+"""Checks that a script's moves take about as long among chunks that look alike as among others."""
+import os
+import resource
+import struct
+import subprocess
+from pathlib import Path
+
+GROUP = 2
+STEPS = 1_000
+TIME_LIMIT = 120  # seconds for one command, which should take about two
+
+# Each of these makes a tile's contents from its number and their size.
+KINDS = {
+    "different": lambda n, size: struct.pack(">I", n) + bytes(size - 4),
+    "identical": lambda n, size: bytes(size),
+    "different at the end": lambda n, size: bytes(size - 4) + struct.pack(">I", n),
+}
+
+
+def header(tag, length, flags=0):
+    return struct.pack(">4sBIQ", tag, flags, 0, length)
+
+
+def write_scene(tiles):
+    """Writes a SCEN that holds these chunks, and then an empty PACK."""
+    length = sum(map(len, tiles))
+    with open("old", "wb") as file:
+        file.write(b"\x89CHNK1\r\n" + struct.pack(">Q", length + 2 * 17) + header(b"SCEN", length, GROUP))
+        file.writelines(tiles)
+        file.write(header(b"PACK", 0, GROUP))
+
+
+def seconds_for(script):
+    """Returns a dry run's own processor time, on which other work has little effect."""
+    command = [os.environ["PROGRAM"], *"apply old - -k SCEN,TILE,PACK --dry-run".split()]
+    before = resource.getrusage(resource.RUSAGE_CHILDREN)
+    result = subprocess.run(command, input=script.encode(), stdout=subprocess.PIPE, check=True, timeout=TIME_LIMIT)
+    after = resource.getrusage(resource.RUSAGE_CHILDREN)
+    assert result.stdout == b""
+    return after.ru_utime + after.ru_stime - before.ru_utime - before.ru_stime
+
+
+def check(name, prepare):
+    """`prepare` writes a file with one kind of contents, and returns a script for it."""
+    times = {kind: round(seconds_for(prepare(contents)), 2) for kind, contents in KINDS.items()}
+    print(name, times)
+    assert max(times.values()) <= 3 * times["different"] + 1, (name, times)
+    Path("old").unlink()
+
+
+def tiles_of(count, size, script):
+    def prepare(contents):
+        write_scene([header(b"TILE", size) + contents(n, size) for n in range(count)])
+        return script
+
+    return prepare
+
+
+into_pack = "".join(f"move SCEN/TILE:{n + 1} into PACK\n" for n in range(STEPS))
+check("300,000 of 1 KB", tiles_of(300_000, 1 << 10, into_pack))
+check("2,000 of 256 KB", tiles_of(2_000, 1 << 18, into_pack))
