@@ -1,6 +1,7 @@
 #!/usr/bin/env python3
 """Checks that a script's moves take about as long among chunks that look alike as among others."""
 import os
+import random
 import resource
 import struct
 import subprocess
@@ -60,3 +61,42 @@ def tiles_of(count, size, script):
 into_pack = "".join(f"move SCEN/TILE:{n + 1} into PACK\n" for n in range(STEPS))
 check("300,000 of 1 KB", tiles_of(300_000, 1 << 10, into_pack))
 check("2,000 of 256 KB", tiles_of(2_000, 1 << 18, into_pack))
+
+# However a move goes, and whatever makes the chunks costly to compare, it mustn't compare them anew.
+COUNT, SIZE = 4_000, 1 << 15
+rng = random.Random(1)
+
+
+def any_tile(count):
+    return f"SCEN/TILE:{rng.randrange(count) + 1}"
+
+
+def steps(step):
+    return "".join(step() + "\n" for _ in range(STEPS))
+
+
+def shuffle(count):
+    return steps(lambda: f"move {any_tile(count)} {rng.choice(['before', 'after'])} {any_tile(count)}")
+
+
+def with_dependencies(contents):
+    """Each tile is empty, and its contents are spelled as its dependencies."""
+    tags = (contents(n, SIZE // 2).hex().encode() for n in range(COUNT))
+    write_scene([struct.pack(">4sBI", b"TILE", 0, SIZE // 4) + each + bytes(8) for each in tags])
+    return shuffle(COUNT)
+
+
+def added_by_script(contents):
+    """Two old tiles pass back and forth over the new ones."""
+    write_scene([header(b"TILE", SIZE) + contents(n, SIZE) for n in range(2)])
+    outline = "".join(f" TILE = {contents(n + 2, SIZE).hex()}\n" for n in range(COUNT))
+    moves = "move SCEN/TILE:1 into SCEN\nmove SCEN/TILE:1 before SCEN/TILE:2\n" * (STEPS // 2)
+    return f"insert into SCEN\n{outline}{moves}"
+
+
+check("to the end", tiles_of(COUNT, SIZE, steps(lambda: f"move {any_tile(COUNT)} into SCEN")))
+check("to the front", tiles_of(COUNT, SIZE, steps(lambda: f"move {any_tile(COUNT)} before SCEN/TILE:1")))
+check("shuffled", tiles_of(COUNT, SIZE, shuffle(COUNT)))
+check("a few of 32 MB", tiles_of(4, 1 << 25, shuffle(4)))
+check("long lists of dependencies", with_dependencies)
+check("new chunks", added_by_script)
