@@ -1,6 +1,6 @@
 // Makes a script's edits one after another, on the chunks that their paths name in the original
 // file. A step only shuffles small entries, so the chunks aren't copied or compared until the end.
-part step_rules, proofs/workbench
+part likeness, step_rules, proofs/workbench
 
 import ./chunk_paths { BadPath, ChunkPath, PathIndex }
 import ./chunks { Chunk, Tag, has_each, is_nested, subtree_end }
@@ -17,6 +17,7 @@ pub type Workbench {
   index: PathIndex,
   pub readonly added: List<Chunk>,
   entries: List<Entry>,  // the tree as it stands, in file order
+  likeness: Likeness,
 
   // These are by id.
   pub readonly exits: List<Exit?>,
@@ -24,7 +25,7 @@ pub type Workbench {
 }
   claim @index.tree == @original and is_nested(@original)
   claim @exits.size == @original.size + @added.size and @is_touched.size == @exits.size
-  claim are_in_use(@entries, @exits)
+  claim are_in_use(@entries, @exits) and @likeness.is_true_of(@original, @added)
   claim is_nested(tree_of(@original, @added, @entries))
 
 pub fn Workbench.new(original: [Chunk]) -> Workbench {
@@ -36,15 +37,18 @@ pub fn Workbench.new(original: [Chunk]) -> Workbench {
     index: PathIndex(original),
     added: [],
     entries: List.filled_by(original.size, id => Entry { id, depth: original[id].depth }),
+    likeness: Likeness(original.size),
     exits: List.filled(original.size, none),
     is_touched: List.filled(original.size, false),
   }
 }
 
 // Its depth is the one that it had in the original file, or in its outline.
-fn Workbench.chunk(self, id: Size) -> read Chunk {
-  if id < @original.size { @original[id] } else { @added[id - @original.size] }
+fn find_chunk(original: [Chunk], added: [Chunk], id: Size) -> read Chunk {
+  if id < original.size { original[id] } else { added[id - original.size] }
 }
+
+fn Workbench.chunk(self, id: Size) -> read Chunk { find_chunk(@original, @added, id) }
 
 // Returns the position in the original file of the chunk that a path names.
 pub fn Workbench.origin_of(self, path: ChunkPath) -> Size {
@@ -120,6 +124,7 @@ fn Workbench.splice(edit self, slot: Slot, end: Size, chunks: [Chunk], exit: Exi
 
   @entries.replace_range(slot.at, end, run)
   @added.extend(chunks)
+  @likeness.grow_by(chunks.size)
   @exits.grow_by(chunks.size, none)
   @is_touched.grow_by(chunks.size, false)
   proof splices_stay_nested(was, @entries, slot.at, end, chunks, slot.depth)
@@ -164,24 +169,6 @@ fn groups_around(entries: [Entry], slot: Slot) -> List<Entry> {
   groups
 }
 
-fn Workbench.look_alike(self, first: Entry, second: Entry) -> Bool {
-  a = @chunk(first.id)
-  b = @chunk(second.id)
-  first.depth == second.depth
-    and a.tag == b.tag
-    and a.is_required == b.is_required
-    and a.depends_on == b.depends_on
-    and a.body == b.body
-}
-
-// Whether the tree would come out the same with these entries.
-fn Workbench.looks_like(self, entries: [Entry]) -> Bool {
-  proved require entries.size == @entries.size and every entry in entries { entry.id < @exits.size }
-  claim result == (tree_of(@original, @added, entries) == @tree())
-
-  every at, entry in entries { entry == @entries[at] or @look_alike(entry, @entries[at]) }
-}
-
 // Returns the entries with those in `start..end` moved to a slot that's not among them.
 fn with_run_moved(entries: [Entry], start: Size, end: Size, to: Slot) -> List<Entry> {
   proved require start < end <= entries.size and (to.at <= start or end <= to.at <= entries.size)
@@ -210,7 +197,7 @@ fn Workbench.move(edit self, start: Size, to: Slot) {
   entries = with_run_moved(@entries, start, end, to)
   proof moves_stay_nested(self, entries, start, to.at, to.depth)
   proof moves_stay_in_use(@entries, entries, @exits, start, end, to.at, to.depth)
-  if not @looks_like(entries) {
+  if not @likeness.are_same_tree(@original, @added, @entries, entries) {
     from = Slot { at: start, depth: @entries[start].depth }
     touch(edit @is_touched, @entries[start..end])
     touch(edit @is_touched, groups_around(@entries, from))
