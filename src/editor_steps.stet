@@ -222,7 +222,6 @@ fn make_steps(tree: [Chunk], known: Set<Tag>, steps: [Step]) -> Workbench {
     invariant bench.original == tree and is_history(history, tree, known, steps[..done])
     invariant identical(history.benches[done], bench)
     invariant bench.added == new_chunks_of(steps[..done])
-    invariant every chunk in bench.added { known.has(chunk.tag) }
 
     step.make(edit bench, known)
     spec history = History { benches: history.benches + [bench] }

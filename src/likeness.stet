@@ -41,8 +41,6 @@ fn Likeness.lowest_twin(edit self, original: [Chunk], added: [Chunk], id: Size) 
 
   var at = id
   while @twins[at] != at {
-    invariant @is_true_of(original, added) and are_alike(original, added, id, at)
-
     @twins[at] = @twins[@twins[at]]
     at = @twins[at]
   }

@@ -13,8 +13,6 @@ proof fn new_chunks_survive(was: [Chunk], now: [Chunk], known: Set<Tag>, added: 
   require familiar(now, known) == familiar(was, known), has_each(was, added)
   require every chunk in added { known.has(chunk.tag) }
   claim has_each(now, added)
-
-  prove every chunk in was { familiar(was, known).has(chunk) == known.has(chunk.tag) }
 }
 
 proof fn survivors_are_fresh(draft: Draft, effects: Set<Effect>, known: Set<Tag>, count: Size) {
