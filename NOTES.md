@@ -1,13 +1,7 @@
 # Notes
 
 ## Open questions
-- **Should `extract` carry an unfamiliar chunk that it makes stale?** The ticket says that unfamiliar
-  chunks come along, and rule 3 says that a stale one never does. We keep rule 3: it's dropped and
-  listed, and if it's the chunk that was named, the edit is refused. A nested chunk leaves its
-  groups, so there that's every unfamiliar chunk that depends on a tag in the file, even on one that
-  comes along. Listing its tag in `--known` keeps it, with a `stale` line.
-- **May `extract` leave an unfamiliar required chunk behind?** No. The ticket calls it an edit, so
-  rule 4 refuses the file, wherever that chunk is.
+None.
 
 ## Rules that must always hold
 1. A file that I save without edits is identical, byte for byte.
@@ -70,6 +64,9 @@
   new chunk that one does, a familiar chunk that would be dropped, and a moved chunk that would be.
 - A step that moves a chunk past identical ones changes no tag, but later steps find it where it
   was put.
+- `extract` drops and lists an unfamiliar chunk that it makes stale, even if all that it depends on
+  comes along. If that's the chunk that was named, the edit is refused.
+- An unfamiliar required chunk anywhere in the file refuses `extract`, even if it would be left behind.
 - If `extract` would drop both the chunk that's named and a familiar one inside it, the refusal
   names the familiar one, as for a move.
 - A dry run has no NEW, so it can't tell that a name is taken or that the disk is full.
@@ -85,4 +82,18 @@
 - The file has no checksum, so damage to a chunk's own bytes isn't noticed.
 - A new file gets the system's usual permissions, so an edit of a private file may be readable by
   others.
+- Extracting a chunk from a group that would be stale gives no warning. Only the chunk's own
+  dependencies count, and those of what's inside it.
+- A script that's cut short in a pipe still runs, if what's left is a valid script. So
+  `remove SCEN/OBJT/MESH`, cut after `SCEN`, removes the whole scene from the new file.
+- Replacing a whole group prints no `stale` line for a familiar chunk that the replacement repeats,
+  even if what it depends on has changed.
+- A move may drop a chunk and do nothing else. Moving MESH after a THMB that depends on it drops THMB,
+  and leaves MESH where it was.
+- A script that removes a chunk, and inserts the same one inside other groups with the same tags, may
+  not change its tag. Then what depended on it is kept, with no line.
+- Commenting out only a group's line can give its chunks to the group above.
+- A script's time grows with its steps times the file's chunks, so very long scripts are slow on a
+  large file.
+- An interrupted save may leave a hidden file that ends with `.saving~`.
 - Extreme depth has the two costs that README.md gives.
