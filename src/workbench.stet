@@ -1,5 +1,5 @@
 // Makes a script's edits one after another, on the chunks that their paths name in the original
-// file. A step only shuffles small entries, so the chunks aren't copied or compared until the end.
+// file. A step only shuffles small entries, so the chunks aren't copied until the end.
 part likeness, step_rules, proofs/workbench
 
 import ./chunk_paths { BadPath, ChunkPath, PathIndex }
