@@ -951,3 +951,79 @@ test "extract isn't a step in a script" with scenarios {
 test "whatever fails, an extracted file is whole or missing" with scenarios {
   with_tool(() => check_all_or_nothing("extract project SCEN {to_new}"))
 }
+
+test "one nested file is built, saved, inspected and edited in each way" with scenarios {
+  text = """
+    HEAD required = "v1"
+    SCEN:
+      OBJT:
+        MESH = "cube"
+        UVMP depends MESH = 00ff
+      CACH depends LITE:
+        BLOB = "x"
+    LITE = "sun"
+    THMB depends SCEN = "picture"
+
+    """
+  (all_but_head, known) = ("-k SCEN,OBJT,MESH,LITE", "-k HEAD,SCEN,OBJT,MESH,LITE")
+  with_tool(() => {
+    write_file("project.txt", text)
+    expect run_command("build project.txt -o v1") == prints([])
+    expect run_command("save v1 -o copy") == prints([])
+    expect read_file_bytes("copy") == read_file_bytes("v1")
+    expect run_command("tree copy {all_but_head}") == prints([
+      "HEAD (2 bytes, required, unfamiliar)",
+      "SCEN (group, 100 bytes)",
+      "  OBJT (group, 44 bytes)",
+      "    MESH (4 bytes)",
+      "    UVMP (2 bytes, unfamiliar, depends on MESH)",
+      "  CACH (group, 18 bytes, unfamiliar, depends on LITE)",
+      "    BLOB (1 byte, unfamiliar)",
+      "LITE (3 bytes)",
+      "THMB (7 bytes, unfamiliar, depends on SCEN)",
+    ])
+
+    // No step is to blame for a locked file, so the message has no line.
+    expect run_command("apply v1 - {all_but_head} -o v2", input: "remove LITE\n")
+      == failure(1, "HEAD is required and unfamiliar, so this file can't be edited")
+    expect run_command("insert v1 - after LITE {known} -o v2", input: "LITE = \"lamp\"\n")
+      == prints([
+        "dropped SCEN/CACH (depends on LITE)",
+        "dropped SCEN/CACH/BLOB (in a stale group)",
+        "dropped THMB (depends on SCEN)",
+      ])
+    expect run_command("move v1 THMB into SCEN {known} -o v3")
+      == failure(1, "THMB would be dropped as stale by this move, so it can't be moved there")
+
+    script = "remove SCEN/OBJT/UVMP\nmove THMB before SCEN\n"
+    expect run_command("apply v1 - {known} --dry-run", input: script)
+      == failure(1, "line 2: THMB is moved, but would then be dropped as stale")
+    expect run_command("extract v1 SCEN/OBJT {known} -o object")
+      == prints(["dropped SCEN/OBJT/UVMP (depends on MESH)"])
+  })
+}
+
+test "a script of one step gives its line just if that step is to blame" with scenarios {
+  (step, exit_code, message) = each(
+    ("remove LITE", 2, "line 2: LITE: there's no such chunk"),
+    (
+      "insert into /\n RIGS =",
+      1,
+      "line 2: an edit only adds familiar chunks, and --known doesn't list RIGS",
+    ),
+    (
+      "move THMB into SCEN",
+      1,
+      "line 2: THMB would be dropped as stale by this move, so it can't be moved there",
+    ),
+    (
+      "remove MESH",
+      1,
+      "PACK/LITE would be lost with PACK, which is unfamiliar and depends on MESH",
+    ),
+  )
+  text = "SCEN:\nTHMB depends SCEN =\nMESH =\nPACK depends MESH:\n LITE ="
+  with_tool(() => {
+    expect apply_script("# One step.\n{step}", text) == failure(u8(exit_code), message)
+  })
+}
