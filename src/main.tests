@@ -23,9 +23,40 @@ const project = """
 fn with_tool(scene: fn()) {
   scenarios.run(main, autostart: false, files: [("text", "hello\n")], () => {
     write_file("tiny", tiny_file())
-    expect run_command("build - -o project", input: project) == CommandResult {}
+    build("project", project)
     scene()
   })
+}
+
+// The edits in these tests take every other tag as unfamiliar.
+const known = "-k HEAD,SCEN,OBJT,LEFT,RITE,MESH,LITE,NORM"
+const to_new = "{known} -o new"
+
+fn build(name: Str, outline: Str) {
+  expect run_command("build - -o {name}", input: outline) == CommandResult {}
+}
+
+fn files_on_disk() -> Map<Text, List<u8>> {
+  var files = Map<Text, List<u8>>()
+  main_host().edit_disk(disk => { files = disk.files })
+  files
+}
+
+// Builds a file named old from an outline, and runs an edit that saves the result as new. A dry run
+// comes first, and has to say the same and write nothing.
+fn run_edit(outline: Str, command: Str, input: Str = "") -> CommandResult {
+  build("old", outline)
+  before = files_on_disk()
+  tried = run_command("{command} {known} --dry-run", input: input)
+  expect files_on_disk() == before
+  expect run_command("{command} {to_new}", input: input) == tried
+  expect (files_on_disk() == before) == (tried.exit_code != 0)
+  expect read_file_bytes("old") == before.get("old")
+  tried
+}
+
+fn prints(lines: [Text]) -> CommandResult {
+  CommandResult { stdout: lines.map(line => "{line}\n").join("") }
 }
 
 fn failure(exit_code: u8, message: Str) -> CommandResult {
@@ -98,7 +129,6 @@ test "the tree shows each chunk's name, length and declarations" with scenarios 
   })
 }
 
-const to_new = "-k HEAD,SCEN,MESH,LITE -o new"
 const mesh_drops = "dropped THMB (depends on MESH)\ndropped INDX (depends on THMB)\n"
 
 // Returns the project's outline with these lines in SCEN, and without what depends on MESH.
@@ -124,7 +154,7 @@ test "unfamiliar chunks are carried through an edit that they don't depend on" w
 
 test "a dropped chunk is listed by its path in the original file" with scenarios {
   with_tool(() => {
-    _ = run_command("build - -o two", input: "SCEN:\n MESH =\nSCEN:\n CACH depends MESH:\n  BLOB =")
+    build("two", "SCEN:\n MESH =\nSCEN:\n CACH depends MESH:\n  BLOB =")
     expect run_command("remove two SCEN:1 {to_new}").stdout
       == "dropped SCEN:2/CACH (depends on MESH)\ndropped SCEN:2/CACH/BLOB (in a stale group)\n"
   })
@@ -134,7 +164,7 @@ test "a dropped chunk's reason is a dependency that changed, and never just a cy
     with scenarios {
   with_tool(() => {
     text = "MESH =\nAAAA depends LITE,BBBB,MESH =\nBBBB depends BBBB,AAAA ="
-    _ = run_command("build - -o cycle", input: text)
+    build("cycle", text)
     expect run_command("remove cycle MESH {to_new}").stdout
       == "dropped AAAA (depends on MESH)\ndropped BBBB (depends on AAAA)\n"
   })
@@ -153,7 +183,7 @@ test "a file with an unfamiliar required chunk is inspected, but not edited" wit
   )
   with_tool(() => {
     text = "MESH = 00\nPACK:\n  RIGS required = 01\n"
-    _ = run_command("build - -o locked", input: text)
+    build("locked", text)
     expect run_command("{command} {to_new}", input: "MESH = 02")
       == failure(1, "PACK/RIGS is required and unfamiliar, so this file can't be edited")
     expect read_file_bytes("new") is none
@@ -164,7 +194,7 @@ test "a file with an unfamiliar required chunk is inspected, but not edited" wit
 
 test "an edit that would lose a familiar chunk is refused" with scenarios {
   with_tool(() => {
-    _ = run_command("build - -o packed", input: "MESH =\nPACK depends MESH:\n LITE =")
+    build("packed", "MESH =\nPACK depends MESH:\n LITE =")
     expect run_command("remove packed MESH {to_new}")
       == failure(1, "PACK/LITE would be lost with PACK, which is unfamiliar and depends on MESH")
     expect read_file_bytes("new") is none
@@ -174,7 +204,7 @@ test "an edit that would lose a familiar chunk is refused" with scenarios {
 test "a chunk that would be lost is named by its path in the original file" with scenarios {
   with_tool(() => {
     text = "PACK:\n MESH =\nPACK depends MESH:\n LITE = 01\nPACK:\n LITE = 02"
-    _ = run_command("build - -o packed", input: text)
+    build("packed", text)
 
     // After the edit it would be PACK:1/LITE, and the other one would be PACK:2/LITE.
     expect run_command("remove packed PACK:1 {to_new}").stderr.starts_with("chunks: PACK:2/LITE ")
@@ -183,7 +213,7 @@ test "a chunk that would be lost is named by its path in the original file" with
 
 test "a new chunk that would be lost is named by the path that it would have" with scenarios {
   with_tool(() => {
-    _ = run_command("build - -o packed", input: "PACK depends MESH:")
+    build("packed", "PACK depends MESH:")
     expect run_command("insert packed - into PACK {to_new}", input: "MESH =").stderr
       .starts_with("chunks: PACK/MESH would be lost")
   })
@@ -271,7 +301,7 @@ test "a move that would drop the chunk that it moves is refused" with scenarios 
     ("PACK depends NOTE:\nNOTE =", "NOTE", "into PACK"),
   )
   with_tool(() => {
-    _ = run_command("build - -o old", input: text)
+    build("old", text)
     expect run_command("move old {path} {place} {to_new}")
       == failure(1, "{path} would be dropped as stale by this move, so it can't be moved there")
     expect read_file_bytes("new") is none
@@ -324,19 +354,9 @@ const studio = """
 
   """
 
-// Runs an edit on a file named old that's built from `text`, and saves the result as new.
-fn edit_outline(text: Str, command: Str, input: Str = "") -> CommandResult {
-  expect run_command("build - -o old", input: text) == CommandResult {}
-  run_command("{command} -k SCEN,LEFT,RITE,MESH,NORM -o new", input: input)
-}
-
-fn prints(lines: [Text]) -> CommandResult {
-  CommandResult { stdout: lines.map(line => "{line}\n").join("") }
-}
-
 test "the unfamiliar chunks in a replaced group are listed, at any depth" with scenarios {
   with_tool(() => {
-    expect edit_outline(studio, "replace old SCEN -", "SCEN:\n LEFT:\n  MESH = \"cube\"\n RITE:")
+    expect run_edit(studio, "replace old SCEN -", "SCEN:\n LEFT:\n  MESH = \"cube\"\n RITE:")
       == prints([
         "dropped SCEN/NOTE (in a replaced group)",
         "dropped SCEN/XTRA (in a replaced group)",
@@ -349,7 +369,7 @@ test "the unfamiliar chunks in a replaced group are listed, at any depth" with s
 
 test "a removed group's contents are listed, but not the group that was named" with scenarios {
   with_tool(() => {
-    expect edit_outline(studio, "remove old SCEN/XTRA")
+    expect run_edit(studio, "remove old SCEN/XTRA")
       == prints(["dropped SCEN/XTRA/BLOB (in a removed group)"])
   })
 }
@@ -358,7 +378,7 @@ test "a removed group's contents are listed where it stood, whatever they depend
     with scenarios {
   text = "THMB depends MESH =\nSCEN:\n MESH =\n LEFT:\n  CACH depends MESH =\nTHMB depends CACH ="
   with_tool(() => {
-    expect edit_outline(text, "remove old SCEN") == prints([
+    expect run_edit(text, "remove old SCEN") == prints([
       "dropped THMB:1 (depends on MESH)",
       "dropped SCEN/LEFT/CACH (in a removed group)",
       "dropped THMB:2 (depends on CACH)",
@@ -375,7 +395,7 @@ test "a replacement changes a chunk that it puts inside groups with other tags" 
   )
   text = "SCEN:\n LEFT:\n  RITE:\n   MESH =\nTHMB depends MESH ="
   with_tool(() => {
-    expect edit_outline(text, "replace old SCEN -", regrouped)
+    expect run_edit(text, "replace old SCEN -", regrouped)
       == prints(["dropped THMB (depends on MESH)"])
   })
 }
@@ -389,7 +409,7 @@ test "a chunk that passes its siblings, or lands in groups with the same tags, h
   )
   text = "SCEN:\n LEFT:\n  MESH =\n  NORM =\n LEFT:\nTHMB depends MESH ="
   with_tool(() => {
-    expect edit_outline(text, "replace old SCEN -", rearranged) == prints([])
+    expect run_edit(text, "replace old SCEN -", rearranged) == prints([])
     expect run_command("outline new").stdout.ends_with("THMB depends MESH = \"\"\n")
   })
 }
@@ -398,7 +418,7 @@ test "a refusal names the group that would be dropped, and why" with scenarios {
   (removed, other) = each((1, 2), (2, 1))
   text = "PACK depends MESH:\n MESH = \"a\"\n MESH = \"b\""
   with_tool(() => {
-    expect edit_outline(text, "remove old PACK/MESH:{removed}") == failure(
+    expect run_edit(text, "remove old PACK/MESH:{removed}") == failure(
       1,
       "PACK/MESH:{other} would be lost with PACK, which is unfamiliar and depends on MESH",
     )
@@ -419,7 +439,7 @@ test "a refusal names the outermost dropped group, by its path in the original f
     """
   group = "XTRA/PACK:2"
   with_tool(() => {
-    expect edit_outline(text, "remove old XTRA/PACK:1") == failure(
+    expect run_edit(text, "remove old XTRA/PACK:1") == failure(
       1,
       "{group}/CACH/NORM would be lost with {group}, which is unfamiliar and depends on PACK",
     )
@@ -439,7 +459,7 @@ test "a stale familiar chunk stays, and is listed in order among the lost ones" 
   )
   contents = ["NOTE", "XTRA", "XTRA/BLOB"].map(path => "dropped SCEN/{path} ({reason})")
   with_tool(() => {
-    expect edit_outline(studio, command, scene) == prints(contents + studio_mesh_lines)
+    expect run_edit(studio, command, scene) == prints(contents + studio_mesh_lines)
     expect run_command("outline new").stdout == "{scene}NORM required depends MESH = \"normals\"\n"
   })
 }
@@ -447,14 +467,14 @@ test "a stale familiar chunk stays, and is listed in order among the lost ones" 
 test "a chunk that the edit adds isn't listed as stale" with scenarios {
   command = each("replace old SCEN/LEFT/MESH -", "insert old - before NORM")
   with_tool(() => {
-    expect edit_outline(studio, command, "MESH = \"cone\"\nNORM depends MESH = \"fresh\"")
+    expect run_edit(studio, command, "MESH = \"cone\"\nNORM depends MESH = \"fresh\"")
       == prints(studio_mesh_lines)
   })
 }
 
 test "a familiar chunk may go stale by its own move, and is listed by its old path" with scenarios {
   with_tool(() => {
-    expect edit_outline("SCEN:\nNORM depends SCEN =", "move old NORM into SCEN")
+    expect run_edit("SCEN:\nNORM depends SCEN =", "move old NORM into SCEN")
       == prints(["stale NORM (depends on SCEN)"])
     expect run_command("outline new").stdout == "SCEN:\n  NORM depends SCEN = \"\"\n"
   })
@@ -471,7 +491,7 @@ test "a group is stale for its own dependencies, even if the change reaches its 
     INDX depends THMB =
     """
   with_tool(() => {
-    expect edit_outline(text, "remove old MESH") == prints([
+    expect run_edit(text, "remove old MESH") == prints([
       "stale SCEN/LEFT (depends on INDX)",
       "stale SCEN/LEFT/NORM (depends on MESH)",
       "dropped THMB (depends on NORM)",
@@ -484,7 +504,7 @@ test "a stale chunk's reason is the one that it would be dropped for" with scena
   (dependencies, cause) = each(("SCEN,MESH", "SCEN"), ("MESH,SCEN", "MESH"), ("THMB,MESH", "MESH"))
   text = "SCEN:\n MESH =\nNORM depends {dependencies} =\nTHMB depends {dependencies} ="
   with_tool(() => {
-    expect edit_outline(text, "remove old SCEN/MESH")
+    expect run_edit(text, "remove old SCEN/MESH")
       == prints(["stale NORM (depends on {cause})", "dropped THMB (depends on {cause})"])
   })
 }
@@ -492,7 +512,7 @@ test "a stale chunk's reason is the one that it would be dropped for" with scena
 test "a move's list is in the original file's order" with scenarios {
   text = "SCEN:\n MESH =\n UVMP depends MESH =\nTHMB depends MESH ="
   with_tool(() => {
-    expect edit_outline(text, "move old SCEN into /")
+    expect run_edit(text, "move old SCEN into /")
       == prints(["dropped SCEN/UVMP (depends on MESH)", "dropped THMB (depends on MESH)"])
   })
 }
@@ -509,19 +529,13 @@ test "a dry run prints what the real run would, and writes nothing" with scenari
     ("remove locked HEAD", 1),
   )
   with_tool(() => {
-    _ = run_command("build - -o locked", input: "HEAD =\nRIGS required =")
+    build("locked", "HEAD =\nRIGS required =")
     before = files_on_disk()
-    tried = run_command("{command} -k HEAD,SCEN,MESH,LITE --dry-run", input: "MESH =")
+    tried = run_command("{command} {known} --dry-run", input: "MESH =")
     expect files_on_disk() == before
     expect tried.exit_code == exit_code
     expect tried == run_command("{command} {to_new}", input: "MESH =")
   })
-}
-
-fn files_on_disk() -> Map<Text, List<u8>> {
-  var files = Map<Text, List<u8>>()
-  main_host().edit_disk(disk => { files = disk.files })
-  files
 }
 
 test "an edit needs either a new file or a dry run" with scenarios {
@@ -549,19 +563,6 @@ const stage = """
 
   """
 
-const stage_tags = "-k SCEN,OBJT,MESH,LITE,NORM"
-
-// Tries a script on a file that's built from `text`, and then runs it and saves the result as new.
-fn apply_script(script: Str, text: Str = stage) -> CommandResult {
-  expect run_command("build - -o old", input: text) == CommandResult {}
-  before = files_on_disk()
-  tried = run_command("apply old - {stage_tags} --dry-run", input: script)
-  expect files_on_disk() == before
-  expect run_command("apply old - {stage_tags} -o new", input: script) == tried
-  expect (files_on_disk() == before) == (tried.exit_code != 0)
-  tried
-}
-
 const keep_the_ball = """
   # Keep the ball and the lamp.
   remove SCEN/MESH:1
@@ -587,7 +588,7 @@ test "a script's steps name the original's chunks, and it has one list" with sce
 
     """
   with_tool(() => {
-    expect apply_script(keep_the_ball) == prints([
+    expect run_edit(stage, "apply old -", keep_the_ball) == prints([
       "dropped SCEN/UVMP (depends on MESH)",
       "dropped PACK (depends on LITE)",
       "dropped THMB (depends on MESH)",
@@ -599,23 +600,23 @@ test "a script's steps name the original's chunks, and it has one list" with sce
 
 test "whatever fails, a script's file is whole or missing" with scenarios {
   with_tool(() => {
-    _ = run_command("build - -o old", input: stage)
+    build("old", stage)
     write_file("steps", keep_the_ball)
-    check_all_or_nothing("apply old steps {stage_tags} -o new")
+    check_all_or_nothing("apply old steps {to_new}")
   })
 }
 
 test "a script's list is in the original order, without the chunks that it names" with scenarios {
   script = "move NORM before SCEN\nmove SCEN/MESH:3 into /\nremove SCEN/UVMP\nremove SCEN\n"
   with_tool(() => {
-    expect apply_script(script)
+    expect run_edit(stage, "apply old -", script)
       == prints(["dropped SCEN/NOTE (in a removed group)"] + studio_mesh_lines)
   })
 }
 
 test "a chunk that goes with its group is listed by the step that took it" with scenarios {
   with_tool(() => {
-    _ = run_command("build - -o old", input: "SCEN:\n PACK:\n  BLOB =\n NOTE =")
+    build("old", "SCEN:\n PACK:\n  BLOB =\n NOTE =")
     script = "remove SCEN/PACK\nreplace SCEN\n MESH ="
     expect run_command("apply old - {to_new}", input: script) == prints([
       "dropped SCEN/PACK/BLOB (in a removed group)",
@@ -627,7 +628,7 @@ test "a chunk that goes with its group is listed by the step that took it" with 
 test "a chunk that's removed and put back hasn't changed" with scenarios {
   script = "remove SCEN/MESH:1\nremove SCEN/NOTE\ninsert before SCEN/MESH:2\n  MESH = \"cube\"\n"
   with_tool(() => {
-    expect apply_script(script) == prints([])
+    expect run_edit(stage, "apply old -", script) == prints([])
     expect run_command("outline new").stdout == stage.replace("  NOTE = \"review\"\n", "")
   })
 }
@@ -644,7 +645,9 @@ test "a script that's bad input says where, and does nothing" with scenarios {
     ("remove THMB\nmove NORM onto SCEN", "-: line 2: expected before, after or into"),
     ("remove THMB\nreplace NORM\n NORM = \"a", "-: line 3: the closing quote is missing"),
   )
-  with_tool(() => { expect apply_script(script) == failure(2, message) })
+  with_tool(() => {
+    expect run_edit(stage, "apply old -", script) == failure(2, message)
+  })
 }
 
 test "a script that's refused says why, and does nothing" with scenarios {
@@ -682,7 +685,9 @@ test "a script that's refused says why, and does nothing" with scenarios {
       "PACK/LITE:2 would be lost with PACK, which is unfamiliar and depends on LITE",
     ),
   )
-  with_tool(() => { expect apply_script(script) == failure(1, message) })
+  with_tool(() => {
+    expect run_edit(stage, "apply old -", script) == failure(1, message)
+  })
 }
 
 const sunlit = """
@@ -704,7 +709,7 @@ test "a chunk's line below a commented-out step is bad input" with scenarios {
   )
   message = "this chunk is below a commented-out step, so comment it out too, or restore the step"
   with_tool(() => {
-    expect apply_script(script, sunlit) == failure(2, "-: line {line}: {message}")
+    expect run_edit(sunlit, "apply old -", script) == failure(2, "-: line {line}: {message}")
   })
 }
 
@@ -721,7 +726,7 @@ test "a step may be commented out with its outline, and other comments are skipp
 
     """
   with_tool(() => {
-    expect apply_script(script, sunlit) == prints([])
+    expect run_edit(sunlit, "apply old -", script) == prints([])
     expect run_command("outline new").stdout
       == sunlit.replace("\"sun\"", "\"lamp\"\nLITE = \"fire\"")
   })
@@ -738,7 +743,7 @@ test "a script is refused if a later step would take away its new chunks" with s
   )
   message = "this step's new chunks are in a group that a later step would take away"
   with_tool(() => {
-    expect apply_script(script, sunlit) == failure(1, "line {line}: {message}")
+    expect run_edit(sunlit, "apply old -", script) == failure(1, "line {line}: {message}")
   })
 }
 
@@ -761,7 +766,7 @@ test "new chunks may be beside a removed group, or be moved out of it in time" w
 
     """
   with_tool(() => {
-    expect apply_script(script, sunlit) == prints(["dropped THMB (depends on MESH)"])
+    expect run_edit(sunlit, "apply old -", script) == prints(["dropped THMB (depends on MESH)"])
     expect run_command("outline new").stdout == expected
   })
 }
@@ -786,8 +791,8 @@ test "a script of one step does what that step's command does" with scenarios {
     ("replace old SCEN -", "replace SCEN", ""),
   )
   with_tool(() => {
-    scripted = apply_script("{step}\n{added}")
-    direct = run_command("{command} {stage_tags} -o direct", input: added)
+    scripted = run_edit(stage, "apply old -", "{step}\n{added}")
+    direct = run_command("{command} {known} -o direct", input: added)
     expect (scripted.exit_code, scripted.stdout) == (direct.exit_code, direct.stdout)
     expect read_file_bytes("new") == read_file_bytes("direct")
   })
@@ -795,8 +800,8 @@ test "a script of one step does what that step's command does" with scenarios {
 
 test "a move's dry run lists the moved group's contents where they were" with scenarios {
   with_tool(() => {
-    _ = run_command("build - -o old", input: stage)
-    expect run_command("move old SCEN into / {stage_tags} --dry-run")
+    build("old", stage)
+    expect run_command("move old SCEN into / {known} --dry-run")
       == prints(["dropped SCEN/UVMP (depends on MESH)"] + studio_mesh_lines)
   })
 }
@@ -811,23 +816,9 @@ const workshop = """
       NOTE = "review"
     NORM depends MESH = "normals"
   THMB depends MESH = "picture"
-  LITE = 00ff
+  GLOW = 00ff
 
   """
-
-const workshop_tags = "-k HEAD,SCEN,OBJT,MESH,NORM"
-
-// Tries an extraction from a file that's built from `text`, and then saves it as new.
-fn extract_from(text: Str, arguments: Str) -> CommandResult {
-  expect run_command("build - -o old", input: text) == CommandResult {}
-  before = files_on_disk()
-  tried = run_command("extract old {arguments} {workshop_tags} --dry-run")
-  expect files_on_disk() == before
-  expect run_command("extract old {arguments} {workshop_tags} -o new") == tried
-  expect (files_on_disk() == before) == (tried.exit_code != 0)
-  expect read_file_bytes("old") == before.get("old")
-  tried
-}
 
 test "an extracted chunk is the whole new file, and what's left behind isn't listed"
     with scenarios {
@@ -844,11 +835,11 @@ test "an extracted chunk is the whole new file, and what's left behind isn't lis
   (path, expected) = each(
     ("SCEN/OBJT:2", "OBJT:\n  MESH = \"cone\"\n  NOTE = \"review\"\n"),
     ("SCEN", scene),
-    ("LITE", "LITE = 00ff\n"),
+    ("GLOW", "GLOW = 00ff\n"),
     ("SCEN/OBJT:2/NOTE", "NOTE = \"review\"\n"),
   )
   with_tool(() => {
-    expect extract_from(workshop, path) == prints([])
+    expect run_edit(workshop, "extract old {path}") == prints([])
     expect run_command("outline new").stdout == expected
   })
 }
@@ -860,17 +851,16 @@ test "an extraction's path has the same errors as a removal's" with scenarios {
     ("GONE/MESH", "GONE: there's no such chunk"),
   )
   with_tool(() => {
-    expect extract_from(workshop, path) == failure(2, message)
-    expect run_command("remove old {path} {workshop_tags} -o new") == failure(2, message)
+    expect run_edit(workshop, "extract old {path}") == failure(2, message)
+    expect run_command("remove old {path} {to_new}") == failure(2, message)
   })
 }
 
 test "an extraction never overwrites a file" with scenarios {
   with_tool(() => {
-    _ = extract_from(workshop, "SCEN")
+    expect run_edit(workshop, "extract old SCEN") == prints([])
     before = files_on_disk()
-    expect run_command("extract old LITE {workshop_tags} -o new")
-      == failure(3, "new: it already exists")
+    expect run_command("extract old GLOW {to_new}") == failure(3, "new: it already exists")
     expect files_on_disk() == before
   })
 }
@@ -878,7 +868,7 @@ test "an extraction never overwrites a file" with scenarios {
 test "extracting the only top-level chunk gives the same file" with scenarios {
   text = "PACK depends MESH,GONE:\n MESH = 01\n UVMP depends MESH,PACK =\n NORM depends UVMP ="
   with_tool(() => {
-    expect extract_from(text, "PACK") == prints([])
+    expect run_edit(text, "extract old PACK") == prints([])
     expect read_file_bytes("new") == read_file_bytes("old")
   })
 }
@@ -892,31 +882,31 @@ test "an extraction drops and lists what depends on a chunk that's left behind" 
       OBJT = 02
       CACH depends MESH:
         BLOB =
-      NORM depends LITE =
+      NORM depends GLOW =
       INDX depends NORM =
       UVMP depends OBJT,GONE = 03
-    LITE =
+    GLOW =
     THMB depends MESH =
     """
   with_tool(() => {
-    expect extract_from(text, "SCEN:2") == prints([
+    expect run_edit(text, "extract old SCEN:2") == prints([
       "dropped SCEN:2/CACH (depends on MESH)",
       "dropped SCEN:2/CACH/BLOB (in a stale group)",
-      "stale SCEN:2/NORM (depends on LITE)",
+      "stale SCEN:2/NORM (depends on GLOW)",
       "dropped SCEN:2/INDX (depends on NORM)",
     ])
     expect run_command("outline new").stdout
-      == "SCEN:\n  MESH = 01\n  OBJT = 02\n  NORM depends LITE = \"\"\n  UVMP depends OBJT,GONE = 03\n"
+      == "SCEN:\n  MESH = 01\n  OBJT = 02\n  NORM depends GLOW = \"\"\n  UVMP depends OBJT,GONE = 03\n"
   })
 }
 
 test "a chunk that's extracted from its groups has changed, and so has what's in it"
     with scenarios {
   text = "SCEN:\n OBJT:\n  MESH = 01\n  UVMP depends MESH = 02\n  NOTE depends GONE = 03"
-  (known, verdict, kept) =
+  (option, verdict, kept) =
     each(("", "dropped", ""), (" -k UVMP", "stale", "  UVMP depends MESH = 02\n"))
   with_tool(() => {
-    expect extract_from(text, "SCEN/OBJT{known}")
+    expect run_edit(text, "extract old SCEN/OBJT{option}")
       == prints(["{verdict} SCEN/OBJT/UVMP (depends on MESH)"])
     expect run_command("outline new").stdout
       == "OBJT:\n  MESH = 01\n{kept}  NOTE depends GONE = 03\n"
@@ -931,12 +921,15 @@ test "an extraction that would drop its own chunk, or a familiar one, is refused
     ("SCEN", loss),
     ("SCEN/PACK", loss),
   )
-  with_tool(() => { expect extract_from(text, path) == failure(1, message) })
+  with_tool(() => {
+    expect run_edit(text, "extract old {path}") == failure(1, message)
+  })
 }
 
 test "a familiar chunk is extracted even if that makes it stale" with scenarios {
   with_tool(() => {
-    expect extract_from(workshop, "SCEN/NORM") == prints(["stale SCEN/NORM (depends on MESH)"])
+    expect run_edit(workshop, "extract old SCEN/NORM")
+      == prints(["stale SCEN/NORM (depends on MESH)"])
     expect run_command("outline new").stdout == "NORM depends MESH = \"normals\"\n"
   })
 }
@@ -944,7 +937,8 @@ test "a familiar chunk is extracted even if that makes it stale" with scenarios 
 test "extract isn't a step in a script" with scenarios {
   steps = "remove PATH, move PATH PLACE TARGET, insert PLACE TARGET or replace PATH"
   with_tool(() => {
-    expect apply_script("extract SCEN") == failure(2, "-: line 1: expected {steps}")
+    expect run_edit(stage, "apply old -", "extract SCEN")
+      == failure(2, "-: line 1: expected {steps}")
   })
 }
 
@@ -965,7 +959,7 @@ test "one nested file is built, saved, inspected and edited in each way" with sc
     THMB depends SCEN = "picture"
 
     """
-  (all_but_head, known) = ("-k SCEN,OBJT,MESH,LITE", "-k HEAD,SCEN,OBJT,MESH,LITE")
+  (all_but_head, all) = ("-k SCEN,OBJT,MESH,LITE", "-k HEAD,SCEN,OBJT,MESH,LITE")
   with_tool(() => {
     write_file("project.txt", text)
     expect run_command("build project.txt -o v1") == prints([])
@@ -986,19 +980,18 @@ test "one nested file is built, saved, inspected and edited in each way" with sc
     // No step is to blame for a locked file, so the message has no line.
     expect run_command("apply v1 - {all_but_head} -o v2", input: "remove LITE\n")
       == failure(1, "HEAD is required and unfamiliar, so this file can't be edited")
-    expect run_command("insert v1 - after LITE {known} -o v2", input: "LITE = \"lamp\"\n")
-      == prints([
-        "dropped SCEN/CACH (depends on LITE)",
-        "dropped SCEN/CACH/BLOB (in a stale group)",
-        "dropped THMB (depends on SCEN)",
-      ])
-    expect run_command("move v1 THMB into SCEN {known} -o v3")
+    expect run_command("insert v1 - after LITE {all} -o v2", input: "LITE = \"lamp\"\n") == prints([
+      "dropped SCEN/CACH (depends on LITE)",
+      "dropped SCEN/CACH/BLOB (in a stale group)",
+      "dropped THMB (depends on SCEN)",
+    ])
+    expect run_command("move v1 THMB into SCEN {all} -o v3")
       == failure(1, "THMB would be dropped as stale by this move, so it can't be moved there")
 
     script = "remove SCEN/OBJT/UVMP\nmove THMB before SCEN\n"
-    expect run_command("apply v1 - {known} --dry-run", input: script)
+    expect run_command("apply v1 - {all} --dry-run", input: script)
       == failure(1, "line 2: THMB is moved, but would then be dropped as stale")
-    expect run_command("extract v1 SCEN/OBJT {known} -o object")
+    expect run_command("extract v1 SCEN/OBJT {all} -o object")
       == prints(["dropped SCEN/OBJT/UVMP (depends on MESH)"])
   })
 }
@@ -1024,6 +1017,6 @@ test "a script of one step gives its line just if that step is to blame" with sc
   )
   text = "SCEN:\nTHMB depends SCEN =\nMESH =\nPACK depends MESH:\n LITE ="
   with_tool(() => {
-    expect apply_script("# One step.\n{step}", text) == failure(u8(exit_code), message)
+    expect run_edit(text, "apply old -", "# One step.\n{step}") == failure(u8(exit_code), message)
   })
 }
