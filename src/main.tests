@@ -8,7 +8,8 @@ fn tiny_file() -> List<u8> {
   concat([[0x89], "CHNK1\r\n", [0, 0, 0, 0, 0, 0, 0, 17], "HEAD", [1], [0; 12]])
 }
 
-const project = """
+// A change to MESH reaches THMB and then INDX, but not NOTE. `with_tool` builds this as chain.
+const dependency_chain = """
   HEAD required = "v1"
   SCEN required:
     MESH = "cube"
@@ -23,7 +24,7 @@ const project = """
 fn with_tool(scene: fn()) {
   scenarios.run(main, autostart: false, files: [("text", "hello\n")], () => {
     write_file("tiny", tiny_file())
-    build("project", project)
+    build("chain", dependency_chain)
     scene()
   })
 }
@@ -94,7 +95,7 @@ test "a file is built from an outline, and prints as that outline" with scenario
     write_file("tiny.txt", "HEAD required =")
     expect run_command("build tiny.txt -o new") == CommandResult {}
     expect read_file_bytes("new") == tiny_file()
-    expect run_command("outline project") == CommandResult { stdout: project }
+    expect run_command("outline chain") == CommandResult { stdout: dependency_chain }
   })
 }
 
@@ -121,34 +122,34 @@ test "the tree shows each chunk's name, length and declarations" with scenarios 
 
     """
   with_tool(() => {
-    expect run_command("tree project -k SCEN,MESH --known LITE")
-      == CommandResult { stdout: expected }
-    expect run_command("tree project")
+    expect run_command("tree chain -k SCEN,MESH --known LITE") == CommandResult { stdout: expected }
+    expect run_command("tree chain")
       == CommandResult { stdout: expected.replace(", unfamiliar", "") }
-    expect run_command("tree project -k SCENE").exit_code == 2
+    expect run_command("tree chain -k SCENE").exit_code == 2
   })
 }
 
-const mesh_drops = "dropped THMB (depends on MESH)\ndropped INDX (depends on THMB)\n"
+// What a change to MESH prints for `dependency_chain`.
+const chain_drops = "dropped THMB (depends on MESH)\ndropped INDX (depends on THMB)\n"
 
-// Returns the project's outline with these lines in SCEN, and without what depends on MESH.
+// Returns the outline of `dependency_chain` with these lines in SCEN, and without what depends on
+// MESH.
 fn after_mesh_edit(scene: [Str]) -> Text {
   "HEAD required = \"v1\"\nSCEN required:\n  {scene.join("\n  ")}\nNOTE = \"hello\"\n"
 }
 
 test "removing a chunk drops and lists what went stale, and leaves the original" with scenarios {
   with_tool(() => {
-    expect run_command("remove project SCEN/MESH:1 {to_new}")
-      == CommandResult { stdout: mesh_drops }
+    expect run_command("remove chain SCEN/MESH:1 {to_new}") == CommandResult { stdout: chain_drops }
     expect run_command("outline new").stdout == after_mesh_edit([`MESH = "cone"`, "LITE = 00ff"])
-    expect run_command("outline project").stdout == project
+    expect run_command("outline chain").stdout == dependency_chain
   })
 }
 
 test "unfamiliar chunks are carried through an edit that they don't depend on" with scenarios {
   with_tool(() => {
-    expect run_command("remove project SCEN/LITE {to_new}") == CommandResult {}
-    expect run_command("outline new").stdout == project.replace("  LITE = 00ff\n", "")
+    expect run_command("remove chain SCEN/LITE {to_new}") == CommandResult {}
+    expect run_command("outline new").stdout == dependency_chain.replace("  LITE = 00ff\n", "")
   })
 }
 
@@ -221,22 +222,22 @@ test "a new chunk that would be lost is named by the path that it would have" wi
 
 test "a path that doesn't name one chunk edits nothing" with scenarios {
   with_tool(() => {
-    expect run_command("remove project GONE/MESH {to_new}")
+    expect run_command("remove chain GONE/MESH {to_new}")
       == failure(2, "GONE: there's no such chunk")
-    expect run_command("remove project / {to_new}")
+    expect run_command("remove chain / {to_new}")
       == failure(2, "/: this is the whole file, and not a chunk")
-    expect run_command("remove project SCEN/MESH {to_new}")
+    expect run_command("remove chain SCEN/MESH {to_new}")
       == failure(2, "SCEN/MESH: several chunks have this path, so add a number such as :1")
     expect read_file_bytes("new") is none
   })
 }
 
 test "whatever fails, an edited file is whole or missing" with scenarios {
-  with_tool(() => check_all_or_nothing("remove project SCEN/MESH:1 {to_new}"))
+  with_tool(() => check_all_or_nothing("remove chain SCEN/MESH:1 {to_new}"))
 }
 
 test "of two edits that write the same file at once, only one succeeds" with scenarios {
-  with_tool(() => check_concurrent("remove project NOTE {to_new}", "remove project SCEN {to_new}"))
+  with_tool(() => check_concurrent("remove chain NOTE {to_new}", "remove chain SCEN {to_new}"))
 }
 
 test "chunks are inserted before, after or into another" with scenarios {
@@ -247,8 +248,8 @@ test "chunks are inserted before, after or into another" with scenarios {
     ("into SCEN", [cube, cone, lite, ball]),
   )
   with_tool(() => {
-    expect run_command("insert project - {place} {to_new}", input: ball)
-      == CommandResult { stdout: mesh_drops }
+    expect run_command("insert chain - {place} {to_new}", input: ball)
+      == CommandResult { stdout: chain_drops }
     expect run_command("outline new").stdout == after_mesh_edit(scene)
   })
 }
@@ -256,16 +257,16 @@ test "chunks are inserted before, after or into another" with scenarios {
 test "a replacement changes only what's different in it" with scenarios {
   scene = "SCEN required:\n MESH = \"cube\"\n MESH = \"cone\"\n LITE = 01"
   with_tool(() => {
-    expect run_command("replace project SCEN - {to_new}", input: scene) == CommandResult {}
-    expect run_command("outline new").stdout == project.replace("00ff", "01")
+    expect run_command("replace chain SCEN - {to_new}", input: scene) == CommandResult {}
+    expect run_command("outline new").stdout == dependency_chain.replace("00ff", "01")
   })
 }
 
 test "replacing a chunk's bytes or its declarations changes it" with scenarios {
   mesh = each(`MESH = "ball"`, `MESH required = "cone"`, `MESH depends LITE = "cone"`)
   with_tool(() => {
-    expect run_command("replace project SCEN/MESH:2 - {to_new}", input: mesh)
-      == CommandResult { stdout: mesh_drops }
+    expect run_command("replace chain SCEN/MESH:2 - {to_new}", input: mesh)
+      == CommandResult { stdout: chain_drops }
     expect run_command("outline new").stdout
       == after_mesh_edit([`MESH = "cube"`, mesh, "LITE = 00ff"])
   })
@@ -273,11 +274,11 @@ test "replacing a chunk's bytes or its declarations changes it" with scenarios {
 
 test "an insertion needs some chunks, all familiar, and a place that can hold them" with scenarios {
   with_tool(() => {
-    expect run_command("insert project - into / {to_new}")
+    expect run_command("insert chain - into / {to_new}")
       == failure(2, "-: the outline has no chunks")
-    expect run_command("insert project - into / {to_new}", input: "SCEN:\n RIGS =")
+    expect run_command("insert chain - into / {to_new}", input: "SCEN:\n RIGS =")
       == failure(1, "an edit only adds familiar chunks, and --known doesn't list RIGS")
-    expect run_command("insert project - into HEAD {to_new}", input: "MESH =")
+    expect run_command("insert chain - into HEAD {to_new}", input: "MESH =")
       == failure(2, "HEAD: this chunk holds bytes, so no chunk can go into it")
     expect read_file_bytes("new") is none
   })
@@ -285,8 +286,8 @@ test "an insertion needs some chunks, all familiar, and a place that can hold th
 
 test "a moved chunk has changed" with scenarios {
   with_tool(() => {
-    expect run_command("move project SCEN/MESH:2 after SCEN/LITE {to_new}")
-      == CommandResult { stdout: mesh_drops }
+    expect run_command("move chain SCEN/MESH:2 after SCEN/LITE {to_new}")
+      == CommandResult { stdout: chain_drops }
     expect run_command("outline new").stdout
       == after_mesh_edit([`MESH = "cube"`, "LITE = 00ff", `MESH = "cone"`])
   })
@@ -311,10 +312,10 @@ test "a move that would drop the chunk that it moves is refused" with scenarios 
 test "an unfamiliar chunk is moved if it stays fresh, and what depends on it is dropped"
     with scenarios {
   with_tool(() => {
-    expect run_command("move project THMB into SCEN {to_new}")
+    expect run_command("move chain THMB into SCEN {to_new}")
       == CommandResult { stdout: "dropped INDX (depends on THMB)\n" }
     expect run_command("outline new").stdout
-      == project
+      == dependency_chain
         .replace("THMB depends", "  THMB depends")
         .replace("INDX depends THMB = \"index\"\n", "")
   })
@@ -323,24 +324,22 @@ test "an unfamiliar chunk is moved if it stays fresh, and what depends on it is 
 test "a group can't be moved into itself" with scenarios {
   place = each("into SCEN", "before SCEN/MESH:1", "after SCEN/LITE")
   with_tool(() => {
-    expect run_command("move project SCEN {place} {to_new}")
+    expect run_command("move chain SCEN {place} {to_new}")
       == failure(2, "SCEN: a group can't be moved into itself")
   })
 }
 
 test "an edit that changes nothing drops nothing" with scenarios {
-  command = each(
-    "move project SCEN after HEAD",
-    "move project SCEN before SCEN",
-    "replace project SCEN/MESH:1 -",
-  )
+  command =
+    each("move chain SCEN after HEAD", "move chain SCEN before SCEN", "replace chain SCEN/MESH:1 -")
   with_tool(() => {
     expect run_command("{command} {to_new}", input: `MESH = "cube"`) == CommandResult {}
-    expect read_file_bytes("new") == read_file_bytes("project")
+    expect read_file_bytes("new") == read_file_bytes("chain")
   })
 }
 
-const studio = """
+// SCEN holds unfamiliar chunks at two depths, which are lost if it's removed or replaced.
+const unfamiliar_contents = """
   SCEN:
     LEFT:
       MESH = "cube"
@@ -356,20 +355,24 @@ const studio = """
 
 test "the unfamiliar chunks in a replaced group are listed, at any depth" with scenarios {
   with_tool(() => {
-    expect run_edit(studio, "replace old SCEN -", "SCEN:\n LEFT:\n  MESH = \"cube\"\n RITE:")
+    expect run_edit(
+      unfamiliar_contents,
+      "replace old SCEN -",
+      "SCEN:\n LEFT:\n  MESH = \"cube\"\n RITE:",
+    )
       == prints([
         "dropped SCEN/NOTE (in a replaced group)",
         "dropped SCEN/XTRA (in a replaced group)",
         "dropped SCEN/XTRA/BLOB (in a replaced group)",
       ])
     expect run_command("outline new").stdout
-      == studio.replace("  NOTE = \"review\"\n  XTRA:\n    BLOB = 00\n", "")
+      == unfamiliar_contents.replace("  NOTE = \"review\"\n  XTRA:\n    BLOB = 00\n", "")
   })
 }
 
 test "a removed group's contents are listed, but not the group that was named" with scenarios {
   with_tool(() => {
-    expect run_edit(studio, "remove old SCEN/XTRA")
+    expect run_edit(unfamiliar_contents, "remove old SCEN/XTRA")
       == prints(["dropped SCEN/XTRA/BLOB (in a removed group)"])
   })
 }
@@ -446,7 +449,8 @@ test "a refusal names the outermost dropped group, by its path in the original f
   })
 }
 
-const studio_mesh_lines: List<Text> = [
+// What a change to MESH prints, in any sample where it reaches INDX through a familiar NORM.
+const lines_through_normals: List<Text> = [
   "dropped THMB (depends on MESH)",
   "stale NORM (depends on MESH)",
   "dropped INDX (depends on NORM)",
@@ -459,7 +463,7 @@ test "a stale familiar chunk stays, and is listed in order among the lost ones" 
   )
   contents = ["NOTE", "XTRA", "XTRA/BLOB"].map(path => "dropped SCEN/{path} ({reason})")
   with_tool(() => {
-    expect run_edit(studio, command, scene) == prints(contents + studio_mesh_lines)
+    expect run_edit(unfamiliar_contents, command, scene) == prints(contents + lines_through_normals)
     expect run_command("outline new").stdout == "{scene}NORM required depends MESH = \"normals\"\n"
   })
 }
@@ -467,8 +471,8 @@ test "a stale familiar chunk stays, and is listed in order among the lost ones" 
 test "a chunk that the edit adds isn't listed as stale" with scenarios {
   command = each("replace old SCEN/LEFT/MESH -", "insert old - before NORM")
   with_tool(() => {
-    expect run_edit(studio, command, "MESH = \"cone\"\nNORM depends MESH = \"fresh\"")
-      == prints(studio_mesh_lines)
+    expect run_edit(unfamiliar_contents, command, "MESH = \"cone\"\nNORM depends MESH = \"fresh\"")
+      == prints(lines_through_normals)
   })
 }
 
@@ -519,13 +523,13 @@ test "a move's list is in the original file's order" with scenarios {
 
 test "a dry run prints what the real run would, and writes nothing" with scenarios {
   (command, exit_code) = each(
-    ("remove project SCEN/MESH:1", 0),
-    ("insert project - into SCEN", 0),
-    ("replace project SCEN -", 0),
-    ("move project SCEN into /", 0),
-    ("move project THMB into INDX", 2),
+    ("remove chain SCEN/MESH:1", 0),
+    ("insert chain - into SCEN", 0),
+    ("replace chain SCEN -", 0),
+    ("move chain SCEN into /", 0),
+    ("move chain THMB into INDX", 2),
     ("remove gone SCEN", 2),
-    ("move project INDX into SCEN -k NOTE", 0),
+    ("move chain INDX into SCEN -k NOTE", 0),
     ("remove locked HEAD", 1),
   )
   with_tool(() => {
@@ -541,13 +545,14 @@ test "a dry run prints what the real run would, and writes nothing" with scenari
 test "an edit needs either a new file or a dry run" with scenarios {
   options = each("", " -o new --dry-run")
   with_tool(() => {
-    expect run_command("remove project NOTE -k HEAD,SCEN{options}")
+    expect run_command("remove chain NOTE -k HEAD,SCEN{options}")
       == failure(2, "give either --out or --dry-run, and not both (see --help)")
     expect read_file_bytes("new") is none
   })
 }
 
-const stage = """
+// Siblings share tags, so one step changes the numbers that a later step's chunks would have.
+const numbered_siblings = """
   SCEN:
     MESH = "cube"
     MESH = "cone"
@@ -563,7 +568,8 @@ const stage = """
 
   """
 
-const keep_the_ball = """
+// A script for `numbered_siblings`.
+const every_kind_of_step = """
   # Keep the ball and the lamp.
   remove SCEN/MESH:1
   remove SCEN/MESH:2
@@ -588,7 +594,7 @@ test "a script's steps name the original's chunks, and it has one list" with sce
 
     """
   with_tool(() => {
-    expect run_edit(stage, "apply old -", keep_the_ball) == prints([
+    expect run_edit(numbered_siblings, "apply old -", every_kind_of_step) == prints([
       "dropped SCEN/UVMP (depends on MESH)",
       "dropped PACK (depends on LITE)",
       "dropped THMB (depends on MESH)",
@@ -600,8 +606,8 @@ test "a script's steps name the original's chunks, and it has one list" with sce
 
 test "whatever fails, a script's file is whole or missing" with scenarios {
   with_tool(() => {
-    build("old", stage)
-    write_file("steps", keep_the_ball)
+    build("old", numbered_siblings)
+    write_file("steps", every_kind_of_step)
     check_all_or_nothing("apply old steps {to_new}")
   })
 }
@@ -609,8 +615,8 @@ test "whatever fails, a script's file is whole or missing" with scenarios {
 test "a script's list is in the original order, without the chunks that it names" with scenarios {
   script = "move NORM before SCEN\nmove SCEN/MESH:3 into /\nremove SCEN/UVMP\nremove SCEN\n"
   with_tool(() => {
-    expect run_edit(stage, "apply old -", script)
-      == prints(["dropped SCEN/NOTE (in a removed group)"] + studio_mesh_lines)
+    expect run_edit(numbered_siblings, "apply old -", script)
+      == prints(["dropped SCEN/NOTE (in a removed group)"] + lines_through_normals)
   })
 }
 
@@ -628,8 +634,9 @@ test "a chunk that goes with its group is listed by the step that took it" with 
 test "a chunk that's removed and put back hasn't changed" with scenarios {
   script = "remove SCEN/MESH:1\nremove SCEN/NOTE\ninsert before SCEN/MESH:2\n  MESH = \"cube\"\n"
   with_tool(() => {
-    expect run_edit(stage, "apply old -", script) == prints([])
-    expect run_command("outline new").stdout == stage.replace("  NOTE = \"review\"\n", "")
+    expect run_edit(numbered_siblings, "apply old -", script) == prints([])
+    expect run_command("outline new").stdout
+      == numbered_siblings.replace("  NOTE = \"review\"\n", "")
   })
 }
 
@@ -646,7 +653,7 @@ test "a script that's bad input says where, and does nothing" with scenarios {
     ("remove THMB\nreplace NORM\n NORM = \"a", "-: line 3: the closing quote is missing"),
   )
   with_tool(() => {
-    expect run_edit(stage, "apply old -", script) == failure(2, message)
+    expect run_edit(numbered_siblings, "apply old -", script) == failure(2, message)
   })
 }
 
@@ -686,11 +693,12 @@ test "a script that's refused says why, and does nothing" with scenarios {
     ),
   )
   with_tool(() => {
-    expect run_edit(stage, "apply old -", script) == failure(1, message)
+    expect run_edit(numbered_siblings, "apply old -", script) == failure(1, message)
   })
 }
 
-const sunlit = """
+// A step can add to OBJT, and a later one can take it away with SCEN.
+const group_in_a_group = """
   SCEN:
     OBJT:
       MESH = "cube"
@@ -709,7 +717,8 @@ test "a chunk's line below a commented-out step is bad input" with scenarios {
   )
   message = "this chunk is below a commented-out step, so comment it out too, or restore the step"
   with_tool(() => {
-    expect run_edit(sunlit, "apply old -", script) == failure(2, "-: line {line}: {message}")
+    expect run_edit(group_in_a_group, "apply old -", script)
+      == failure(2, "-: line {line}: {message}")
   })
 }
 
@@ -726,9 +735,9 @@ test "a step may be commented out with its outline, and other comments are skipp
 
     """
   with_tool(() => {
-    expect run_edit(sunlit, "apply old -", script) == prints([])
+    expect run_edit(group_in_a_group, "apply old -", script) == prints([])
     expect run_command("outline new").stdout
-      == sunlit.replace("\"sun\"", "\"lamp\"\nLITE = \"fire\"")
+      == group_in_a_group.replace("\"sun\"", "\"lamp\"\nLITE = \"fire\"")
   })
 }
 
@@ -743,7 +752,7 @@ test "a script is refused if a later step would take away its new chunks" with s
   )
   message = "this step's new chunks are in a group that a later step would take away"
   with_tool(() => {
-    expect run_edit(sunlit, "apply old -", script) == failure(1, "line {line}: {message}")
+    expect run_edit(group_in_a_group, "apply old -", script) == failure(1, "line {line}: {message}")
   })
 }
 
@@ -766,14 +775,15 @@ test "new chunks may be beside a removed group, or be moved out of it in time" w
 
     """
   with_tool(() => {
-    expect run_edit(sunlit, "apply old -", script) == prints(["dropped THMB (depends on MESH)"])
+    expect run_edit(group_in_a_group, "apply old -", script)
+      == prints(["dropped THMB (depends on MESH)"])
     expect run_command("outline new").stdout == expected
   })
 }
 
 test "a script can't edit a locked file, even to unlock it" with scenarios {
   with_tool(() => {
-    expect run_command("apply project - -k SCEN -o new", input: "remove HEAD\nremove NOTE")
+    expect run_command("apply chain - -k SCEN -o new", input: "remove HEAD\nremove NOTE")
       == failure(1, "HEAD is required and unfamiliar, so this file can't be edited")
   })
 }
@@ -791,7 +801,7 @@ test "a script of one step does what that step's command does" with scenarios {
     ("replace old SCEN -", "replace SCEN", ""),
   )
   with_tool(() => {
-    scripted = run_edit(stage, "apply old -", "{step}\n{added}")
+    scripted = run_edit(numbered_siblings, "apply old -", "{step}\n{added}")
     direct = run_command("{command} {known} -o direct", input: added)
     expect (scripted.exit_code, scripted.stdout) == (direct.exit_code, direct.stdout)
     expect read_file_bytes("new") == read_file_bytes("direct")
@@ -800,13 +810,14 @@ test "a script of one step does what that step's command does" with scenarios {
 
 test "a move's dry run lists the moved group's contents where they were" with scenarios {
   with_tool(() => {
-    build("old", stage)
+    build("old", numbered_siblings)
     expect run_command("move old SCEN into / {known} --dry-run")
-      == prints(["dropped SCEN/UVMP (depends on MESH)"] + studio_mesh_lines)
+      == prints(["dropped SCEN/UVMP (depends on MESH)"] + lines_through_normals)
   })
 }
 
-const workshop = """
+// It has groups and plain chunks at each depth, both familiar and unfamiliar.
+const objects_to_extract = """
   HEAD required = "v1"
   SCEN required:
     OBJT:
@@ -839,7 +850,7 @@ test "an extracted chunk is the whole new file, and what's left behind isn't lis
     ("SCEN/OBJT:2/NOTE", "NOTE = \"review\"\n"),
   )
   with_tool(() => {
-    expect run_edit(workshop, "extract old {path}") == prints([])
+    expect run_edit(objects_to_extract, "extract old {path}") == prints([])
     expect run_command("outline new").stdout == expected
   })
 }
@@ -851,14 +862,14 @@ test "an extraction's path has the same errors as a removal's" with scenarios {
     ("GONE/MESH", "GONE: there's no such chunk"),
   )
   with_tool(() => {
-    expect run_edit(workshop, "extract old {path}") == failure(2, message)
+    expect run_edit(objects_to_extract, "extract old {path}") == failure(2, message)
     expect run_command("remove old {path} {to_new}") == failure(2, message)
   })
 }
 
 test "an extraction never overwrites a file" with scenarios {
   with_tool(() => {
-    expect run_edit(workshop, "extract old SCEN") == prints([])
+    expect run_edit(objects_to_extract, "extract old SCEN") == prints([])
     before = files_on_disk()
     expect run_command("extract old GLOW {to_new}") == failure(3, "new: it already exists")
     expect files_on_disk() == before
@@ -928,7 +939,7 @@ test "an extraction that would drop its own chunk, or a familiar one, is refused
 
 test "a familiar chunk is extracted even if that makes it stale" with scenarios {
   with_tool(() => {
-    expect run_edit(workshop, "extract old SCEN/NORM")
+    expect run_edit(objects_to_extract, "extract old SCEN/NORM")
       == prints(["stale SCEN/NORM (depends on MESH)"])
     expect run_command("outline new").stdout == "NORM depends MESH = \"normals\"\n"
   })
@@ -937,13 +948,13 @@ test "a familiar chunk is extracted even if that makes it stale" with scenarios 
 test "extract isn't a step in a script" with scenarios {
   steps = "remove PATH, move PATH PLACE TARGET, insert PLACE TARGET or replace PATH"
   with_tool(() => {
-    expect run_edit(stage, "apply old -", "extract SCEN")
+    expect run_edit(numbered_siblings, "apply old -", "extract SCEN")
       == failure(2, "-: line 1: expected {steps}")
   })
 }
 
 test "whatever fails, an extracted file is whole or missing" with scenarios {
-  with_tool(() => check_all_or_nothing("extract project SCEN {to_new}"))
+  with_tool(() => check_all_or_nothing("extract chain SCEN {to_new}"))
 }
 
 test "one nested file is built, saved, inspected and edited in each way" with scenarios {
