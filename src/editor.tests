@@ -1,4 +1,4 @@
-// Tries every edit of many small random trees.
+// Compares edits, extractions and scripts with the model, on many small random trees.
 import random
 import ./chunks { Body, deepest_after }
 import ./edits { Place, Relation }
@@ -27,6 +27,77 @@ fn random_tree(edit rng: random.Rng, size: Int, names: Int) -> List<Chunk> {
   tree
 }
 
+// ## What any outcome has to get right
+
+// `edited` is what the model made of `tree`.
+fn check_outcome(tree: [Chunk], edited: model.Edited, outcome: Outcome) {
+  known = known_tags()
+  (kept, lost) = edited.settle(known)
+  expect not lost.any(node => known.has(node.chunk.tag))
+  expect outcome.tree == model.flatten(kept)
+  expect outcome.notices.map(notice => Int(notice.origin)) == edited.listed(known)
+  check_nothing_stale_is_kept(tree, outcome.tree)
+  for Notice { origin, fate } in outcome.notices {
+    expect (fate is :stale_for(_)) == model.has_origin(kept, origin)
+    match fate {
+      :dropped_for(name) | :stale_for(name) => expect edited.causes(known, origin).has(name)
+      :in_stale_group => expect lost.any(node => model.holds(node, origin))
+      :in_removed_group | :in_replaced_group => expect model.has_origin(edited.discarded, origin)
+    }
+  }
+}
+
+// This doesn't go by the rules for what an edit changes. It just compares the two files.
+fn check_nothing_stale_is_kept(was: [Chunk], now: [Chunk]) {
+  (was_nested, now_nested) = (model.nest(was), model.nest(now))
+  for chunk in now {
+    if known_tags().has(chunk.tag) { continue }
+    for name in chunk.depends_on {
+      expect model.chunks_tagged(was_nested, name) == model.chunks_tagged(now_nested, name)
+    }
+  }
+}
+
+// Returns the tags that someone who has both files would call changed: those whose chunks differ or
+// were moved, and those of the chunks that still hold something that depends on a changed one.
+fn visibly_changed(was: [model.Node], now: [model.Node], moved: [model.Node]) -> Set<Tag> {
+  var changed = Set.of(model.all_nodes(moved).map(node => node.chunk.tag))
+  for name in model.all_nodes(was + now).map(node => node.chunk.tag) {
+    if model.chunks_tagged(was, name) != model.chunks_tagged(now, name) { changed.add(name) }
+  }
+
+  loop {
+    spoiled = model.all_nodes(now).first_where(node => {
+      not changed.has(node.chunk.tag)
+        and model.flatten([node]).any(inner => inner.depends_on.any(name => changed.has(name)))
+    }) else return changed
+
+    changed.add(spoiled.chunk.tag)
+  }
+}
+
+// The user can check the list against the old file and the new one. Each tag that it blames has
+// visibly changed, and each chunk that's kept and depends on such a tag has a line.
+fn check_reasons_are_visible(
+  tree: [Chunk],
+  kept: [model.Node],
+  moved: [model.Node],
+  outcome: Outcome,
+) {
+  changed = visibly_changed(model.nest(tree), model.nest(outcome.tree), moved)
+  for listed in outcome.notices {
+    if listed.fate is :dropped_for(name) | :stale_for(name) { expect changed.has(name) }
+  }
+
+  carried = model.all_nodes(kept).filter_map(node => node.origin)
+  for at, chunk in tree {
+    expect outcome.notices.count(listed => listed.origin == at and listed.fate is :stale_for(_))
+      == Int(carried.has(at) and chunk.depends_on.any(name => changed.has(name)))
+  }
+}
+
+// ## Single edits
+
 // `expected` is none if the edit makes no sense.
 fn check_edit(tree: [Chunk], request: Edit, expected: model.Edited?) {
   edited = expected else {
@@ -47,19 +118,10 @@ fn check_edit(tree: [Chunk], request: Edit, expected: model.Edited?) {
   }
 
   outcome = apply(tree, known_tags(), request)
-  expect outcome.tree == model.flatten(kept)
-  expect outcome.notices.map(notice => Int(notice.origin)) == edited.listed(known_tags())
+  check_outcome(tree, edited, outcome)
+  check_reasons_are_visible(tree, kept, moved_nodes(tree, outcome.tree, request), outcome)
   check_every_loss_is_listed(tree, request, kept, outcome)
-  check_nothing_stale_is_kept(tree, outcome.tree)
-
-  changed = changes_between(tree, outcome.tree, request)
-  check_nothing_fresh_is_lost(tree, request, changed, outcome)
-  check_every_stale_chunk_is_listed(tree, kept, changed, outcome)
-  for notice in outcome.notices {
-    if notice.fate is :dropped_for(name) | :stale_for(name) {
-      expect edited.causes(known_tags(), notice.origin).has(name)
-    }
-  }
+  check_blamed_groups(tree, request, outcome)
 }
 
 fn check_refusal_gives_cause(
@@ -97,68 +159,20 @@ fn check_every_loss_is_listed(tree: [Chunk], request: Edit, kept: [model.Node], 
   }
 }
 
-// This doesn't go by the rules for what an edit changes. It just compares the two files.
-fn check_nothing_stale_is_kept(was: [Chunk], now: [Chunk]) {
-  (was_nested, now_nested) = (model.nest(was), model.nest(now))
-  for chunk in now {
-    if known_tags().has(chunk.tag) { continue }
-    for name in chunk.depends_on {
-      expect model.chunks_tagged(was_nested, name) == model.chunks_tagged(now_nested, name)
-    }
-  }
+fn moved_nodes(was: [Chunk], now: [Chunk], request: Edit) -> List<model.Node> {
+  :move(path, _) = request else return []
+  if now == was { [] } else { [model.node_at(model.nest(was), path.find(was))] }
 }
 
-// Returns the tags that someone who has both files would call changed: those whose chunks differ or
-// were moved, and those of the chunks that still hold something that depends on a changed one.
-fn visibly_changed(was: [model.Node], now: [model.Node], moved: [model.Node]) -> Set<Tag> {
-  var changed = Set.of(model.all_nodes(moved).map(node => node.chunk.tag))
-  for name in model.all_nodes(was + now).map(node => node.chunk.tag) {
-    if model.chunks_tagged(was, name) != model.chunks_tagged(now, name) { changed.add(name) }
-  }
-
-  loop {
-    spoiled = model.all_nodes(now).first_where(node => {
-      not changed.has(node.chunk.tag)
-        and model.flatten([node]).any(inner => inner.depends_on.any(name => changed.has(name)))
-    }) else return changed
-
-    changed.add(spoiled.chunk.tag)
-  }
-}
-
-fn changes_between(was: [Chunk], now: [Chunk], request: Edit) -> Set<Tag> {
-  nodes = model.nest(was)
-  moved: List<model.Node> = if request is :move(path, _) and now != was {
-    [model.node_at(nodes, path.find(was))]
-  } else {
-    []
-  }
-
-  visibly_changed(nodes, model.nest(now), moved)
-}
-
-fn check_every_stale_chunk_is_listed(
-  tree: [Chunk],
-  kept: [model.Node],
-  changed: Set<Tag>,
-  outcome: Outcome,
-) {
-  carried = model.all_nodes(kept).filter_map(node => node.origin)
-  for at, chunk in tree {
-    expect outcome.notices.count(listed => listed.origin == at and listed.fate is :stale_for(_))
-      == Int(carried.has(at) and chunk.depends_on.any(name => changed.has(name)))
-  }
-}
-
-// The user can check each reason in the list against the old file and the new one.
-fn check_nothing_fresh_is_lost(tree: [Chunk], request: Edit, changed: Set<Tag>, outcome: Outcome) {
+// A line that blames a group is for a chunk in one that's listed as dropped, or that was named.
+fn check_blamed_groups(tree: [Chunk], request: Edit, outcome: Outcome) {
   was = model.nest(tree)
   in_lost_groups = outcome.notices
     .filter(listed => listed.is_drop())
     .flat_map(lost => model.node_at(was, lost.origin).children)
   for listed in outcome.notices {
     match listed.fate {
-      :dropped_for(name) | :stale_for(name) => expect changed.has(name)
+      :dropped_for(_) | :stale_for(_) => {}
       :in_stale_group => expect in_lost_groups.any(node => node.origin == listed.origin)
       :in_removed_group => expect request is :remove(path)
         and model.holds(model.node_at(was, path.find(tree)), listed.origin)
@@ -221,46 +235,6 @@ test "a replacement that's nearly the same matches the model" {
   check_edit(tree, :replace(Names(tree).path(at), added), expected)
 }
 
-fn check_extraction(tree: [Chunk], at: Size) {
-  (names, known, nodes) = (Names(tree), known_tags(), model.nest(tree))
-  edited = model.extracted(nodes, at)
-  (kept, lost) = edited.settle(known)
-  outcome = extract(tree, known, names.path(at)) catch Refusal(refusal) {
-    if lost.first_where(node => known.has(node.chunk.tag))?.origin is some(origin) {
-      expect refusal is :would_lose(loss) and loss.chunk == names.path(origin)
-    } else {
-      expect kept.is_empty()
-      expect edited.causes(known, at)
-        .any(name => refusal == :stale_extraction(names.path(at), name))
-    }
-
-    return
-  }
-
-  expect kept.size == 1 and not lost.any(node => known.has(node.chunk.tag))
-  expect outcome.tree == model.flatten(kept)
-  expect outcome.notices.map(notice => Int(notice.origin)) == edited.listed(known)
-  check_nothing_stale_is_kept(tree, outcome.tree)
-
-  changed = visibly_changed(nodes, model.nest(outcome.tree), moved: [])
-  check_every_stale_chunk_is_listed(tree, kept, changed, outcome)
-  for Notice { origin, fate } in outcome.notices {
-    match fate {
-      :dropped_for(name) | :stale_for(name) =>
-        expect changed.has(name) and edited.causes(known, origin).has(name)
-      else => expect fate is :in_stale_group and lost.any(node => model.holds(node, origin))
-    }
-  }
-}
-
-test "every extraction matches the model" {
-  set_time_limit(120s)
-  seed = each(0..1000)
-  var rng = random.new(u64(seed))
-  tree = random_tree(edit rng, 1 + seed % 12, names: 5)
-  for at in 0..tree.size { check_extraction(tree, at) }
-}
-
 // Groups with familiar tags, at random depths, among which are two MESH chunks that look the same.
 fn random_grouping(edit rng: random.Rng) -> List<Chunk> {
   var tree = List<Chunk>()
@@ -306,6 +280,39 @@ test "two trees that regroup the same chunks are compared as the model compares 
     }
   }
 }
+
+// ## Extraction
+
+fn check_extraction(tree: [Chunk], at: Size) {
+  (names, known, nodes) = (Names(tree), known_tags(), model.nest(tree))
+  edited = model.extracted(nodes, at)
+  (kept, lost) = edited.settle(known)
+  outcome = extract(tree, known, names.path(at)) catch Refusal(refusal) {
+    if lost.first_where(node => known.has(node.chunk.tag))?.origin is some(origin) {
+      expect refusal is :would_lose(loss) and loss.chunk == names.path(origin)
+    } else {
+      expect kept.is_empty()
+      expect edited.causes(known, at)
+        .any(name => refusal == :stale_extraction(names.path(at), name))
+    }
+
+    return
+  }
+
+  expect kept.size == 1
+  check_outcome(tree, edited, outcome)
+  check_reasons_are_visible(tree, kept, [], outcome)
+}
+
+test "every extraction matches the model" {
+  set_time_limit(120s)
+  seed = each(0..1000)
+  var rng = random.new(u64(seed))
+  tree = random_tree(edit rng, 1 + seed % 12, names: 5)
+  for at in 0..tree.size { check_extraction(tree, at) }
+}
+
+// ## Scripts
 
 // Half of the new chunks repeat an old one, so that steps often undo each other.
 fn random_addition(edit rng: random.Rng, tree: [Chunk]) -> List<model.Node> {
@@ -389,16 +396,10 @@ fn check_script(tree: [Chunk], actions: [model.Action]) {
     expect rejection_of(tree, steps) == refused(:moved_then_stale(names.path(at)), line)
   } else {
     outcome = apply_together(tree, known, steps)
-    expect outcome.tree == model.flatten(kept)
-    expect outcome.notices.map(notice => Int(notice.origin)) == edited.listed(known)
-    check_nothing_stale_is_kept(tree, outcome.tree)
+    check_outcome(tree, edited, outcome)
     for Notice { origin, fate } in outcome.notices {
-      expect (fate is :stale_for(_)) == model.has_origin(kept, origin)
-      match fate {
-        :dropped_for(name) | :stale_for(name) => expect edited.causes(known, origin).has(name)
-        :in_stale_group => expect lost.any(node => model.holds(node, origin))
-        :in_removed_group | :in_replaced_group =>
-          expect fate_with_group(tree, actions, origin) == fate
+      if fate is :in_removed_group | :in_replaced_group {
+        expect fate_with_group(tree, actions, origin) == fate
       }
     }
   }
