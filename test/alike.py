@@ -7,7 +7,8 @@ import struct
 import subprocess
 from pathlib import Path
 
-GROUP = 2
+from chunk_files import GROUP, header, write_file
+
 STEPS = 1_000
 TIME_LIMIT = 120  # seconds for one command, which should take about two
 
@@ -19,17 +20,9 @@ KINDS = {
 }
 
 
-def header(tag, length, flags=0):
-    return struct.pack(">4sBIQ", tag, flags, 0, length)
-
-
 def write_scene(tiles):
     """Writes a SCEN that holds these chunks, and then an empty PACK."""
-    length = sum(map(len, tiles))
-    with open("old", "wb") as file:
-        file.write(b"\x89CHNK1\r\n" + struct.pack(">Q", length + 2 * 17) + header(b"SCEN", length, GROUP))
-        file.writelines(tiles)
-        file.write(header(b"PACK", 0, GROUP))
+    write_file("old", header(b"SCEN", sum(map(len, tiles)), GROUP), *tiles, header(b"PACK", 0, GROUP))
 
 
 def seconds_for(script):
@@ -81,8 +74,8 @@ def shuffle(count):
 
 def with_dependencies(contents):
     """Each tile is empty, and its contents are spelled as its dependencies."""
-    tags = (contents(n, SIZE // 2).hex().encode() for n in range(COUNT))
-    write_scene([struct.pack(">4sBI", b"TILE", 0, SIZE // 4) + each + bytes(8) for each in tags])
+    spellings = (contents(n, SIZE // 2).hex().encode() for n in range(COUNT))
+    write_scene([header(b"TILE", depends=[each]) for each in spellings])
     return shuffle(COUNT)
 
 

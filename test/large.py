@@ -5,22 +5,11 @@ import struct
 import subprocess
 from pathlib import Path
 
+from chunk_files import GROUP, file_header, group, header, write_file
+
 COUNT = 500_000
 DIGITS = b"abcdefghijklmnopqrstuvwxyz012345"
-GROUP = 2
 TIME_LIMIT = 30  # seconds for one command, which should take about one
-
-
-def header(tag, length=0, flags=0, depends=()):
-    return struct.pack(f">4sBI{4 * len(depends)}sQ", tag, flags, len(depends), b"".join(depends), length)
-
-
-def group(tag, chunks, depends=()):
-    return header(tag, len(chunks), GROUP, depends) + chunks
-
-
-def file_of(chunks):
-    return b"\x89CHNK1\r\n" + struct.pack(">Q", len(chunks)) + chunks
 
 
 def run(arguments, stdin=b""):
@@ -30,7 +19,7 @@ def run(arguments, stdin=b""):
 
 def check(arguments, chunks, dropped=b"", stdin=b""):
     assert run(f"{arguments} -o new", stdin) == dropped, arguments
-    assert Path("new").read_bytes() == file_of(chunks), arguments
+    assert Path("new").read_bytes() == file_header(len(chunks)) + chunks, arguments
     Path("new").unlink()
 
 
@@ -44,7 +33,7 @@ def check_refused(arguments, message):
 def check_edits(chunks, kept, dropped):
     """Edits a MESH that comes before `chunks`, of which only `kept` should be left."""
     mesh = header(b"MESH")
-    Path("old").write_bytes(file_of(mesh + chunks))
+    write_file("old", mesh + chunks)
     check("save old", mesh + chunks)
     check("remove old MESH -k MESH", kept, dropped)
     check("move old MESH into / -k MESH", kept + mesh, dropped)
@@ -60,7 +49,7 @@ def check_group_edits(inside):
     dropped = b"dropped THMB (depends on MESH)\n"
     known = "-k BULK,PACK,MESH,BLOB"
 
-    Path("old").write_bytes(file_of(bulk + scene + thumbnail + glow))
+    write_file("old", bulk + scene + thumbnail + glow)
     check(f"remove old BULK {known}", scene + glow, dropped)
     check(f"replace old BULK - {known}", group(b"BULK", b"") + scene + glow, dropped, b"BULK:")
     check("move old BULK after SCEN", scene + bulk + glow, dropped)
@@ -68,7 +57,7 @@ def check_group_edits(inside):
     check("move old BULK before SCEN", bulk + scene + thumbnail + glow)
     check("extract old BULK", bulk)
 
-    Path("old").write_bytes(file_of(group(b"SCEN", lite + bulk) + thumbnail + glow))
+    write_file("old", group(b"SCEN", lite + bulk) + thumbnail + glow)
     check(f"remove old SCEN/BULK {known}", scene + glow, dropped)
     check("move old SCEN/BULK before SCEN", bulk + scene + glow, dropped)
     check("move old SCEN/BULK into /", scene + glow + bulk, dropped)
@@ -78,14 +67,14 @@ def check_group_edits(inside):
 def check_new_group(inside):
     """Adds a BULK group that holds `inside`, and replaces it with one that's the same or nearly."""
     bulk, thumbnail = group(b"BULK", inside), header(b"THMB", depends=[b"MESH"])
-    Path("old").write_bytes(file_of(bulk))
+    write_file("old", bulk)
     outline = run("outline old")
     known, dropped = "-k SCEN,BULK,PACK,MESH,LITE", b"dropped THMB (depends on MESH)\n"
 
-    Path("old").write_bytes(file_of(group(b"SCEN", b"") + thumbnail))
+    write_file("old", group(b"SCEN", b"") + thumbnail)
     check(f"insert old - into SCEN {known}", group(b"SCEN", bulk), dropped, outline)
 
-    Path("old").write_bytes(file_of(bulk + thumbnail))
+    write_file("old", bulk + thumbnail)
     check(f"replace old BULK - {known}", bulk + thumbnail, stdin=outline)
     for tag, kept, listed in [(b"LITE", thumbnail, b""), (b"MESH", b"", dropped)]:
         longer = group(b"BULK", inside + header(tag))
@@ -109,7 +98,7 @@ bottom = b"dropped " + b"PACK/" * COUNT + b"THMB (depends on MESH)\n"
 check_edits(nested(header(b"THMB", depends=[b"MESH"])), nested(b""), bottom)
 
 # A familiar chunk at the bottom of very deep groups, of which the outermost is stale.
-Path("old").write_bytes(file_of(header(b"MESH") + group(b"CACH", nested(header(b"LITE")), [b"MESH"])))
+write_file("old", header(b"MESH") + group(b"CACH", nested(header(b"LITE")), [b"MESH"]))
 refusal = b"CACH/" + b"PACK/" * COUNT + b"LITE would be lost with CACH, which is unfamiliar and depends on MESH"
 check_refused("remove old MESH -k MESH,LITE", refusal)
 
@@ -123,7 +112,7 @@ assert run("tree old").count(b"\n") == COUNT + 2
 check("build -", header(b"MESH") + chain + blob, stdin=run("outline old"))
 
 # The same chain, extracted without the MESH that it ends at.
-Path("old").write_bytes(file_of(header(b"MESH") + group(b"BULK", chain + blob)))
+write_file("old", header(b"MESH") + group(b"BULK", chain + blob))
 check("extract old BULK", group(b"BULK", blob), links.replace(b"dropped ", b"dropped BULK/"))
 
 # Very deep, very wide and very large groups. An outline indents each level, so it can't be as deep.
@@ -137,18 +126,18 @@ check_new_group(nested(mesh * 50_000, [b"PACK"] * 300))
 
 # Very many familiar chunks that go stale.
 normals = header(b"NORM", depends=[b"MESH"]) * COUNT
-Path("old").write_bytes(file_of(mesh + normals))
+write_file("old", mesh + normals)
 stale = b"".join(b"stale NORM:%d (depends on MESH)\n" % (n + 1) for n in range(COUNT))
 check("remove old MESH -k NORM", normals, stale)
 
 # A very wide group that goes stale, is removed or is replaced.
-Path("old").write_bytes(file_of(mesh + group(b"CACH", header(b"PAGE") * COUNT, [b"MESH"]) + blob))
+write_file("old", mesh + group(b"CACH", header(b"PAGE") * COUNT, [b"MESH"]) + blob)
 pages = b"".join(b"dropped CACH/PAGE:%d (in a stale group)\n" % (n + 1) for n in range(COUNT))
 check("remove old MESH", blob, b"dropped CACH (depends on MESH)\n" + pages)
 check_contents_listed(pages, blob)
 
 # The same for a deep group. Each line has a whole path, so the list grows with the depth squared.
-Path("old").write_bytes(file_of(mesh + group(b"CACH", nested(b"", [b"PACK"] * 3_000), [b"MESH"])))
+write_file("old", mesh + group(b"CACH", nested(b"", [b"PACK"] * 3_000), [b"MESH"]))
 packs = b"".join(b"dropped CACH" + b"/PACK" * (n + 1) + b" (in a stale group)\n" for n in range(3_000))
 check("remove old MESH", b"", b"dropped CACH (depends on MESH)\n" + packs)
 check_contents_listed(packs, b"")
@@ -156,12 +145,12 @@ check_contents_listed(packs, b"")
 # Very deep groups, replaced by the outer ones side by side, which all have different tags.
 outer = tags[:50_000]
 known = " ".join("-k " + b",".join(outer[n : n + 10_000]).decode() for n in range(0, len(outer), 10_000))
-Path("old").write_bytes(file_of(nested(b"", outer + [b"PACK"] * (COUNT - len(outer)))))
+write_file("old", nested(b"", outer + [b"PACK"] * (COUNT - len(outer))))
 flat = b"".join(group(tag, b"") for tag in outer)
 check(f"replace old aaaa - {known} -k PACK", flat, stdin=b"".join(tag + b":\n" for tag in outer))
 
 # A path that's nearly as long as an argument may be, into very deep groups.
-Path("old").write_bytes(file_of(nested(mesh)))
+write_file("old", nested(mesh))
 check("remove old -k PACK,MESH " + "/".join(["PACK"] * 20_000), nested(b"", [b"PACK"] * 19_999))
 
 # Scripts of a thousand steps on 300,000 chunks.
@@ -177,7 +166,7 @@ def numbered_mesh(n):
 
 # Every kind of step, all over a wide group. The moves go to its far end.
 meshes = [numbered_mesh(n) for n in range(SIZE)]
-Path("old").write_bytes(file_of(group(b"SCEN", b"".join(meshes)) + thumbnail + glow))
+write_file("old", group(b"SCEN", b"".join(meshes)) + thumbnail + glow)
 script, moved = b"", b""
 for step in range(STEPS):
     at = step * (SIZE // STEPS)
@@ -190,20 +179,20 @@ check(apply, group(b"SCEN", b"".join(meshes) + moved) + glow, dropped, script)
 assert run(f"{apply} --dry-run", script) == dropped
 
 # Moves past identical chunks, which change nothing.
-Path("old").write_bytes(file_of(mesh * SIZE + thumbnail + header(b"NOTE")))
+write_file("old", mesh * SIZE + thumbnail + header(b"NOTE"))
 script = b"".join(b"move MESH:%d before THMB\n" % (n + 1) for n in range(STEPS))
 check(apply, mesh * SIZE + thumbnail, stdin=script + b"remove NOTE")
 
 # A whole wide or deep group, moved back and forth. Then it stays, and is compared with itself.
 for inside in [mesh * SIZE, nested(mesh, [b"PACK"] * SIZE), nested(mesh, tags[:SIZE])]:
     bulk, scene = group(b"BULK", inside), group(b"SCEN", lite)
-    Path("old").write_bytes(file_of(bulk + scene + thumbnail + glow))
+    write_file("old", bulk + scene + thumbnail + glow)
     script = b"move BULK into SCEN\nmove BULK before SCEN\n" * (STEPS // 2)
     check(apply, bulk + scene + thumbnail + glow, stdin=script)
     check(apply, bulk + scene, dropped, script + b"remove GLOW")
     check(apply, bulk + thumbnail, stdin=b"remove GLOW\nremove SCEN")
 
 # A change at the bottom of very deep groups, which all have different tags.
-Path("old").write_bytes(file_of(nested(mesh, tags[:SIZE]) + thumbnail + lite))
+write_file("old", nested(mesh, tags[:SIZE]) + thumbnail + lite)
 path = b"/".join(tags[:SIZE]) + b"/MESH"
 check(apply, nested(b"", tags[:SIZE]), dropped, b"remove LITE\nremove " + path)
