@@ -4,25 +4,26 @@ part proofs/chunk_paths
 
 import ./chunks { Chunk, Tag, is_nested, is_parent, parents_of }
 
-data Step { tag: Tag, number: Int? }
+// The part of a path between two slashes.
+data Segment { tag: Tag, number: Int? }
 
-fn Step.parse(text: Str) -> Step? {
+fn Segment.parse(text: Str) -> Segment? {
   (name, suffix) = text.cut(':')
   tag = try Tag.from_bytes(name)
-  digits = suffix else return Step { tag, number: none }
+  digits = suffix else return Segment { tag, number: none }
   number = try digits.parse_digits(10)
-  if number >= 1 { Step { tag, number } } else { none }
+  if number >= 1 { Segment { tag, number } } else { none }
 }
 
-fn Step.text(self) -> Text {
+fn Segment.text(self) -> Text {
   if @number is some(number) { "{@tag}:{number}" } else { "{@tag}" }
 }
 
-pub type ChunkPath { steps: List<Step> }
+pub type ChunkPath { segments: List<Segment> }
 
 pub ChunkPath is Shown {
   fn text(self) -> Text {
-    if @steps.is_empty() { "/" } else { @steps.map(step => step.text()).join("/") }
+    if @segments.is_empty() { "/" } else { @segments.map(segment => segment.text()).join("/") }
   }
 }
 
@@ -30,12 +31,12 @@ pub ChunkPath is FromText {
   misfit = "must be a path such as SCEN/MESH:2"
 
   fn read(text: Str) -> ChunkPath? {
-    var steps = List<Step>()
+    var segments = List<Segment>()
     if text != "/" {
-      for part in text.trim_prefix("/").split('/') { steps.push(try Step.parse(part)) }
+      for part in text.trim_prefix("/").split('/') { segments.push(try Segment.parse(part)) }
     }
 
-    ChunkPath { steps }
+    ChunkPath { segments }
   }
 }
 
@@ -48,10 +49,10 @@ pub table Mismatch | message: Str {
   gone             | "an earlier step has removed or replaced this chunk"
 }
 
-// `path` stops at the step that went wrong.
+// `path` stops at the segment that went wrong.
 pub data BadPath { path: ChunkPath, mismatch: Mismatch }
 
-pub fn ChunkPath.is_top_level(self) -> Bool { @steps.is_empty() }
+pub fn ChunkPath.is_top_level(self) -> Bool { @segments.is_empty() }
 
 // ## What a path means
 
@@ -59,22 +60,22 @@ pub fn ChunkPath.is_top_level(self) -> Bool { @steps.is_empty() }
 pub spec fn ChunkPath.position(self, tree: [Chunk]) -> Size? {
   claim if result is some(at) { at < tree.size }
 
-  follow(@steps, tree)
+  follow(@segments, tree)
 }
 
-spec fn follow(steps: [Step], tree: [Chunk]) -> Size? {
+spec fn follow(segments: [Segment], tree: [Chunk]) -> Size? {
   claim if result is some(at) { at < tree.size }
 
-  step = try steps.last()
-  group = follow(steps[..steps.size - 1], tree)
-  if group is none and steps.size > 1 { return none }
+  segment = try segments.last()
+  group = follow(segments[..segments.size - 1], tree)
+  if group is none and segments.size > 1 { return none }
 
-  child_named(step, tree, group)
+  child_named(segment, tree, group)
 }
 
-spec fn child_named(step: Step, tree: [Chunk], group: Size?) -> Size? {
-  siblings = children_tagged(tree, group, step.tag, tree.size)
-  if step.number is some(number) {
+spec fn child_named(segment: Segment, tree: [Chunk], group: Size?) -> Size? {
+  siblings = children_tagged(tree, group, segment.tag, tree.size)
+  if segment.number is some(number) {
     if 1 <= number <= siblings.size { siblings[number - 1] } else { none }
   } else {
     if siblings.size == 1 { siblings[0] } else { none }
@@ -103,23 +104,23 @@ spec fn children_tagged(tree: [Chunk], group: Size?, tag: Tag, end: Size) -> Lis
 
 // ## From a path to a chunk
 
-// Returns the one of `siblings` that a step's number names. They all have that step's tag.
+// Returns the one of `siblings` that a segment's number names. They all have that segment's tag.
 fn choose(siblings: [Size], number: Int?) -> Size {
   if number is none and siblings.size > 1 { fail Mismatch.ambiguous }
   siblings.get((number else 1) - 1) else fail Mismatch.missing
 }
 
-// Returns, for each step, the positions of the chunks that are at its depth and have its tag. One
-// pass finds them all, so a long path doesn't cost a pass for each step.
-fn candidates_for(steps: [Step], tree: [Chunk]) -> List<List<Size>> {
-  claim result.size == steps.size
-  claim every depth in 0..steps.size {
-    result[depth] == at_depth(tree, depth, steps[depth].tag, tree.size)
+// Returns, for each segment, the positions of the chunks that are at its depth and have its tag.
+// One pass finds them all, so a long path doesn't cost a pass for each segment.
+fn candidates_for(segments: [Segment], tree: [Chunk]) -> List<List<Size>> {
+  claim result.size == segments.size
+  claim every depth in 0..segments.size {
+    result[depth] == at_depth(tree, depth, segments[depth].tag, tree.size)
   }
 
-  var candidates = List.filled(steps.size, List<Size>())
+  var candidates = List.filled(segments.size, List<Size>())
   for at, chunk in tree {
-    if chunk.depth < steps.size and steps[chunk.depth].tag == chunk.tag {
+    if chunk.depth < segments.size and segments[chunk.depth].tag == chunk.tag {
       candidates[chunk.depth].push(at)
     }
   }
@@ -132,18 +133,18 @@ pub fn ChunkPath.find(self, tree: [Chunk]) -> Size {
   proved require is_nested(tree)
   claim if succeeds { @position(tree) == result } else { @position(tree) is none }
 
-  (parents, candidates) = (parents_of(tree), candidates_for(@steps, tree))
+  (parents, candidates) = (parents_of(tree), candidates_for(@segments, tree))
   var found: Size? = none
-  for depth, step in @steps {
-    invariant found == follow(@steps[..depth], tree)
+  for depth, segment in @segments {
+    invariant found == follow(@segments[..depth], tree)
 
     siblings = candidates[depth].filter(at => parents[at] == found)
-    proof candidates_hold_the_children(tree, parents, found, depth, step.tag, tree.size)
-    prove siblings == children_tagged(tree, found, step.tag, tree.size)
+    proof candidates_hold_the_children(tree, parents, found, depth, segment.tag, tree.size)
+    prove siblings == children_tagged(tree, found, segment.tag, tree.size)
     prove every at in siblings { tree[at].depth == depth }
-    found = choose(siblings, step.number) catch mismatch {
-      proof no_way_on(@steps, depth + 1, tree)
-      fail BadPath { path: ChunkPath { steps: @steps[..depth + 1] }, mismatch }
+    found = choose(siblings, segment.number) catch mismatch {
+      proof no_way_on(@segments, depth + 1, tree)
+      fail BadPath { path: ChunkPath { segments: @segments[..depth + 1] }, mismatch }
     }
   }
 
@@ -188,13 +189,13 @@ pub fn PathIndex.find(self, path: ChunkPath) -> Size {
   claim if succeeds { path.position(@tree) == result } else { path.position(@tree) is none }
 
   var found: Size? = none
-  for depth, step in path.steps {
-    invariant found == follow(path.steps[..depth], @tree) and (found is none) == (depth == 0)
+  for depth, segment in path.segments {
+    invariant found == follow(path.segments[..depth], @tree) and (found is none) == (depth == 0)
 
-    siblings: [Size] = if @children.get((found, step.tag)) is some(tagged) { tagged } else { [] }
-    found = choose(siblings, step.number) catch mismatch {
-      proof no_way_on(path.steps, depth + 1, @tree)
-      fail BadPath { path: ChunkPath { steps: path.steps[..depth + 1] }, mismatch }
+    siblings: [Size] = if @children.get((found, segment.tag)) is some(tagged) { tagged } else { [] }
+    found = choose(siblings, segment.number) catch mismatch {
+      proof no_way_on(path.segments, depth + 1, @tree)
+      fail BadPath { path: ChunkPath { segments: path.segments[..depth + 1] }, mismatch }
     }
   }
 
@@ -207,19 +208,19 @@ pub fn PathIndex.find(self, path: ChunkPath) -> Size {
 pub type Names {
   pub readonly tree: ProofOnly<List<Chunk>>,
   parents: List<Size?>,
-  steps: List<Step>,
+  segments: List<Segment>,
 }
-  claim is_nested(@tree) and are_parents(@parents, @tree) and @steps.size == @tree.size
-  claim every at in 0..@steps.size { is_last_step(@steps[at], @tree, @parents[at], at) }
+  claim is_nested(@tree) and are_parents(@parents, @tree) and @segments.size == @tree.size
+  claim every at in 0..@segments.size { is_last_segment(@segments[at], @tree, @parents[at], at) }
 
 pub fn Names.new(tree: [Chunk]) -> Names {
   proved require is_nested(tree)
   claim result.tree == tree
 
   parents = parents_of(tree)
-  var counts = Map<(Size?, Tag), Int>(), steps = List<Step>()
+  var counts = Map<(Size?, Tag), Int>(), segments = List<Segment>()
   for at, chunk in tree {
-    invariant steps.size == at
+    invariant segments.size == at
     invariant every group: Size? {
       every tag: Tag {
         (counts.get((group, tag)) else 0) == children_tagged(tree, group, tag, at).size
@@ -227,8 +228,8 @@ pub fn Names.new(tree: [Chunk]) -> Names {
     }
 
     invariant every done in 0..at {
-      steps[done].tag == tree[done].tag
-        and steps[done].number
+      segments[done].tag == tree[done].tag
+        and segments[done].number
           == children_tagged(tree, parents[done], tree[done].tag, done).size + 1
     }
 
@@ -238,40 +239,40 @@ pub fn Names.new(tree: [Chunk]) -> Names {
 
     edit count = counts.get_or_insert((parents[at], chunk.tag), 0)
     count += 1
-    steps.push(Step { tag: chunk.tag, number: count })
+    segments.push(Segment { tag: chunk.tag, number: count })
   }
 
-  prove every at in 0..tree.size { is_last_step(steps[at], tree, parents[at], at) } by {
+  prove every at in 0..tree.size { is_last_segment(segments[at], tree, parents[at], at) } by {
     parents_match_children(tree, parents, parents[at], at)
     is_listed_in_order(tree, parents[at], at, tree.size)
   }
 
-  for at, edit step in steps {
-    invariant steps.size == tree.size
+  for at, edit segment in segments {
+    invariant segments.size == tree.size
     invariant every other in 0..tree.size {
-      is_last_step(steps[other], tree, parents[other], other)
+      is_last_segment(segments[other], tree, parents[other], other)
     }
 
-    if counts[(parents[at], step.tag)] == 1 { step.number = none }
+    if counts[(parents[at], segment.tag)] == 1 { segment.number = none }
   }
 
-  Names { tree: proof_only(tree), parents, steps }
+  Names { tree: proof_only(tree), parents, segments }
 }
 
-// Returns the last step of a chunk's path.
-pub fn Names.name(self, at: Size) -> Text { @steps[at].text() }
+// Returns the last segment of a chunk's path.
+pub fn Names.name(self, at: Size) -> Text { @segments[at].text() }
 
 pub fn Names.path(self, at: Size) -> ChunkPath {
   claim result.position(@tree) == at
 
-  var steps = List<Step>(), next: Size? = at
+  var segments = List<Segment>(), next: Size? = at
   while next is some(inner) {
-    invariant steps_to(self, next) + steps.reversed() == steps_to(self, at)
+    invariant segments_to(self, next) + segments.reversed() == segments_to(self, at)
 
-    steps.push(@steps[inner])
+    segments.push(@segments[inner])
     next = @parents[inner]
   }
 
-  proof steps_lead_back(self, at)
-  ChunkPath { steps: steps.reversed() }
+  proof segments_lead_back(self, at)
+  ChunkPath { segments: segments.reversed() }
 }

@@ -13,7 +13,7 @@ fn find(text: Str) -> Size {
   found
 }
 
-test "a step counts only the children of its own group" {
+test "a segment counts only the children of its own group" {
   expect find("SCEN:1/MESH:2/MESH") == 3
   expect find("/SCEN:2/MESH") == 5
   expect find(each("NOTE", "NOTE:1")) == 6

@@ -59,18 +59,18 @@ proof fn candidates_hold_the_children(
 }
 
 // A path names nothing if the start of it doesn't.
-proof fn no_way_on(steps: [Step], count: Int, tree: [Chunk]) {
-  require 1 <= count <= steps.size, follow(steps[..count], tree) is none
-  claim follow(steps, tree) is none
+proof fn no_way_on(segments: [Segment], count: Int, tree: [Chunk]) {
+  require 1 <= count <= segments.size, follow(segments[..count], tree) is none
+  claim follow(segments, tree) is none
 
-  if count < steps.size { no_way_on(steps[..steps.size - 1], count, tree) }
+  if count < segments.size { no_way_on(segments[..segments.size - 1], count, tree) }
 }
 
-// Whether a step leads from `group` to the chunk at `at`.
-spec fn is_last_step(step: Step, tree: [Chunk], group: Size?, at: Int) -> Bool {
+// Whether a segment leads from `group` to the chunk at `at`.
+spec fn is_last_segment(segment: Segment, tree: [Chunk], group: Size?, at: Int) -> Bool {
   0 <= at < tree.size
-    and step.tag == tree[at].tag
-    and child_named(step, tree, group) is some(found)
+    and segment.tag == tree[at].tag
+    and child_named(segment, tree, group) is some(found)
     and found == at
 }
 
@@ -83,18 +83,18 @@ proof fn is_listed_in_order(tree: [Chunk], group: Size?, at: Size, end: Size) {
   if at + 1 < end { is_listed_in_order(tree, group, at, end - 1) }
 }
 
-spec fn steps_to(names: Names, chunk: Size?) -> List<Step> {
+spec fn segments_to(names: Names, chunk: Size?) -> List<Segment> {
   decreases if chunk is some(at) { at + 1 } else { 0 }
 
   at = chunk else return []
-  if at >= names.steps.size { return [] }
-  steps_to(names, names.parents[at]) + [names.steps[at]]
+  if at >= names.segments.size { return [] }
+  segments_to(names, names.parents[at]) + [names.segments[at]]
 }
 
-proof fn steps_lead_back(names: Names, at: Size) {
-  require at < names.steps.size
+proof fn segments_lead_back(names: Names, at: Size) {
+  require at < names.segments.size
   decreases at
-  claim follow(steps_to(names, at), names.tree) == at
+  claim follow(segments_to(names, at), names.tree) == at
 
-  if names.parents[at] is some(group) { steps_lead_back(names, group) }
+  if names.parents[at] is some(group) { segments_lead_back(names, group) }
 }
