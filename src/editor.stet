@@ -7,44 +7,9 @@ import ./chunks {
   subtree_end, tagged,
 }
 import ./edits { Draft, Edit }
+import ./job_errors { JobError, Loss, Refusal, at_line, refused }
 import ./staleness { Effect }
 import ./workbench { Workbench }
-
-// A familiar chunk that an edit can't keep, because it's inside a group that has to be dropped.
-pub data Loss {
-  chunk: ChunkPath,
-  group: ChunkPath,  // the outermost such group
-  cause: Tag,        // the dependency that the group would be dropped for
-}
-
-pub type Refusal =
-  | locked(ChunkPath)         // this chunk is required and unfamiliar
-  | unfamiliar_addition(Tag)  // the edit would write a chunk with this tag
-  | would_lose(Loss)
-  | stale_move(ChunkPath)             // this unfamiliar chunk would be dropped by its own move
-  | moved_then_taken(ChunkPath)       // a later step removes or replaces this chunk
-  | added_then_taken                  // a later step removes or replaces a group with new chunks
-  | moved_then_stale(ChunkPath)       // the steps together would drop this chunk
-  | stale_extraction(ChunkPath, Tag)  // extracting this unfamiliar chunk changes this dependency
-
-pub Refusal is Shown {
-  fn text(self) -> Text {
-    match self {
-      :locked(path) => "{path} is required and unfamiliar, so this file can't be edited"
-      :unfamiliar_addition(tag) =>
-        "an edit only adds familiar chunks, and --known doesn't list {tag}"
-      :would_lose(Loss { chunk, group, cause }) =>
-        "{chunk} would be lost with {group}, which is unfamiliar and depends on {cause}"
-      :stale_move(path) =>
-        "{path} would be dropped as stale by this move, so it can't be moved there"
-      :moved_then_taken(path) => "{path} is moved, but a later step would take it away"
-      :added_then_taken => "this step's new chunks are in a group that a later step would take away"
-      :moved_then_stale(path) => "{path} is moved, but would then be dropped as stale"
-      :stale_extraction(path, cause) =>
-        "{path} is unfamiliar and depends on {cause}, so it would be stale in a file of its own"
-    }
-  }
-}
 
 // What became of a chunk that the user has to be told about.
 pub type Fate =
@@ -566,11 +531,6 @@ pub fn carry_out(tree: [Chunk], known: Set<Tag>, job: Job) -> Outcome {
 
   match job {
     :steps(steps) => apply_steps(tree, known, steps)
-    :extraction(path) => extract(tree, known, path) catch e {
-      fail match e {
-        Refusal(refusal) => refused(refusal)
-        BadPath(bad) => bad_path(bad, none)
-      }
-    }
+    :extraction(path) => at_line(none, () => extract(tree, known, path))
   }
 }

@@ -379,21 +379,19 @@ fn check_script(tree: [Chunk], actions: [model.Action]) {
   })
 
   edited = model.scripted(model.nest(tree), actions) catch impossible {
-    expect rejection_of(tree, steps) is some(Rejection { objection: :bad_path(_), line })
-      and line == impossible.step + 1
+    expect error_of(tree, steps) is some(:bad_path(_, line)) and line == impossible.step + 1
     return
   }
 
   (kept, lost) = edited.settle(known)
   if first_lost_move(actions, edited.nodes) is some((line, at)) {
-    expect rejection_of(tree, steps) == refused(:moved_then_taken(names.path(at)), line)
+    expect error_of(tree, steps) == JobError.refused(:moved_then_taken(names.path(at)), line)
   } else if model.first_lost_addition(model.nest(tree), actions) is some(step) {
-    expect rejection_of(tree, steps) == refused(:added_then_taken, step + 1)
+    expect error_of(tree, steps) == JobError.refused(:added_then_taken, step + 1)
   } else if lost.any(node => known.has(node.chunk.tag)) {
-    expect rejection_of(tree, steps)
-      is some(Rejection { objection: :refusal(:would_lose(_)), line: none })
+    expect error_of(tree, steps) is some(:refused(:would_lose(_), none))
   } else if first_lost_move(actions, kept) is some((line, at)) {
-    expect rejection_of(tree, steps) == refused(:moved_then_stale(names.path(at)), line)
+    expect error_of(tree, steps) == JobError.refused(:moved_then_stale(names.path(at)), line)
   } else {
     outcome = apply_together(tree, known, steps)
     check_outcome(tree, edited, outcome)
@@ -405,8 +403,8 @@ fn check_script(tree: [Chunk], actions: [model.Action]) {
   }
 }
 
-fn rejection_of(tree: [Chunk], steps: [Step]) -> Rejection? {
-  _ = apply_together(tree, known_tags(), steps) catch rejection { return rejection }
+fn error_of(tree: [Chunk], steps: [Step]) -> JobError? {
+  _ = apply_together(tree, known_tags(), steps) catch error { return error }
   none
 }
 

@@ -12,17 +12,6 @@ spec fn new_chunks_of(steps: [Step]) -> List<Chunk> {
   steps.flat_map(step => step.request.new_chunks())
 }
 
-pub type Objection = refusal(Refusal) | bad_path(BadPath)
-
-// `line` is that of the step that's to blame, if one is.
-pub data Rejection { objection: Objection, line: Int? }
-
-fn refused(refusal: Refusal, line: Int? = none) -> Rejection {
-  Rejection { objection: :refusal(refusal), line }
-}
-
-fn bad_path(bad: BadPath, line: Int?) -> Rejection { Rejection { objection: :bad_path(bad), line } }
-
 // Returns the path and the line of the first step that moves a chunk which is lost.
 fn first_move(steps: [Step], bench: Workbench, is_lost: fn(Size) -> Bool) -> (ChunkPath, Int?)? {
   claim (result is not none) == any step in steps {
@@ -191,8 +180,10 @@ fn Step.make(self, edit bench: Workbench, known: Set<Tag>) {
   claim if succeeds { workbench.is_step(old bench, bench, @request) }
   claim bench.original == old bench.original
 
-  check_additions(@request, known) catch refusal { fail refused(refusal, @line) }
-  bench.make(@request) catch bad { fail bad_path(bad, @line) }
+  at_line(@line, () => {
+    check_additions(@request, known)
+    bench.make(@request)
+  })
 }
 
 fn make_steps(tree: [Chunk], known: Set<Tag>, steps: [Step]) -> Workbench {
@@ -336,11 +327,5 @@ pub fn apply_steps(tree: [Chunk], known: Set<Tag>, steps: [Step]) -> Outcome {
   }
 
   [only] = steps else return apply_together(tree, known, steps)
-  apply(tree, known, only.request) catch e {
-    fail match e {
-      Refusal(refusal) if refusal is :locked(_) | :would_lose(_) => refused(refusal)
-      Refusal(refusal) => refused(refusal, only.line)
-      BadPath(bad) => bad_path(bad, only.line)
-    }
-  }
+  at_line(only.line, () => apply(tree, known, only.request))
 }

@@ -5,8 +5,9 @@ import system
 import ./binary
 import ./chunk_paths { ChunkPath, Names }
 import ./chunks { Chunk, Tag, is_nested, join_tags }
-import ./editor { Job, Notice, Rejection, Step }
+import ./editor { Job, Notice, Step }
 import ./edits { Edit, Place, Relation }
+import ./job_errors { JobError }
 import ./listing
 import ./outline
 import ./script
@@ -167,11 +168,12 @@ fn save(out: Path, tree: [Chunk]) {
   io.save_new(out, binary.encode(tree)) catch e { fail Failure.write_failed("{e.unquoted()}") }
 }
 
-fn failure_for(rejection: Rejection) -> Failure {
-  prefix = rejection.line.map(line => "line {line}: ") else ""
-  match rejection.objection {
-    :refusal(refusal) => :refused("{prefix}{refusal}")
-    :bad_path(bad) => :bad_input("{prefix}{bad.path}: {bad.mismatch.message}")
+fn line_prefix(line: Int?) -> Text { line.map(number => "line {number}: ") else "" }
+
+fn failure_for(error: JobError) -> Failure {
+  match error {
+    :refused(refusal, line) => :refused("{line_prefix(line)}{refusal}")
+    :bad_path(bad, line) => :bad_input("{line_prefix(line)}{bad.path}: {bad.mismatch.message}")
   }
 }
 
