@@ -1,17 +1,6 @@
 // Makes several edits as one. Staleness is only judged after the last of them.
 part of editor
 
-// `line` is where the step is in its script, if it has one.
-pub data Step { request: Edit, line: Int? = none }
-
-pub spec fn add_only_trees(steps: [Step]) -> Bool {
-  every step in steps { is_nested(step.request.new_chunks()) }
-}
-
-spec fn new_chunks_of(steps: [Step]) -> List<Chunk> {
-  steps.flat_map(step => step.request.new_chunks())
-}
-
 // Returns the path and the line of the first step that moves a chunk which is lost.
 fn first_move(steps: [Step], bench: Workbench, is_lost: fn(Size) -> Bool) -> (ChunkPath, Int?)? {
   claim (result is not none) == any step in steps {
@@ -50,15 +39,6 @@ fn dropped_origins(notices: [Notice]) -> Set<Size> {
   claim every origin: Size { result.has(origin) == is_listed_as_dropped(notices, origin) }
 
   Set.of(notices.filter(listed => listed.is_drop()).map(listed => listed.origin))
-}
-
-// What holds of any outcome. This doesn't go by the rules for what the steps change. It just
-// compares the two files.
-spec fn is_sound(outcome: Outcome, tree: [Chunk], known: Set<Tag>) -> Bool {
-  is_nested(outcome.tree)
-    and has_nothing_stale(tree, outcome.tree, known)
-    and is_in_file_order(outcome.notices)
-    and every listed in outcome.notices { fits_its_chunk(listed, tree, known) }
 }
 
 // Whether a line that blames a removal or a replacement is for a chunk that went that way.
@@ -308,24 +288,4 @@ fn apply_together(tree: [Chunk], known: Set<Tag>, steps: [Step]) -> Outcome {
 
   bench = make_steps(tree, known, steps)
   settle_steps(bench, bench.draft(), known, steps)
-}
-
-// One step is made just as its command makes it. That's faster, and where a chunk is stale for
-// several reasons, it picks the same one.
-pub fn apply_steps(tree: [Chunk], known: Set<Tag>, steps: [Step]) -> Outcome {
-  proved require is_nested(tree) and add_only_trees(steps)
-  claim if succeeds { is_sound(result, tree, known) and not is_locked(tree, known) }
-  claim if succeeds { has_each(result.tree, new_chunks_of(steps)) }
-
-  // A script of one step gives just what that step's own command does.
-  claim if steps is [only] {
-    succeeds == (apply(tree, known, only.request) succeeds)
-      and if succeeds { result == apply(tree, known, only.request) }
-  } else {
-    succeeds == (apply_together(tree, known, steps) succeeds)
-      and if succeeds { result == apply_together(tree, known, steps) }
-  }
-
-  [only] = steps else return apply_together(tree, known, steps)
-  at_line(only.line, () => apply(tree, known, only.request))
 }
