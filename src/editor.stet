@@ -36,8 +36,8 @@ pub fn carry_out(tree: [Chunk], known: Set<Tag>, job: Job) -> Outcome {
   proved require is_nested(tree) and job.adds_only_trees()
   claim if succeeds { is_sound(result, tree, known) and not is_locked(tree, known) }
   claim if job is :steps(steps) {
-    succeeds == (apply_steps(tree, known, steps) succeeds)
-      and if succeeds { result == apply_steps(tree, known, steps) }
+    succeeds == (run_script(tree, known, steps) succeeds)
+      and if succeeds { result == run_script(tree, known, steps) }
   }
 
   claim if job is :extraction(path) {
@@ -46,29 +46,29 @@ pub fn carry_out(tree: [Chunk], known: Set<Tag>, job: Job) -> Outcome {
   }
 
   match job {
-    :steps(steps) => apply_steps(tree, known, steps)
+    :steps(steps) => run_script(tree, known, steps)
     :extraction(path) => at_line(none, () => extract(tree, known, path))
   }
 }
 
 // One step is made just as its command makes it. That's faster, and where a chunk is stale for
 // several reasons, it picks the same one.
-pub fn apply_steps(tree: [Chunk], known: Set<Tag>, steps: [Step]) -> Outcome {
+fn run_script(tree: [Chunk], known: Set<Tag>, steps: [Step]) -> Outcome {
   proved require is_nested(tree) and add_only_trees(steps)
   claim if succeeds { is_sound(result, tree, known) and not is_locked(tree, known) }
   claim if succeeds { has_each(result.tree, new_chunks_of(steps)) }
 
   // A script of one step gives just what that step's own command does.
   claim if steps is [only] {
-    succeeds == (apply(tree, known, only.request) succeeds)
-      and if succeeds { result == apply(tree, known, only.request) }
+    succeeds == (make_edit(tree, known, only.request) succeeds)
+      and if succeeds { result == make_edit(tree, known, only.request) }
   } else {
-    succeeds == (apply_together(tree, known, steps) succeeds)
-      and if succeeds { result == apply_together(tree, known, steps) }
+    succeeds == (make_edits_together(tree, known, steps) succeeds)
+      and if succeeds { result == make_edits_together(tree, known, steps) }
   }
 
-  [only] = steps else return apply_together(tree, known, steps)
-  at_line(only.line, () => apply(tree, known, only.request))
+  [only] = steps else return make_edits_together(tree, known, steps)
+  at_line(only.line, () => make_edit(tree, known, only.request))
 }
 
 fn check_unlocked(tree: [Chunk], known: Set<Tag>) {

@@ -101,23 +101,23 @@ fn check_reasons_are_visible(
 // `expected` is none if the edit makes no sense.
 fn check_edit(tree: [Chunk], request: Edit, expected: model.Edited?) {
   edited = expected else {
-    expect apply(tree, known_tags(), request) fails chunk_paths.BadPath { .. }
+    expect make_edit(tree, known_tags(), request) fails chunk_paths.BadPath { .. }
     return
   }
 
   (kept, lost) = edited.settle(known_tags())
   if lost.any(node => known_tags().has(node.chunk.tag)) {
-    expect apply(tree, known_tags(), request) fails Refusal.would_lose(_)
+    expect make_edit(tree, known_tags(), request) fails Refusal.would_lose(_)
     check_refusal_gives_cause(tree, request, edited, lost)
     return
   }
 
   if request is :move(path, _) and lost.any(node => node.origin == path.find(tree)) {
-    expect apply(tree, known_tags(), request) fails Refusal.stale_move(path)
+    expect make_edit(tree, known_tags(), request) fails Refusal.stale_move(path)
     return
   }
 
-  outcome = apply(tree, known_tags(), request)
+  outcome = make_edit(tree, known_tags(), request)
   check_outcome(tree, edited, outcome)
   check_reasons_are_visible(tree, kept, moved_nodes(tree, outcome.tree, request), outcome)
   check_every_loss_is_listed(tree, request, kept, outcome)
@@ -131,7 +131,7 @@ fn check_refusal_gives_cause(
   lost: [model.Node],
 ) {
   var message = ""
-  _ = apply(tree, known_tags(), request) catch Refusal(refusal) { message = "{refusal}" }
+  _ = make_edit(tree, known_tags(), request) catch Refusal(refusal) { message = "{refusal}" }
 
   names = Names(tree)
   if lost.first_where(node => known_tags().has(node.chunk.tag))?.origin is some(origin) {
@@ -393,7 +393,7 @@ fn check_script(tree: [Chunk], actions: [model.Action]) {
   } else if first_lost_move(actions, kept) is some((line, at)) {
     expect error_of(tree, steps) == JobError.refused(:moved_then_stale(names.path(at)), line)
   } else {
-    outcome = apply_together(tree, known, steps)
+    outcome = make_edits_together(tree, known, steps)
     check_outcome(tree, edited, outcome)
     for Notice { origin, fate } in outcome.notices {
       if fate is :in_removed_group | :in_replaced_group {
@@ -404,7 +404,7 @@ fn check_script(tree: [Chunk], actions: [model.Action]) {
 }
 
 fn error_of(tree: [Chunk], steps: [Step]) -> JobError? {
-  _ = apply_together(tree, known_tags(), steps) catch error { return error }
+  _ = make_edits_together(tree, known_tags(), steps) catch error { return error }
   none
 }
 

@@ -14,7 +14,7 @@ spec fn has_nothing_from_outside(now: [Chunk], was: [Chunk], start: Int) -> Bool
     }
 }
 
-pub fn extract(tree: [Chunk], known: Set<Tag>, path: ChunkPath) -> Outcome {
+fn extract(tree: [Chunk], known: Set<Tag>, path: ChunkPath) -> Outcome {
   proved require is_nested(tree)
   claim if succeeds { is_sound(result, tree, known) }
   claim if succeeds {

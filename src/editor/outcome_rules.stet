@@ -197,7 +197,7 @@ spec fn is_true_loss(
   }
 }
 
-// What holds of any outcome. This doesn't go by the rules for what the steps change. It just
+// What holds of any outcome. This doesn't go by the rules for what a job changes. It just
 // compares the two files.
 spec fn is_sound(outcome: Outcome, tree: [Chunk], known: Set<Tag>) -> Bool {
   is_nested(outcome.tree)

@@ -270,7 +270,7 @@ fn settle_steps(bench: Workbench, draft: Draft, known: Set<Tag>, steps: [Step]) 
   Outcome { tree: take settled.tree, notices }
 }
 
-fn apply_together(tree: [Chunk], known: Set<Tag>, steps: [Step]) -> Outcome {
+fn make_edits_together(tree: [Chunk], known: Set<Tag>, steps: [Step]) -> Outcome {
   proved require is_nested(tree) and add_only_trees(steps)
   claim if succeeds { is_sound(result, tree, known) and not is_locked(tree, known) }
   claim if succeeds { has_each(result.tree, new_chunks_of(steps)) }

@@ -32,7 +32,7 @@ fn list_contents(
   notices.append(contents)
 }
 
-pub fn apply(tree: [Chunk], known: Set<Tag>, request: Edit) -> Outcome {
+fn make_edit(tree: [Chunk], known: Set<Tag>, request: Edit) -> Outcome {
   proved require is_nested(tree) and is_nested(request.new_chunks())
   claim if succeeds { is_nested(result.tree) }
   claim is_locked(tree, known) == (fails Refusal.locked(_))
