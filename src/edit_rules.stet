@@ -85,6 +85,29 @@ pub spec fn Edit.discards(self, tree: [Chunk], at: Int) -> Bool {
     and start <= at < subtree_end(tree, start)
 }
 
+// How an edit takes the chunk at `at` out of the tree, if it does.
+pub spec fn Edit.exit_of(self, tree: [Chunk], at: Int) -> Exit? {
+  if not @discards(tree, at) { return none }
+  if self is :remove(path) | :replace(path, _) and path.position(tree) == at { return :by_own_path }
+  if self is :remove(_) { :with_removed_group } else { :with_replaced_group }
+}
+
+// Whether the chunk at `start` has left by its own path, its contents by `exit`, and no other has.
+spec fn takes_out(draft: Draft, tree: [Chunk], start: Int, exit: Exit) -> Bool {
+  require 0 <= start < tree.size
+
+  draft.exits.size == tree.size
+    and draft.exits[start] == :by_own_path
+    and every at in 0..tree.size {
+      at == start
+        or draft.exits[at] == if start < at < subtree_end(tree, start) { exit } else { none }
+    }
+}
+
+spec fn takes_nothing_out(draft: Draft, tree: [Chunk]) -> Bool {
+  draft.exits.size == tree.size and every exit in draft.exits { exit is none }
+}
+
 pub spec fn Draft.has_origin(self, origin: Int) -> Bool {
   any source in @origins { source == origin }
 }
@@ -170,6 +193,13 @@ pub spec fn traces_back(draft: Draft, tree: [Chunk]) -> Bool {
         and every other in 0..at { draft.origins[other] != was }
     }
   }
+}
+
+// Whether that's so, and each chunk of the tree is either in the draft or has an exit.
+pub spec fn accounts_for(draft: Draft, tree: [Chunk]) -> Bool {
+  traces_back(draft, tree)
+    and draft.exits.size == tree.size
+    and every origin in 0..tree.size { draft.has_origin(origin) == (draft.exits[origin] is none) }
 }
 
 // Whether two chunks differ only in their depth, and by this much.

@@ -6,7 +6,7 @@ part proofs/editor, proofs/extraction, proofs/freshness, proofs/notices
 
 import ./chunk_paths { BadPath, ChunkPath, Names }
 import ./chunks {
-  Chunk, Tag, depth_limit, end_of, has_each, home_after, homes, is_nested, is_parent, parent_from,
+  Chunk, Tag, depth_limit, has_each, home_after, homes, is_nested, is_parent, parent_from,
   subtree_end, tagged,
 }
 import ./edits { Draft, Edit }

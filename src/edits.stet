@@ -24,11 +24,28 @@ pub fn Edit.new_chunks(self) -> [Chunk] {
   }
 }
 
+// How a chunk was taken out of a tree.
+pub type Exit =
+  | by_own_path  // it's the one that was named, to be removed or replaced
+  | with_removed_group
+  | with_replaced_group
+  | left_behind  // by an extraction
+
 // An edited tree that still has its stale chunks.
 pub data Draft {
   tree: List<Chunk> = [],
   origins: List<Size?> = [],  // each chunk's position before the edit, or none if it's new
+  exits: List<Exit?>,         // by position before the edit, or none if the chunk is still there
   changed: List<Tag>,
+}
+
+fn no_exits(tree: [Chunk]) -> List<Exit?> { List.filled(tree.size, none) }
+
+// The chunk at `start` is the one that's named, and those from there to `end` leave by `exit`.
+fn exits_of_subtree(tree: [Chunk], start: Size, end: Size, exit: Exit) -> List<Exit?> {
+  List.filled_by(tree.size, at => {
+    if at == start { Exit.by_own_path } else if start < at < end { exit } else { none }
+  })
 }
 
 // Appends a run of the original tree's chunks, `shift` levels deeper than they were.
@@ -127,12 +144,17 @@ fn tags_of(chunks: [Chunk]) -> List<Tag> {
 fn draft_removal(tree: [Chunk], start: Size) -> Draft {
   proved require start < tree.size
   claim is_replacement(result, tree, start, [])
+  claim takes_out(result, tree, start, :with_removed_group)
   claim every tag: Tag { result.changed.has(tag) == differs(tree, result.tree, tag) } by {
     what_a_splice_changes(result, tree, start, subtree_end(tree, start), [], tree[start].depth, tag)
   }
 
   end = end_of(tree, start)
-  var draft = Draft { changed: tags_of(tree[start..end]) + tags_around(tree, slot_of(tree, start)) }
+  var draft = Draft {
+    exits: exits_of_subtree(tree, start, end, :with_removed_group),
+    changed: tags_of(tree[start..end]) + tags_around(tree, slot_of(tree, start)),
+  }
+
   draft.carry(tree, 0, start)
   draft.carry(tree, end, tree.size)
   draft
@@ -142,11 +164,12 @@ fn draft_insertion(tree: [Chunk], chunks: [Chunk], slot: Slot) -> Draft {
   require not chunks.is_empty()
   proved require is_gap(tree, slot.at, slot.depth) and is_nested(chunks)
   claim is_splice(result, tree, slot.at, slot.at, chunks, slot.depth)
+    and takes_nothing_out(result, tree)
   claim every tag: Tag { result.changed.has(tag) == differs(tree, result.tree, tag) } by {
     what_a_splice_changes(result, tree, slot.at, slot.at, chunks, slot.depth, tag)
   }
 
-  var draft = Draft { changed: tags_of(chunks) + tags_around(tree, slot) }
+  var draft = Draft { exits: no_exits(tree), changed: tags_of(chunks) + tags_around(tree, slot) }
   draft.carry(tree, 0, slot.at)
   draft.add(chunks, slot.depth)
   draft.carry(tree, slot.at, tree.size)
@@ -266,6 +289,7 @@ fn differing_tags(was: [Chunk], now: [Chunk]) -> List<Tag> {
 fn draft_replacement(tree: [Chunk], start: Size, chunks: [Chunk]) -> Draft {
   proved require start < tree.size and is_nested(chunks)
   claim is_replacement(result, tree, start, chunks)
+  claim takes_out(result, tree, start, :with_replaced_group)
   claim every tag: Tag { result.changed.has(tag) == differs(tree, result.tree, tag) } by {
     what_a_splice_changes(
       result,
@@ -279,7 +303,7 @@ fn draft_replacement(tree: [Chunk], start: Size, chunks: [Chunk]) -> Draft {
   }
 
   end = end_of(tree, start)
-  var draft = Draft { changed: [] }
+  var draft = Draft { exits: exits_of_subtree(tree, start, end, :with_replaced_group), changed: [] }
   draft.carry(tree, 0, start)
   draft.add(chunks, tree[start].depth)
   draft.carry(tree, end, tree.size)
@@ -295,7 +319,7 @@ fn draft_replacement(tree: [Chunk], start: Size, chunks: [Chunk]) -> Draft {
 fn draft_move(tree: [Chunk], start: Size, to: Slot) -> Draft {
   proved require start < tree.size and is_gap(tree, to.at, to.depth)
   proved require not is_around(tree, start, to.at, to.depth)
-  claim is_move(result, tree, start, to.at, to.depth)
+  claim is_move(result, tree, start, to.at, to.depth) and takes_nothing_out(result, tree)
   claim every tag: Tag {
     result.changed.has(tag)
       == (result.tree != tree and is_touched_by_move(tree, tag, start, to.at, to.depth))
@@ -309,6 +333,7 @@ fn draft_move(tree: [Chunk], start: Size, to: Slot) -> Draft {
 
   shift = to.depth - from.depth
   var draft = Draft {
+    exits: no_exits(tree),
     changed: tags_of(tree[start..end]) + tags_around(tree, from) + tags_around(tree, to),
   }
 
@@ -332,9 +357,11 @@ fn draft_move(tree: [Chunk], start: Size, to: Slot) -> Draft {
 // too, which changes every tag in it.
 pub fn draft_extraction(tree: [Chunk], start: Size) -> Draft {
   proved require is_nested(tree) and start < tree.size
-  claim is_extraction(result, tree, start) and is_nested(result.tree) and traces_back(result, tree)
+  claim is_extraction(result, tree, start) and is_nested(result.tree) and accounts_for(result, tree)
   claim every origin in 0..tree.size {
-    result.has_origin(origin) == (start <= origin < subtree_end(tree, start))
+    is_inside = start <= origin < subtree_end(tree, start)
+    result.has_origin(origin) == is_inside
+      and result.exits[origin] == if is_inside { none } else { Exit.left_behind }
   } by {
     a_run_is_carried(result, 0, tree, start, subtree_end(tree, start), -tree[start].depth, origin)
   }
@@ -349,7 +376,9 @@ pub fn draft_extraction(tree: [Chunk], start: Size) -> Draft {
 
   (end, depth) = (end_of(tree, start), tree[start].depth)
   changed = if depth > 0 { tags_of(tree) } else { tags_of(tree[..start]) + tags_of(tree[end..]) }
-  var draft = Draft { changed }
+  exits: List<Exit?> =
+    List.filled_by(tree.size, at => if start <= at < end { none } else { Exit.left_behind })
+  var draft = Draft { exits, changed }
   draft.carry(tree, start, end, -depth)
   draft
 }
@@ -361,13 +390,17 @@ pub fn Edit.draft(self, tree: [Chunk]) -> Draft {
     edits_stay_nested(self, tree, result)
   }
 
-  claim if succeeds { traces_back(result, tree) }
-
   // It has every chunk but those that were removed or replaced.
   claim if succeeds {
     every origin in 0..tree.size { result.has_origin(origin) == not @discards(tree, origin) }
   } by {
     what_is_carried(self, tree, result, origin)
+  }
+
+  // It says how each of those left.
+  claim if succeeds {
+    accounts_for(result, tree)
+      and every origin in 0..tree.size { result.exits[origin] == @exit_of(tree, origin) }
   }
 
   // The tags that are listed as changed are just those that the rules say.

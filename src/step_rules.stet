@@ -239,11 +239,12 @@ pub spec fn Workbench.is_fresh(self) -> Bool {
   }
 }
 
-// Whether a draft has the tree as it stands, where its chunks came from, and the changed tags.
+// Whether a draft has the tree as it stands, where its chunks came from, how the others left, and
+// the changed tags.
 pub spec fn Workbench.has_draft(self, draft: Draft) -> Bool {
   draft.tree == @tree()
     and is_nested(draft.tree)
-    and edits.traces_back(draft, @original)
-    and (every origin in 0..@original.size { draft.has_origin(origin) == (@exits[origin] is none) })
+    and edits.accounts_for(draft, @original)
+    and draft.exits == @exits[..@original.size]
     and every tag: Tag { draft.changed.has(tag) == @changes(tag) }
 }

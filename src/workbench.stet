@@ -4,13 +4,10 @@ part likeness, step_rules, proofs/workbench
 
 import ./chunk_paths { BadPath, ChunkPath, PathIndex }
 import ./chunks { Chunk, Tag, has_each, is_nested, subtree_end }
-import ./edits { Draft, Edit, Place, Slot, differs, is_around, is_gap }
+import ./edits { Draft, Edit, Exit, Place, Slot, differs, is_around, is_gap }
 
 // A chunk's id is its position in the original file. New chunks get the numbers after those.
 data Entry { id: Size, depth: Size }
-
-// How a step took a chunk out of the tree.
-pub type Exit = by_own_path | with_removed_group | with_replaced_group
 
 pub type Workbench {
   pub readonly original: [Chunk],
@@ -247,9 +244,10 @@ pub fn Workbench.draft(self) -> Draft {
   tree = @entries.map(entry => Chunk { ..@chunk(entry.id), depth: entry.depth })
   origins: List<Size?> =
     @entries.map(entry => if entry.id < @original.size { entry.id } else { none })
+  exits = copy @exits[..@original.size]
   prove tree == @tree()
-  if tree == @original { return Draft { tree, origins, changed: [] } }
+  if tree == @original { return Draft { tree, origins, exits, changed: [] } }
 
   changed = edits.compare_trees(@original, tree) + @touched_tags()
-  Draft { tree, origins, changed }
+  Draft { tree, origins, exits, changed }
 }

@@ -30,11 +30,8 @@ fn extract(tree: [Chunk], known: Set<Tag>, path: ChunkPath) -> Outcome {
   claim if succeeds and path.position(tree) is some(start) {
     draft = edits.draft_extraction(tree, start)
     effects = staleness.effects_of(draft.changed, draft.tree, known)
-    is_outcome(result, draft, effects)
+    is_outcome(result, tree, known, draft, effects)
       and familiar(result.tree, known) == familiar(draft.tree, known)
-      and every at in 0..tree.size {
-        has_right_lines(result.notices, tree, known, draft, effects, at)
-      }
   }
 
   // A file's only top-level chunk gives the same file.
@@ -62,7 +59,7 @@ fn extract(tree: [Chunk], known: Set<Tag>, path: ChunkPath) -> Outcome {
   draft = edits.draft_extraction(tree, start)
   outcome = settle(tree, draft, known)
   prove every effects: Set<Effect> {
-    if follows_rules(outcome, draft, known, effects) {
+    if follows_rules(outcome, tree, known, draft, effects) {
       is_in_file_order(outcome.notices)
         and drops_first(outcome.notices, start) == effects.has(:dropped(0))
         and (drops_first(outcome.notices, start)

@@ -15,11 +15,3 @@ pub data Notice { origin: Size, fate: Fate }
 pub fn Notice.is_drop(self) -> Bool { @fate is not :stale_for(_) }
 
 pub data Outcome { tree: List<Chunk> = [], notices: List<Notice> = [] }
-
-fn in_file_order(notices: [Notice]) -> List<Notice> {
-  proved require has_no_repeats(notices)
-  claim is_in_file_order(result)
-  claim every listed: Notice { result.has(listed) == notices.has(listed) }
-
-  notices.sorted_by(listed => listed.origin)
-}

@@ -3,7 +3,9 @@ part of editor
 
 fn drop_stale(draft: Draft, effects: Set<Effect>) -> Outcome {
   proved require staleness.explain_drops(effects, draft.tree)
-  claim is_outcome(result, draft, effects)
+  claim result.tree == survivors(draft, effects, draft.tree.size)
+  claim lists_effects(result.notices, draft, effects, draft.tree.size)
+  claim result.tree.size + result.notices.count(listed => listed.is_drop()) == draft.tree.size
 
   var outcome = Outcome {}
   for at, chunk in draft.tree {
@@ -27,6 +29,47 @@ fn drop_stale(draft: Draft, effects: Set<Effect>) -> Outcome {
   }
 
   outcome
+}
+
+// Returns a line for each unfamiliar chunk that was taken away with a removed or replaced group.
+fn lost_contents(original: [Chunk], draft: Draft, known: Set<Tag>) -> List<Notice> {
+  proved require draft.exits.size == original.size
+  claim has_no_repeats(result)
+  claim every listed: Notice {
+    result.has(listed) == is_lost_content(listed, original, known, draft)
+  }
+
+  var notices = List<Notice>()
+  for origin, exit in draft.exits {
+    invariant every listed: Notice {
+      notices.has(listed)
+        == (listed.origin < origin and is_lost_content(listed, original, known, draft))
+    }
+
+    fate: Fate = match exit {
+      some(:with_removed_group) => :in_removed_group
+      some(:with_replaced_group) => :in_replaced_group
+      some(:by_own_path | :left_behind) | none => continue
+    }
+
+    if not known.has(original[origin].tag) { notices.push(Notice { origin, fate }) }
+  }
+
+  notices
+}
+
+// Adds those lines to the ones that `drop_stale` made, and puts them all in the original's order.
+fn complete_list(edit notices: List<Notice>, original: [Chunk], draft: Draft, known: Set<Tag>) {
+  proved require edits.accounts_for(draft, original) and has_no_repeats(notices)
+  proved require every listed in notices {
+    listed.origin < original.size and draft.has_origin(listed.origin)
+  }
+
+  claim is_in_file_order(notices) and adds_contents(notices, old notices, original, known, draft)
+
+  notices.append(lost_contents(original, draft, known))
+  prove has_no_repeats(notices)
+  notices.sort_by(listed => listed.origin)
 }
 
 // The user has only the original file, so a chunk that's in it is named by its path there.
@@ -54,21 +97,25 @@ fn explain_loss(original: [Chunk], draft: Draft, effects: Set<Effect>, at: Size)
   }
 }
 
+// Every job ends here, so the rules for what's kept and what's listed are the same for all of them.
 fn settle(original: [Chunk], draft: Draft, known: Set<Tag>) -> Outcome {
-  proved require is_nested(original) and is_nested(draft.tree)
-  claim if succeeds {
-    is_outcome(result, draft, staleness.effects_of(draft.changed, draft.tree, known))
-  }
+  proved require is_nested(original)
+    and is_nested(draft.tree)
+    and edits.accounts_for(draft, original)
+  spec stale = staleness.effects_of(draft.changed, draft.tree, known)
+  claim if succeeds { is_outcome(result, original, known, draft, stale) }
 
   // The same, for a caller's claims that don't call `effects_of`, and so can't suppose it returns.
   claim if succeeds {
-    any effects: Set<Effect> { follows_rules(result, draft, known, effects) }
+    any effects: Set<Effect> { follows_rules(result, original, known, draft, effects) }
   }
 
-  claim if succeeds { is_nested(result.tree) }
+  claim if succeeds { is_nested(result.tree) and is_in_file_order(result.notices) }
+  claim if succeeds {
+    every listed in result.notices { fits_its_chunk(listed, original, known) }
+  }
 
   // It's refused only if a familiar chunk would be dropped.
-  spec stale = staleness.effects_of(draft.changed, draft.tree, known)
   claim fails == any at, chunk in draft.tree { known.has(chunk.tag) and stale.has(:dropped(at)) }
   claim succeeds
     or (fails Refusal.would_lose(loss) and is_true_loss(loss, original, known, draft, stale))
@@ -86,29 +133,11 @@ fn settle(original: [Chunk], draft: Draft, known: Set<Tag>) -> Outcome {
   // Nor does it depend on a tag whose chunks were altered by dropping others.
   claim if succeeds { has_nothing_stale(draft.tree, result.tree, known) }
 
-  claim if succeeds and edits.traces_back(draft, original) {
-    has_no_repeats(result.notices) and every listed in result.notices {
-      fits_its_chunk(listed, original, known) and draft.has_origin(listed.origin)
-    }
-  } by {
-    lines_fit_their_chunks(result.notices, original, known, draft, stale)
-  }
-
-  claim every origin in 0..original.size {
-    if succeeds and edits.traces_back(draft, original) {
-      has_right_lines(result.notices, original, known, draft, stale, origin)
-    }
-  } by {
-    carried_chunks_have_right_lines(result.notices, original, known, draft, stale, origin)
-  }
-
-  claim if succeeds {
-    every listed in result.notices { listed.fate is not :in_removed_group | :in_replaced_group }
-  }
-
   // If nothing changed, nothing is dropped.
   claim if draft.changed.is_empty() { succeeds and result.tree == draft.tree }
-  claim if draft.changed.is_empty() { succeeds and result.notices.is_empty() }
+  claim if draft.changed.is_empty() {
+    succeeds and every listed in result.notices { went_with_its_group(listed, draft) }
+  }
 
   effects = staleness.effects_of(draft.changed, draft.tree, known)
   proof staleness.drops_have_causes(effects, draft.changed, draft.tree, known)
@@ -131,5 +160,23 @@ fn settle(original: [Chunk], draft: Draft, known: Set<Tag>) -> Outcome {
   }
 
   proof all_survive(draft, effects, draft.tree.size)
-  drop_stale(draft, effects)
+  var outcome = drop_stale(draft, effects)
+  spec stale_lines = outcome.notices
+  proof lines_fit_their_chunks(stale_lines, original, known, draft, effects)
+  complete_list(edit outcome.notices, original, draft, known)
+  prove every origin in 0..original.size {
+    has_right_lines(outcome.notices, original, known, draft, effects, origin)
+  } by {
+    each_chunk_has_right_lines(
+      outcome.notices,
+      stale_lines,
+      original,
+      known,
+      draft,
+      effects,
+      Size(origin),
+    )
+  }
+
+  outcome
 }

@@ -41,100 +41,6 @@ fn dropped_origins(notices: [Notice]) -> Set<Size> {
   Set.of(notices.filter(listed => listed.is_drop()).map(listed => listed.origin))
 }
 
-// Whether a line that blames a removal or a replacement is for a chunk that went that way.
-spec fn fits_its_exit(listed: Notice, bench: Workbench) -> Bool {
-  listed.origin < bench.original.size and match listed.fate {
-    :in_removed_group => bench.exits[listed.origin] == :with_removed_group
-    :in_replaced_group => bench.exits[listed.origin] == :with_replaced_group
-    :dropped_for(_) | :in_stale_group | :stale_for(_) => bench.exits[listed.origin] is none
-  }
-}
-
-spec fn is_lost_content(listed: Notice, bench: Workbench, known: Set<Tag>) -> Bool {
-  listed.fate is :in_removed_group | :in_replaced_group
-    and fits_its_exit(listed, bench)
-    and not known.has(bench.original[listed.origin].tag)
-}
-
-// However an unfamiliar chunk is lost, it's listed, unless it was named. No other is. Just the
-// familiar chunks that are carried over, and whose dependencies the change has reached, are stale.
-spec fn has_its_lines(
-  notices: [Notice],
-  bench: Workbench,
-  known: Set<Tag>,
-  draft: Draft,
-  effects: Set<Effect>,
-  origin: Int,
-) -> Bool {
-  require 0 <= origin < bench.original.size
-
-  chunk = bench.original[origin]
-  is_listed_as_dropped(notices, origin)
-      == not (known.has(chunk.tag)
-        or is_kept(draft, effects, origin)
-        or bench.exits[origin] == :by_own_path)
-    and is_listed_as_stale(notices, origin)
-      == (known.has(chunk.tag)
-        and is_kept(draft, effects, origin)
-        and any tag in chunk.depends_on { effects.has(:tag_affected(tag)) })
-}
-
-// Returns a line for each unfamiliar chunk that a step took away with its group.
-fn lost_contents(bench: Workbench, known: Set<Tag>) -> List<Notice> {
-  claim has_no_repeats(result)
-  claim every listed: Notice { result.has(listed) == is_lost_content(listed, bench, known) }
-
-  var notices = List<Notice>()
-  for origin, chunk in bench.original {
-    invariant every listed: Notice {
-      notices.has(listed) == (listed.origin < origin and is_lost_content(listed, bench, known))
-    }
-
-    if known.has(chunk.tag) { continue }
-    match bench.exits[origin] {
-      some(:with_removed_group) => notices.push(Notice { origin, fate: :in_removed_group })
-      some(:with_replaced_group) => notices.push(Notice { origin, fate: :in_replaced_group })
-      some(:by_own_path) | none => {}
-    }
-  }
-
-  notices
-}
-
-// Adds those lines to the ones for stale chunks.
-fn full_list(by_rules: [Notice], bench: Workbench, known: Set<Tag>) -> List<Notice> {
-  proved require has_no_repeats(by_rules) and every listed in by_rules {
-    fits_its_chunk(listed, bench.original, known)
-      and listed.fate is not :in_removed_group | :in_replaced_group
-      and bench.exits[listed.origin] is none
-  }
-
-  claim is_in_file_order(result) and agree_on_staleness(result, by_rules)
-  claim every listed in result {
-    fits_its_chunk(listed, bench.original, known) and fits_its_exit(listed, bench)
-  }
-
-  claim every origin in 0..bench.original.size {
-    is_listed_as_stale(result, origin) == is_listed_as_stale(by_rules, origin)
-  }
-
-  claim every origin in 0..bench.original.size {
-    is_listed_as_dropped(result, origin)
-      == (is_listed_as_dropped(by_rules, origin)
-        or (not known.has(bench.original[origin].tag)
-          and bench.exits[origin] is some(:with_removed_group | :with_replaced_group)))
-  } by {
-    removed = Notice { origin, fate: :in_removed_group }
-    replaced = Notice { origin, fate: :in_replaced_group }
-    prove result.has(removed) == is_lost_content(removed, bench, known)
-    prove result.has(replaced) == is_lost_content(replaced, bench, known)
-  }
-
-  contents = lost_contents(bench, known)
-  prove has_no_repeats(by_rules + contents)
-  in_file_order(by_rules + contents)
-}
-
 spec data History { benches: List<Workbench> }
 
 // Whether a history has a fresh bench for this tree, and then what each step made of the one
@@ -233,20 +139,8 @@ fn settle_steps(bench: Workbench, draft: Draft, known: Set<Tag>, steps: [Step]) 
       and keeps_moved_chunks(steps, tree, draft, effects)
       and bench.keeps_new_chunks())
 
-  claim if succeeds {
-    settled = settle(tree, draft, known)
-    result.tree == settled.tree and agree_on_staleness(result.notices, settled.notices)
-  }
-
-  claim if succeeds {
-    every at in 0..tree.size {
-      has_its_lines(result.notices, bench, known, draft, effects, at)
-    }
-  }
-
-  claim if succeeds {
-    every listed in result.notices { fits_its_exit(listed, bench) }
-  }
+  claim if succeeds { result == settle(tree, draft, known) }
+  claim if succeeds { is_outcome(result, tree, known, draft, effects) }
 
   if first_move(steps, bench, origin => bench.exits[origin] is not none) is some((path, line)) {
     fail refused(:moved_then_taken(path), line)
@@ -254,8 +148,8 @@ fn settle_steps(bench: Workbench, draft: Draft, known: Set<Tag>, steps: [Step]) 
 
   check_new_chunks_stay(steps, bench)
 
-  settled = settle(bench.original, draft, known) catch refusal { fail refused(refusal) }
-  dropped = dropped_origins(settled.notices)
+  outcome = settle(bench.original, draft, known) catch refusal { fail refused(refusal) }
+  dropped = dropped_origins(outcome.notices)
   prove every origin in 0..tree.size {
     is_kept(draft, effects, origin) == (bench.exits[origin] is none and not dropped.has(origin))
   }
@@ -265,9 +159,8 @@ fn settle_steps(bench: Workbench, draft: Draft, known: Set<Tag>, steps: [Step]) 
   }
 
   proof workbench.new_chunks_are_drafted(bench, draft)
-  proof new_chunks_survive(draft.tree, settled.tree, known, bench.added)
-  notices = full_list(settled.notices, bench, known)
-  Outcome { tree: take settled.tree, notices }
+  proof new_chunks_survive(draft.tree, outcome.tree, known, bench.added)
+  outcome
 }
 
 fn make_edits_together(tree: [Chunk], known: Set<Tag>, steps: [Step]) -> Outcome {

@@ -8,6 +8,7 @@ spec fn has_grown(was: Draft, now: Draft, count: Int) -> Bool {
     and count >= 0
     and (every at in 0..was.tree.size { now.tree[at] == was.tree[at] })
     and (every at in 0..was.origins.size { now.origins[at] == was.origins[at] })
+    and now.exits == was.exits
     and now.changed == was.changed
 }
 
