@@ -60,21 +60,16 @@ fn extract(tree: [Chunk], known: Set<Tag>, path: ChunkPath) -> Outcome {
   outcome = settle(tree, draft, known)
   prove every effects: Set<Effect> {
     if follows_rules(outcome, tree, known, draft, effects) {
-      is_in_file_order(outcome.notices)
-        and drops_first(outcome.notices, start) == effects.has(:dropped(0))
-        and (drops_first(outcome.notices, start)
-          or has_nothing_from_outside(outcome.tree, tree, start))
+      is_first_line_right(outcome.notices, draft, effects, start)
+        and (effects.has(:dropped(0)) or has_nothing_from_outside(outcome.tree, tree, start))
     }
   } by {
-    staleness.drops_have_causes(effects, draft.changed, draft.tree, known)
-    staleness.what_is_left_stale(effects, draft.changed, draft.tree, known, 0)
     survivors_are_from_inside(draft, effects, tree, start)
-    lines_of_an_extraction(outcome.notices, draft, effects, tree, start)
+    line_of_the_extracted_chunk(outcome.notices, tree, known, draft, effects, start)
   }
 
-  // The new file would be empty.
-  if outcome.notices.first() is some(Notice { origin, fate: :dropped_for(cause) })
-      and origin == start {
+  // The new file would be empty. No group is around the chunk, so only a dependency can drop it.
+  if outcome.why_dropped(start) is some(:dropped_for(cause)) {
     fail Refusal.stale_extraction(path, cause)
   }
 

@@ -15,3 +15,16 @@ pub data Notice { origin: Size, fate: Fate }
 pub fn Notice.is_drop(self) -> Bool { @fate is not :stale_for(_) }
 
 pub data Outcome { tree: List<Chunk> = [], notices: List<Notice> = [] }
+
+// Returns the list's reason for dropping the chunk that was at `origin`, or none if it gives none.
+// A script asks this for each of its moves, so it doesn't read the whole list.
+fn Outcome.why_dropped(self, origin: Size) -> Fate? {
+  proved require is_in_file_order(@notices)
+  claim (result is not none) == is_listed_as_dropped(@notices, origin)
+  claim if result is some(fate) {
+    @notices.has(Notice { origin, fate }) and fate is not :stale_for(_)
+  }
+
+  listed = try @notices.get(@notices.partition_point(earlier => earlier.origin < origin))
+  if listed.origin == origin and listed.is_drop() { listed.fate } else { none }
+}

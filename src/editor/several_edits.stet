@@ -35,12 +35,6 @@ fn check_new_chunks_stay(steps: [Step], bench: Workbench) {
   }
 }
 
-fn dropped_origins(notices: [Notice]) -> Set<Size> {
-  claim every origin: Size { result.has(origin) == is_listed_as_dropped(notices, origin) }
-
-  Set.of(notices.filter(listed => listed.is_drop()).map(listed => listed.origin))
-}
-
 spec data History { benches: List<Workbench> }
 
 // Whether a history has a fresh bench for this tree, and then what each step made of the one
@@ -142,19 +136,20 @@ fn settle_steps(bench: Workbench, draft: Draft, known: Set<Tag>, steps: [Step]) 
   claim if succeeds { result == settle(tree, draft, known) }
   claim if succeeds { is_outcome(result, tree, known, draft, effects) }
 
-  if first_move(steps, bench, origin => bench.exits[origin] is not none) is some((path, line)) {
+  if first_move(steps, bench, origin => draft.exits[origin] is not none) is some((path, line)) {
     fail refused(:moved_then_taken(path), line)
   }
 
   check_new_chunks_stay(steps, bench)
 
   outcome = settle(bench.original, draft, known) catch refusal { fail refused(refusal) }
-  dropped = dropped_origins(outcome.notices)
   prove every origin in 0..tree.size {
-    is_kept(draft, effects, origin) == (bench.exits[origin] is none and not dropped.has(origin))
+    is_kept(draft, effects, origin)
+      == (draft.exits[origin] is none and not is_listed_as_dropped(outcome.notices, origin))
   }
 
-  if first_move(steps, bench, origin => dropped.has(origin)) is some((path, line)) {
+  if first_move(steps, bench, origin => outcome.why_dropped(origin) is not none)
+      is some((path, line)) {
     fail refused(:moved_then_stale(path), line)
   }
 

@@ -51,11 +51,8 @@ fn make_edit(tree: [Chunk], known: Set<Tag>, request: Edit) -> Outcome {
   outcome = settle(tree, request.draft(tree), known)
 
   // Such a move would only be a removal, and would drop chunks for a group that it never entered.
-  if request is :move(path, _) {
-    moved = path.find(tree)
-    if outcome.notices.any(listed => listed.origin == moved and listed.is_drop()) {
-      fail Refusal.stale_move(path)
-    }
+  if request is :move(path, _) and outcome.why_dropped(path.find(tree)) is not none {
+    fail Refusal.stale_move(path)
   }
 
   outcome

@@ -23,25 +23,40 @@ proof fn survivors_are_from_inside(draft: Draft, effects: Set<Effect>, tree: [Ch
   survivors_come_from_the_draft(draft, effects, draft.tree.size)
 }
 
-spec fn drops_first(notices: [Notice], start: Int) -> Bool {
-  notices.size > 0 and notices[0].origin == start and notices[0].fate is :dropped_for(_)
-}
-
-// The chunks keep their order, so the list needs no sorting, and the first chunk's line comes
-// first.
-proof fn lines_of_an_extraction(
+// Whether the draft's first chunk, which was at `start`, is listed as dropped just if it's dropped,
+// and then for a dependency.
+spec fn is_first_line_right(
   notices: [Notice],
   draft: Draft,
   effects: Set<Effect>,
+  start: Int,
+) -> Bool {
+  is_listed_as_dropped(notices, start) == effects.has(:dropped(0)) and every listed in notices {
+    if listed.origin == start and listed.is_drop() {
+      listed.fate is :dropped_for(tag) and staleness.is_cause(effects, draft.tree, 0, tag)
+    }
+  }
+}
+
+proof fn line_of_the_extracted_chunk(
+  notices: [Notice],
   tree: [Chunk],
+  known: Set<Tag>,
+  draft: Draft,
+  effects: Set<Effect>,
   start: Int,
 ) {
-  require edits.is_extraction(draft, tree, start), staleness.explain_drops(effects, draft.tree)
-  require lists_effects(notices, draft, effects, draft.tree.size)
-  require not (effects.has(:dropped(0)) and effects.has(:left_stale(0)))
-  claim is_in_file_order(notices)
-  claim drops_first(notices, start) == effects.has(:dropped(0))
-  claim if notices.size > 0 and notices[0].origin == start {
-    is_fate(notices[0].fate, draft, effects, 0)
+  require edits.is_extraction(draft, tree, start), edits.accounts_for(draft, tree)
+  require staleness.are_all_caused(effects, draft.changed, draft.tree, known)
+  require is_right_list(notices, tree, known, draft, effects)
+  claim is_first_line_right(notices, draft, effects, start)
+
+  prove draft.origins[0] == start and draft.exits[start] is none
+  prove has_right_lines(notices, tree, known, draft, effects, start)
+  prove is_kept(draft, effects, start) == not effects.has(:dropped(0))
+
+  if effects.position(:dropped(0)) is some(n) {
+    prove effects.keys()[n] == :dropped(0)
+    prove not known.has(tree[start].tag)
   }
 }
