@@ -1,151 +1,137 @@
-// Compares two whole trees, in time that doesn't depend on their depth. Equal things are given
-// equal numbers first, so nothing is walked again for each group around it. That costs a copy of
-// each chunk, so a single replacement, whose depth is limited by its outline, compares directly.
+// Finds the tags whose chunks differ between two trees. There are two ways, which give the same
+// answer at different costs.
+// - `compare_directly` is for a single replacement. It copies no chunk, but may read one again for
+//   each new group around it. The new chunks come from an outline, which can't be very deep.
+// - `compare_by_numbers` is for a script's whole file, which may be of any depth. Its time doesn't
+//   depend on the depth, but it needs memory for a copy of each chunk.
 part of edits
 
-// The groups around a chunk: the number of those around its parent, and its parent's tag.
-data HomeKey { outer: Size?, tag: Tag }
+fn compare_directly(was: [Chunk], now: [Chunk]) -> List<Tag> {
+  claim every tag: Tag { result.has(tag) == differs(was, now, tag) }
 
-// A run of siblings: the first, and the numbers of the runs that are inside it and after it.
-data RunKey { first: Chunk, inside: Size?, later: Size? }
-
-// A key's number is its position in the Set.
-fn number_for<K: Key + Copy + Owned>(edit keys: Set<K>, key: K) -> Size {
-  claim extends(keys.keys(), (old keys).keys())
-    and result < keys.size
-    and keys.keys()[result] == key
-
-  keys.add(key)
-  keys.position(key) else panic("the key was just added")
+  Comparison.direct(Side(was), Side(now)).differing_tags()
 }
 
-// Returns a number for the groups around each chunk, or none for one at the top level.
-fn number_homes(side: Side, edit keys: Set<HomeKey>) -> List<Size?> {
-  claim extends(keys.keys(), (old keys).keys())
-  claim are_home_numbers(side.chunks, result, keys.keys())
-
-  chunks = side.chunks
-  var numbers = List<Size?>()
-  for at, parent in side.parents {
-    invariant numbers.size == at and extends(keys.keys(), (old keys).keys())
-    invariant every done in 0..at { has_home_number(chunks, numbers, keys.keys(), done) }
-
-    if parent is some(group) {
-      numbers.push(number_for(edit keys, HomeKey { outer: numbers[group], tag: chunks[group].tag }))
-    } else {
-      numbers.push(none)
-    }
-  }
-
-  numbers
-}
-
-// Returns the position just past each chunk and all that's inside it.
-fn ends_of(chunks: [Chunk]) -> List<Size> {
-  claim result.size == chunks.size
-  claim every at in 0..chunks.size { result[at] == subtree_end(chunks, at) }
-
-  var ends = List.filled(chunks.size, Size(0))
-  for at, chunk in reverse chunks {
-    invariant every done in at..chunks.size { ends[done] == subtree_end(chunks, done) }
-
-    var end = at + 1
-    while end < chunks.size and chunks[end].depth > chunk.depth {
-      invariant at < end <= chunks.size
-      invariant every inner in at + 1..end { chunks[inner].depth > chunk.depth }
-
-      end = ends[end]
-    }
-
-    ends[at] = end
-  }
-
-  ends
-}
-
-// Returns the number of the run at `depth` that starts at `at`, or none if that's empty.
-fn run_number(chunks: [Chunk], numbers: [Size], at: Size, depth: Int) -> Size? {
-  if at < chunks.size and chunks[at].depth >= depth { numbers[at] } else { none }
-}
-
-// Returns a number for the run that each chunk starts.
-fn number_runs(chunks: [Chunk], edit keys: Set<RunKey>) -> List<Size> {
-  claim extends(keys.keys(), (old keys).keys())
-  claim are_run_numbers(chunks, result, keys.keys())
-
-  ends = ends_of(chunks)
-  var numbers = List.filled(chunks.size, Size(0))
-  for at, first in reverse chunks {
-    invariant every done in at..chunks.size { has_run_number(chunks, numbers, keys.keys(), done) }
-
-    inside = run_number(chunks, numbers, at + 1, first.depth + 1)
-    later = run_number(chunks, numbers, ends[at], first.depth)
-    numbers[at] = number_for(edit keys, RunKey { first, inside, later })
-  }
-
-  numbers
-}
-
-data Numbered { side: Side, homes: List<Size?>, runs: List<Size> }
-
-fn Numbered.new(tree: [Chunk], edit homes: Set<HomeKey>, edit runs: Set<RunKey>) -> Numbered {
-  proved require is_nested(tree)
-  claim result.side.chunks == tree and is_numbered(result, homes.keys(), runs.keys())
-  claim extends(homes.keys(), (old homes).keys()) and extends(runs.keys(), (old runs).keys())
-
-  side = Side(tree)
-  Numbered { homes: number_homes(side, edit homes), runs: number_runs(tree, edit runs), side }
-}
-
-// Returns the number of the run that's inside the chunk at `at`.
-fn Numbered.inside(self, at: Size) -> Size? {
-  run_number(@side.chunks, @runs, at + 1, @side.chunks[at].depth + 1)
-}
-
-// Two trees whose numbers were taken from the same keys.
-type Comparison { was: Numbered, now: Numbered, homes: Set<HomeKey>, runs: Set<RunKey> }
-  claim share_keys(@was, @now, @homes, @runs)
-
-fn Comparison.new(was: [Chunk], now: [Chunk]) -> Comparison {
+pub fn compare_by_numbers(was: [Chunk], now: [Chunk]) -> List<Tag> {
   proved require is_nested(was) and is_nested(now)
-  claim result.was.side.chunks == was and result.now.side.chunks == now
+  claim every tag: Tag { result.has(tag) == differs(was, now, tag) }
 
-  var homes = Set<HomeKey>(), runs = Set<RunKey>()
-  old_tree = Numbered(was, edit homes, edit runs)
-  new_tree = Numbered(now, edit homes, edit runs)
-  Comparison { was: old_tree, now: new_tree, homes, runs }
+  Comparison.by_numbers(Numbering(was, now)).differing_tags()
 }
 
-fn Comparison.is_same_chunk(self, left: Size, right: Size) -> Bool {
-  require left < @was.side.chunks.size and right < @now.side.chunks.size
-  claim result == are_alike(@was.side.chunks, left, @now.side.chunks, right)
+// ## What both ways share
 
-  proof numbers_agree(@was, left, @now, right, @homes, @runs)
-  @was.homes[left] == @now.homes[right]
-    and @was.side.chunks[left] == @now.side.chunks[right]
-    and @was.inside(left) == @now.inside(right)
-}
+// Two trees, made ready to be compared in one of those ways.
+type Comparison = direct(was: Side, now: Side) | by_numbers(Numbering)
 
-// Whether the chunks at these positions are the same in both trees, with all that's inside them and
-// the tags of the groups around them.
-fn Comparison.are_same_chunks(self, in_was: [Size], in_now: [Size]) -> Bool {
-  claim result == are_all_alike(@was.side.chunks, in_was, @now.side.chunks, in_now)
-
-  in_was.size == in_now.size and every n in 0..in_was.size { @is_same_chunk(in_was[n], in_now[n]) }
+fn Comparison.trees(self) -> ([Chunk], [Chunk]) {
+  match self {
+    :direct(was, now) => (was.chunks, now.chunks)
+    :by_numbers(numbering) => (numbering.was.side.chunks, numbering.now.side.chunks)
+  }
 }
 
 // Returns each tag whose chunks, taken in order, aren't the same in both trees.
-pub fn compare_trees(was: [Chunk], now: [Chunk]) -> List<Tag> {
-  proved require is_nested(was) and is_nested(now)
-  claim every tag: Tag { result.has(tag) == differs(was, now, tag) } by {
-    alike_chunks_dont_differ(was, now, tag)
+fn Comparison.differing_tags(self) -> List<Tag> {
+  claim every tag: Tag { result.has(tag) == differs(@trees().0, @trees().1, tag) } by {
+    unchanged_chunks_dont_differ(@trees().0, @trees().1, tag)
   }
 
-  comparison = Comparison(was, now)
+  (was, now) = @trees()
   (in_was, in_now) = (positions_by_tag(was), positions_by_tag(now))
   Set.of(in_was.keys() + in_now.keys()).keys().filter(tag => {
     first = in_was.get(tag) else return true
     second = in_now.get(tag) else return true
-    not comparison.are_same_chunks(first, second)
+    not @are_all_unchanged(first, second)
   })
+}
+
+fn Comparison.are_all_unchanged(self, in_was: [Size], in_now: [Size]) -> Bool {
+  claim result == are_all_unchanged(@trees().0, in_was, @trees().1, in_now)
+
+  in_was.size == in_now.size and every n in 0..in_was.size { @is_unchanged(in_was[n], in_now[n]) }
+}
+
+fn Comparison.is_unchanged(self, left: Size, right: Size) -> Bool {
+  require left < @trees().0.size and right < @trees().1.size
+  claim result == is_unchanged(@trees().0, left, @trees().1, right)
+
+  match self {
+    :direct(was, now) => have_same_home(was, left, now, right)
+      and is_subtree_at(was.chunks, left, subtree(now.chunks, right))
+    :by_numbers(numbering) => numbering.is_unchanged(left, right)
+  }
+}
+
+fn positions_by_tag(chunks: [Chunk]) -> Map<Tag, List<Size>> {
+  claim every tag: Tag {
+    (result.get(tag) else []) == positions_from(chunks, tag, 0)
+      and result.has(tag) == (positions_from(chunks, tag, 0).size > 0)
+  }
+
+  var positions = Map<Tag, List<Size>>()
+  for at, chunk in chunks {
+    invariant every tag: Tag {
+      (positions.get(tag) else []) + positions_from(chunks, tag, at)
+        == positions_from(chunks, tag, 0)
+    }
+
+    invariant every _, found in positions { found.size > 0 }
+
+    positions.get_or_insert(chunk.tag, []).push(at)
+  }
+
+  positions
+}
+
+// One side of a comparison: the old chunks, or the new ones.
+type Side { chunks: [Chunk], parents: List<Size?> }
+  claim @parents.size == @chunks.size
+  claim every at in 0..@chunks.size {
+    every group: Size { (@parents[at] == group) == is_parent(@chunks, group, at) }
+  }
+
+fn Side.new(chunks: [Chunk]) -> Side {
+  claim result.chunks == chunks
+
+  Side { chunks, parents: parents_of(chunks) }
+}
+
+// ## Comparing two chunks directly
+
+fn subtree(chunks: [Chunk], at: Size) -> [Chunk] { chunks[at..end_of(chunks, at)] }
+
+// Whether `expected` is the chunk at `at` and all that's inside it. This reads no further than the
+// size of `expected`, so a huge group isn't walked again for each small one that it's compared
+// with.
+fn is_subtree_at(chunks: [Chunk], at: Size, expected: [Chunk]) -> Bool {
+  require at < chunks.size
+  claim result == (chunks[at..subtree_end(chunks, at)] == expected)
+
+  subtree(chunks[at..].first_items(expected.size + 1), 0) == expected
+}
+
+// Whether two chunks are inside groups with the same tags, in the same order. This takes a step for
+// each level of the new chunk, for which its outline had at least a space.
+fn have_same_home(was: Side, in_was: Size, now: Side, in_now: Size) -> Bool {
+  require in_was < was.chunks.size and in_now < now.chunks.size
+  spec is_same = home_of(was.chunks, in_was) == home_of(now.chunks, in_now)
+  claim result == is_same
+
+  // On each side, a chunk's home is its parent's home, and then its parent's tag.
+  proof parents_lead_home(was, in_was)
+  proof parents_lead_home(now, in_now)
+  var left = was.parents[in_was], right = now.parents[in_now]
+  while left is some(old_group) and right is some(new_group) {
+    invariant if left is some(group) { group < was.chunks.size }
+    invariant if right is some(group) { group < now.chunks.size }
+    invariant is_same == (home_inside(was.chunks, left) == home_inside(now.chunks, right))
+    decreases if left is some(group) { group + 1 } else { 0 }
+
+    if was.chunks[old_group].tag != now.chunks[new_group].tag { return false }
+    left = was.parents[old_group]
+    right = now.parents[new_group]
+  }
+
+  left is none and right is none
 }

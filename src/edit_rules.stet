@@ -34,6 +34,15 @@ pub spec fn differs(was: [Chunk], now: [Chunk], tag: Tag) -> Bool {
   tagged(was, tag) != tagged(now, tag) or homes(was, tag) != homes(now, tag)
 }
 
+// Whether the chunk at `right` in `now` is just as the one at `left`
+// in `was`, with all that's inside it and the tags of the groups around it.
+spec fn is_unchanged(was: [Chunk], left: Int, now: [Chunk], right: Int) -> Bool {
+  0 <= left < was.size
+    and 0 <= right < now.size
+    and home_of(was, left) == home_of(now, right)
+    and was[left..subtree_end(was, left)] == now[right..subtree_end(now, right)]
+}
+
 // Whether an edit that turned `was` into `now` counts as a change to this tag. A moved chunk has
 // changed even if it looks the same, unless the whole file does.
 pub spec fn Edit.changes(self, was: [Chunk], now: [Chunk], tag: Tag) -> Bool {

@@ -272,7 +272,7 @@ test "two trees that regroup the same chunks are compared as the model compares 
   was = random_grouping(edit rng)
   for _ in 0..30 {
     now = random_grouping(edit rng)
-    changed = edits.compare_trees(was, now)
+    changed = edits.compare_by_numbers(was, now)
     for name in known_tags() {
       expect changed.has(name)
         == (model.chunks_tagged(model.nest(was), name)

@@ -1,5 +1,6 @@
 // Makes the change that was asked for and no other, and says which tags it changed.
-part comparison, edit_rules, proofs/comparison, proofs/edits, proofs/changed_tags, proofs/homes
+part comparison, edit_rules, numbering
+part proofs/changed_tags, proofs/edits, proofs/homes, proofs/numbering
 
 import ./chunk_paths { BadPath, ChunkPath }
 import ./chunks {
@@ -176,115 +177,6 @@ fn draft_insertion(tree: [Chunk], chunks: [Chunk], slot: Slot) -> Draft {
   draft
 }
 
-fn positions_by_tag(chunks: [Chunk]) -> Map<Tag, List<Size>> {
-  claim every tag: Tag {
-    (result.get(tag) else []) == positions_from(chunks, tag, 0)
-      and result.has(tag) == (positions_from(chunks, tag, 0).size > 0)
-  }
-
-  var positions = Map<Tag, List<Size>>()
-  for at, chunk in chunks {
-    invariant every tag: Tag {
-      (positions.get(tag) else []) + positions_from(chunks, tag, at)
-        == positions_from(chunks, tag, 0)
-    }
-
-    invariant every _, found in positions { found.size > 0 }
-
-    positions.get_or_insert(chunk.tag, []).push(at)
-  }
-
-  positions
-}
-
-fn subtree(chunks: [Chunk], at: Size) -> [Chunk] { chunks[at..end_of(chunks, at)] }
-
-// Whether `expected` is the chunk at `at` and all that's inside it. This reads no further than the
-// size of `expected`, so a huge group isn't walked again for each small one that it's compared
-// with.
-fn is_subtree_at(chunks: [Chunk], at: Size, expected: [Chunk]) -> Bool {
-  require at < chunks.size
-  claim result == (chunks[at..subtree_end(chunks, at)] == expected)
-
-  subtree(chunks[at..].first_items(expected.size + 1), 0) == expected
-}
-
-// One side of a replacement: the chunks that it takes out, or those that it puts in.
-type Side { chunks: [Chunk], parents: List<Size?> }
-  claim @parents.size == @chunks.size
-  claim every at in 0..@chunks.size {
-    every group: Size { (@parents[at] == group) == is_parent(@chunks, group, at) }
-  }
-
-fn Side.new(chunks: [Chunk]) -> Side {
-  claim result.chunks == chunks
-
-  Side { chunks, parents: parents_of(chunks) }
-}
-
-// Whether two chunks are inside groups with the same tags, in the same order. This takes a step for
-// each level of the new chunk, for which its outline had at least a space.
-fn have_same_home(was: Side, in_was: Size, now: Side, in_now: Size) -> Bool {
-  require in_was < was.chunks.size and in_now < now.chunks.size
-  spec is_same = home_of(was.chunks, in_was) == home_of(now.chunks, in_now)
-  claim result == is_same
-
-  // On each side, a chunk's home is its parent's home, and then its parent's tag.
-  proof parents_lead_home(was, in_was)
-  proof parents_lead_home(now, in_now)
-  var left = was.parents[in_was], right = now.parents[in_now]
-  while left is some(old_group) and right is some(new_group) {
-    invariant if left is some(group) { group < was.chunks.size }
-    invariant if right is some(group) { group < now.chunks.size }
-    invariant is_same == (home_inside(was.chunks, left) == home_inside(now.chunks, right))
-    decreases if left is some(group) { group + 1 } else { 0 }
-
-    if was.chunks[old_group].tag != now.chunks[new_group].tag { return false }
-    left = was.parents[old_group]
-    right = now.parents[new_group]
-  }
-
-  left is none and right is none
-}
-
-// Whether the chunks at these positions are the same on both sides, with all that's inside them and
-// the tags of the groups around them.
-fn are_same_chunks(was: Side, in_was: [Size], now: Side, in_now: [Size]) -> Bool {
-  claim every tag: Tag {
-    if in_was == positions_from(was.chunks, tag, 0)
-        and in_now == positions_from(now.chunks, tag, 0) {
-      result == not differs(was.chunks, now.chunks, tag)
-    }
-  } by {
-    // On each side, the positions pick out just what `differs` compares.
-    positions_lead_to_tagged(was.chunks, tag, 0)
-    positions_lead_to_tagged(now.chunks, tag, 0)
-    positions_lead_to_homes(was.chunks, tag, 0)
-    positions_lead_to_homes(now.chunks, tag, 0)
-  }
-
-  in_was.size == in_now.size and every n in 0..in_was.size {
-    have_same_home(was, in_was[n], now, in_now[n])
-      and is_subtree_at(was.chunks, in_was[n], subtree(now.chunks, in_now[n]))
-  }
-}
-
-// Returns each tag whose chunks, taken in order, aren't the same in both lists.
-fn differing_tags(was: [Chunk], now: [Chunk]) -> List<Tag> {
-  claim every tag: Tag { result.has(tag) == differs(was, now, tag) } by {
-    positions_lead_to_tagged(was, tag, 0)
-    positions_lead_to_tagged(now, tag, 0)
-  }
-
-  (in_was, in_now) = (positions_by_tag(was), positions_by_tag(now))
-  (old_side, new_side) = (Side(was), Side(now))
-  Set.of(in_was.keys() + in_now.keys()).keys().filter(tag => {
-    first = in_was.get(tag) else return true
-    second = in_now.get(tag) else return true
-    not are_same_chunks(old_side, first, new_side, second)
-  })
-}
-
 // A replacement may repeat much of what was there, and only the differences count as changes.
 fn draft_replacement(tree: [Chunk], start: Size, chunks: [Chunk]) -> Draft {
   proved require start < tree.size and is_nested(chunks)
@@ -310,7 +202,7 @@ fn draft_replacement(tree: [Chunk], start: Size, chunks: [Chunk]) -> Draft {
 
   (was, now) = (tree[start..end], draft.tree[start..start + chunks.size])
   if was != now {
-    draft.changed = differing_tags(was, now) + tags_around(tree, slot_of(tree, start))
+    draft.changed = compare_directly(was, now) + tags_around(tree, slot_of(tree, start))
   }
 
   draft

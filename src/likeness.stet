@@ -8,6 +8,8 @@ data Likeness {
   unlike: Set<(Size, Size)>,  // the ids of chunks that have been found to differ
 }
 
+// This is about the two chunks alone, and not what a group holds, which has entries of its own.
+// `edits.is_unchanged` is the comparison that takes in a chunk's contents and its groups.
 spec fn are_alike(original: [Chunk], added: [Chunk], first: Int, second: Int) -> Bool {
   0 <= first < original.size + added.size
     and 0 <= second < original.size + added.size

@@ -248,6 +248,6 @@ pub fn Workbench.draft(self) -> Draft {
   prove tree == @tree()
   if tree == @original { return Draft { tree, origins, exits, changed: [] } }
 
-  changed = edits.compare_trees(@original, tree) + @touched_tags()
+  changed = edits.compare_by_numbers(@original, tree) + @touched_tags()
   Draft { tree, origins, exits, changed }
 }

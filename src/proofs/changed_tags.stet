@@ -120,6 +120,31 @@ proof fn positions_lead_to_tagged(chunks: [Chunk], tag: Tag, start: Int) {
   if start < chunks.size { positions_lead_to_tagged(chunks, tag, start + 1) }
 }
 
+spec fn are_all_unchanged(was: [Chunk], in_was: [Size], now: [Chunk], in_now: [Size]) -> Bool {
+  in_was.size == in_now.size
+    and every n in 0..in_was.size { is_unchanged(was, in_was[n], now, in_now[n]) }
+}
+
+proof fn unchanged_chunks_dont_differ(was: [Chunk], now: [Chunk], tag: Tag) {
+  require was.size <= 1 << 56, now.size <= 1 << 56
+
+  spec in_was = positions_from(was, tag, 0)
+  spec in_now = positions_from(now, tag, 0)
+  claim differs(was, now, tag) == not are_all_unchanged(was, in_was, now, in_now)
+
+  // On each side, the positions pick out just what `differs` compares.
+  positions_lead_to_tagged(was, tag, 0)
+  positions_lead_to_tagged(now, tag, 0)
+  positions_lead_to_homes(was, tag, 0)
+  positions_lead_to_homes(now, tag, 0)
+  prove homes(was, tag) == in_was.map(at => home_of(was, at))
+  prove homes(now, tag) == in_now.map(at => home_of(now, at))
+  if are_all_unchanged(was, in_was, now, in_now) {
+    prove every n in 0..in_was.size { tagged(was, tag)[n] == tagged(now, tag)[n] }
+    prove every n in 0..in_was.size { homes(was, tag)[n] == homes(now, tag)[n] }
+  }
+}
+
 proof fn a_move_leaves_other_tags(
   draft: Draft,
   tree: [Chunk],

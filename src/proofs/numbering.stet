@@ -148,13 +148,6 @@ spec fn is_numbered(tree: Numbered, homes: [HomeKey], runs: [RunKey]) -> Bool {
     and are_run_numbers(tree.side.chunks, tree.runs, runs)
 }
 
-spec fn are_alike(was: [Chunk], left: Int, now: [Chunk], right: Int) -> Bool {
-  0 <= left < was.size
-    and 0 <= right < now.size
-    and home_of(was, left) == home_of(now, right)
-    and was[left..subtree_end(was, left)] == now[right..subtree_end(now, right)]
-}
-
 proof fn numbers_agree(
   was: Numbered,
   left: Size,
@@ -168,7 +161,7 @@ proof fn numbers_agree(
 
   spec a = was.side.chunks
   spec b = now.side.chunks
-  claim are_alike(a, left, b, right)
+  claim is_unchanged(a, left, b, right)
     == (was.homes[left] == now.homes[right]
       and a[left] == b[right]
       and number_of_run(a, was.runs, left + 1, a[left].depth + 1)
@@ -177,30 +170,5 @@ proof fn numbers_agree(
   home_numbers_agree(was.side, was.homes, left, now.side, now.homes, right, homes)
   if a[left] == b[right] {
     run_numbers_agree(a, was.runs, left + 1, b, now.runs, right + 1, runs, a[left].depth + 1)
-  }
-}
-
-spec fn are_all_alike(was: [Chunk], in_was: [Size], now: [Chunk], in_now: [Size]) -> Bool {
-  in_was.size == in_now.size
-    and every n in 0..in_was.size { are_alike(was, in_was[n], now, in_now[n]) }
-}
-
-proof fn alike_chunks_dont_differ(was: [Chunk], now: [Chunk], tag: Tag) {
-  require was.size <= 1 << 56, now.size <= 1 << 56
-
-  spec in_was = positions_from(was, tag, 0)
-  spec in_now = positions_from(now, tag, 0)
-  claim differs(was, now, tag) == not are_all_alike(was, in_was, now, in_now)
-
-  // On each side, the positions pick out just what `differs` compares.
-  positions_lead_to_tagged(was, tag, 0)
-  positions_lead_to_tagged(now, tag, 0)
-  positions_lead_to_homes(was, tag, 0)
-  positions_lead_to_homes(now, tag, 0)
-  prove homes(was, tag) == in_was.map(at => home_of(was, at))
-  prove homes(now, tag) == in_now.map(at => home_of(now, at))
-  if are_all_alike(was, in_was, now, in_now) {
-    prove every n in 0..in_was.size { tagged(was, tag)[n] == tagged(now, tag)[n] }
-    prove every n in 0..in_was.size { homes(was, tag)[n] == homes(now, tag)[n] }
   }
 }
