@@ -30,6 +30,14 @@ pub data Chunk {
   body: Body,
 }
 
+// An item of a flat tree: a chunk, or something that stands for one. Walking in and out of groups
+// only takes each item's depth, which this calls its level.
+pub trait Nested { level(self) -> Size }
+
+pub Chunk is Nested {
+  fn level(self) -> Size { @depth }
+}
+
 // Returns the greatest depth that a chunk which comes right after these may have.
 pub fn deepest_after(chunks: [Chunk]) -> Int {
   last = chunks.last() else return 0
@@ -71,12 +79,15 @@ pub spec fn subtree_end(chunks: [Chunk], at: Int) -> Int {
   at + 1 + held_count(chunks[at + 1..], chunks[at].depth)
 }
 
-pub fn end_of(chunks: [Chunk], at: Size) -> Size {
-  require at < chunks.size
-  claim result == subtree_end(chunks, at)
+// Returns the position just past the item at `at` and all that's inside it.
+pub fn end_of<T: Nested>(items: [T], at: Size) -> Size {
+  require at < items.size
+  claim at < result <= items.size
+    and every inner in at + 1..result { items[inner].level() > items[at].level() }
+  claim result == items.size or items[result].level() <= items[at].level()
 
   var end = at + 1
-  while end < chunks.size and chunks[end].depth > chunks[at].depth { end += 1 }
+  while end < items.size and items[end].level() > items[at].level() { end += 1 }
   end
 }
 

@@ -4,8 +4,8 @@ part proofs/changed_tags, proofs/edits, proofs/homes, proofs/numbering
 
 import ./chunk_paths { BadPath, ChunkPath }
 import ./chunks {
-  Chunk, Tag, depth_limit, end_of, has_each, held_count, home_after, homes, is_nested, is_parent,
-  parent_from, parents_of, subtree_end, tagged,
+  Chunk, Nested, Tag, depth_limit, end_of, has_each, held_count, home_after, homes, is_nested,
+  is_parent, parent_from, parents_of, subtree_end, tagged,
 }
 
 pub type Relation = before | after | into
@@ -75,7 +75,27 @@ fn Draft.add(edit self, chunks: [Chunk], depth: Size) {
 // A place for a chunk: just before position `at`, inside `depth` groups.
 pub data Slot { at: Size, depth: Size }
 
-fn slot_of(tree: [Chunk], at: Size) -> Slot { Slot { at, depth: tree[at].depth } }
+pub fn slot_of<T: Nested>(items: [T], at: Size) -> Slot { Slot { at, depth: items[at].level() } }
+
+// Returns where a place is among some items. `find` returns the position of the one that a path
+// names, and `is_group` says whether the one at a position can hold others.
+pub fn Place.slot_among<T: Nested>(
+  self,
+  items: [T],
+  find: fn(ChunkPath) -> Size fails BadPath,
+  is_group: fn(Size) -> Bool,
+) -> Slot {
+  if @relation is :into and @target.is_top_level() { return Slot { at: items.size, depth: 0 } }
+
+  at = find(@target)
+  depth = items[at].level()
+  match @relation {
+    :before => Slot { at, depth }
+    :after => Slot { at: end_of(items, at), depth }
+    :into if is_group(at) => Slot { at: end_of(items, at), depth: depth + 1 }
+    :into => fail BadPath { path: @target, mismatch: :not_a_group }
+  }
+}
 
 fn Place.slot(self, tree: [Chunk]) -> Slot {
   proved require is_nested(tree)
@@ -87,31 +107,27 @@ fn Place.slot(self, tree: [Chunk]) -> Slot {
 
   claim if succeeds { is_gap(tree, result.at, result.depth) }
 
-  if @relation is :into and @target.is_top_level() { return Slot { at: tree.size, depth: 0 } }
-
-  at = @target.find(tree)
-  match @relation {
-    :before => slot_of(tree, at)
-    :after => Slot { at: end_of(tree, at), depth: tree[at].depth }
-    :into if tree[at].body is :group => Slot { at: end_of(tree, at), depth: tree[at].depth + 1 }
-    :into => fail BadPath { path: @target, mismatch: :not_a_group }
-  }
+  @slot_among(tree, path => path.find(tree), at => tree[at].body is :group)
 }
 
-fn groups_around(tree: [Chunk], slot: Slot) -> List<Size> {
-  proved require slot.at <= tree.size
+// Returns the positions of the groups that would hold a chunk in this slot.
+pub fn groups_around<T: Nested>(items: [T], slot: Slot) -> List<Size> {
+  proved require slot.at <= items.size
   claim every group: Size {
-    result.has(group) == is_around(tree, group, slot.at, slot.depth)
+    result.has(group)
+      == (group < slot.at
+        and items[group].level() < slot.depth
+        and every between in group + 1..slot.at { items[between].level() > items[group].level() })
   }
 
   var groups = List<Size>(), depth = slot.depth
   for at in reverse 0..slot.at {
-    invariant depth <= slot.depth and every later in at..slot.at { tree[later].depth >= depth }
-    invariant depth == slot.depth or any later in at..slot.at { tree[later].depth == depth }
+    invariant depth <= slot.depth and every later in at..slot.at { items[later].level() >= depth }
+    invariant depth == slot.depth or any later in at..slot.at { items[later].level() == depth }
 
-    if tree[at].depth < depth {
+    if items[at].level() < depth {
       groups.push(at)
-      depth = tree[at].depth
+      depth = items[at].level()
     }
   }
 
@@ -121,6 +137,9 @@ fn groups_around(tree: [Chunk], slot: Slot) -> List<Size> {
 // Returns the positions of the groups that hold the chunk at `at`.
 pub fn Draft.groups_around(self, at: Size) -> List<Size> {
   require at < @tree.size
+  claim every group: Size {
+    result.has(group) == is_around(@tree, group, at, @tree[at].depth)
+  }
 
   groups_around(@tree, slot_of(@tree, at))
 }

@@ -3,11 +3,17 @@
 part likeness, step_rules, proofs/workbench
 
 import ./chunk_paths { BadPath, ChunkPath, PathIndex }
-import ./chunks { Chunk, Tag, has_each, is_nested, subtree_end }
-import ./edits { Draft, Edit, Exit, Place, Slot, differs, is_around, is_gap }
+import ./chunks { Chunk, Nested, Tag, end_of, has_each, is_nested, subtree_end }
+import ./edits {
+  Draft, Edit, Exit, Place, Slot, differs, groups_around, is_around, is_gap, slot_of,
+}
 
 // A chunk's id is its position in the original file. New chunks get the numbers after those.
 data Entry { id: Size, depth: Size }
+
+Entry is Nested {
+  fn level(self) -> Size { @depth }
+}
 
 pub type Workbench {
   pub readonly original: [Chunk],
@@ -62,15 +68,6 @@ fn Workbench.find(self, path: ChunkPath) -> Size {
   @entries.find_where(entry => entry.id == id) else fail BadPath { path, mismatch: :gone }
 }
 
-fn Workbench.end_of(self, at: Size) -> Size {
-  require at < @entries.size
-  claim result == subtree_end(@tree(), at)
-
-  var end = at + 1
-  while end < @entries.size and @entries[end].depth > @entries[at].depth { end += 1 }
-  end
-}
-
 fn Workbench.slot(self, place: Place) -> Slot {
   claim if succeeds { @is_place(place, result.at, result.depth) }
   claim every to: Slot {
@@ -79,18 +76,7 @@ fn Workbench.slot(self, place: Place) -> Slot {
 
   claim if succeeds { is_gap(@tree(), result.at, result.depth) }
 
-  if place.relation is :into and place.target.is_top_level() {
-    return Slot { at: @entries.size, depth: 0 }
-  }
-
-  at = @find(place.target)
-  Entry { id, depth } = @entries[at]
-  match place.relation {
-    :before => Slot { at, depth }
-    :after => Slot { at: @end_of(at), depth }
-    :into if @chunk(id).body is :group => Slot { at: @end_of(at), depth: depth + 1 }
-    :into => fail BadPath { path: place.target, mismatch: :not_a_group }
-  }
+  place.slot_among(@entries, path => @find(path), at => @chunk(@entries[at].id).body is :group)
 }
 
 fn record_exits(edit exits: List<Exit?>, taken: [Entry], exit: Exit) {
@@ -134,7 +120,7 @@ fn Workbench.replace(edit self, start: Size, chunks: [Chunk], exit: Exit) {
   proved require start < @entries.size and is_nested(chunks)
   claim is_replacement(old self, self, start, chunks, exit)
 
-  @splice(Slot { at: start, depth: @entries[start].depth }, @end_of(start), chunks, exit)
+  @splice(slot_of(@entries, start), end_of(@entries, start), chunks, exit)
 }
 
 fn touch(edit is_touched: List<Bool>, entries: [Entry]) {
@@ -146,24 +132,14 @@ fn touch(edit is_touched: List<Bool>, entries: [Entry]) {
   for entry in entries { is_touched[entry.id] = true }
 }
 
-fn groups_around(entries: [Entry], slot: Slot) -> List<Entry> {
+fn touch_groups_around(edit is_touched: List<Bool>, entries: [Entry], slot: Slot) {
   proved require slot.at <= entries.size
-  claim every id: Size {
-    has_id(result, id) == is_id_around(entries, id, slot.at, slot.depth)
+  claim is_touched.size == old is_touched.size
+  claim every id in 0..is_touched.size {
+    is_touched[id] == ((old is_touched)[id] or is_id_around(entries, id, slot.at, slot.depth))
   }
 
-  var groups = List<Entry>(), depth = slot.depth
-  for at in reverse 0..slot.at {
-    invariant depth <= slot.depth and every later in at..slot.at { entries[later].depth >= depth }
-    invariant depth == slot.depth or any later in at..slot.at { entries[later].depth == depth }
-
-    if entries[at].depth < depth {
-      groups.push(entries[at])
-      depth = entries[at].depth
-    }
-  }
-
-  groups
+  for group in groups_around(entries, slot) { is_touched[entries[group].id] = true }
 }
 
 // Returns the entries with those in `start..end` moved to a slot that's not among them.
@@ -190,15 +166,14 @@ fn Workbench.move(edit self, start: Size, to: Slot) {
   claim is_move(old self, self, start, to.at, to.depth)
   claim touches_for_move(old self, self, start, to.at, to.depth)
 
-  end = @end_of(start)
+  end = end_of(@entries, start)
   entries = with_run_moved(@entries, start, end, to)
   proof moves_stay_nested(self, entries, start, to.at, to.depth)
   proof moves_stay_in_use(@entries, entries, @exits, start, end, to.at, to.depth)
   if not @likeness.are_same_tree(@original, @added, @entries, entries) {
-    from = Slot { at: start, depth: @entries[start].depth }
     touch(edit @is_touched, @entries[start..end])
-    touch(edit @is_touched, groups_around(@entries, from))
-    touch(edit @is_touched, groups_around(@entries, to))
+    touch_groups_around(edit @is_touched, @entries, slot_of(@entries, start))
+    touch_groups_around(edit @is_touched, @entries, to)
   }
 
   @entries = entries
@@ -219,7 +194,7 @@ pub fn Workbench.make(edit self, request: Edit) {
     }
     :move(path, place) => {
       (start, to) = (@find(path), @slot(place))
-      is_inside = start < to.at <= @end_of(start) and to.depth > @entries[start].depth
+      is_inside = start < to.at <= end_of(@entries, start) and to.depth > @entries[start].depth
       if is_inside { fail BadPath { path, mismatch: :into_itself } }
       @move(start, to)
     }
