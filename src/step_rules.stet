@@ -69,9 +69,7 @@ pub spec fn is_step(was: Workbench, now: Workbench, request: Edit) -> Bool {
       was.has_at(path, start) and is_replacement(was, now, start, chunks, :with_replaced_group)
     }
     :insert(chunks, place) => any to: Slot {
-      was.is_place(place, to.at, to.depth)
-        and is_splice(was, now, to.at, to.at, chunks, to.depth)
-        and every id in 0..was.exits.size { now.exits[id] == was.exits[id] }
+      was.is_place(place, to.at, to.depth) and is_insertion(was, now, to.at, chunks, to.depth)
     }
     :move(path, place) => any start: Size {
       was.has_at(path, start) and any to: Slot {
@@ -81,6 +79,11 @@ pub spec fn is_step(was: Workbench, now: Workbench, request: Edit) -> Bool {
       }
     }
   }
+}
+
+spec fn is_insertion(was: Workbench, now: Workbench, at: Int, added: [Chunk], depth: Int) -> Bool {
+  is_splice(was, now, at, at, added, depth)
+    and every id in 0..was.exits.size { now.exits[id] == was.exits[id] }
 }
 
 spec fn is_replacement(
@@ -98,7 +101,7 @@ spec fn is_replacement(
 }
 
 // Whether the first of `taken` has left by its own path and the rest by `exit`, and no other has.
-spec fn records_exits(was: [Exit?], now: [Exit?], taken: [Entry], exit: Exit) -> Bool {
+spec fn records_exits(was: [Exit?], now: [Exit?], taken: [Entry], exit: Exit?) -> Bool {
   was.size <= now.size
     and (every n, entry in taken {
       entry.id < now.size and now[entry.id] == if n == 0 { Exit.by_own_path } else { exit }

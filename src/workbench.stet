@@ -89,17 +89,18 @@ fn record_exits(edit exits: List<Exit?>, taken: [Entry], exit: Exit) {
 }
 
 // Puts new chunks at `slot`, in place of the entries from there to `end`. The first of those is
-// the chunk that the step names, and the others leave by `exit`.
-fn Workbench.splice(edit self, slot: Slot, end: Size, chunks: [Chunk], exit: Exit) {
+// the chunk that the step names, and the others leave by `exit`. An insertion takes none out, and
+// has no exit.
+fn Workbench.splice(edit self, slot: Slot, end: Size, chunks: [Chunk], exit: Exit?) {
   proved require is_nested(chunks) and is_gap(@tree(), slot.at, slot.depth)
-  proved require slot.at <= end <= @entries.size
+  proved require slot.at <= end <= @entries.size and (exit is none) == (end == slot.at)
   proved require end == @entries.size or @entries[end].depth <= slot.depth
   claim is_splice(old self, self, slot.at, end, chunks, slot.depth)
   claim records_exits(old @exits, @exits, (old @entries)[slot.at..end], exit)
 
   spec was = self
   first = @exits.size
-  record_exits(edit @exits, @entries[slot.at..end], exit)
+  if exit is some(way) { record_exits(edit @exits, @entries[slot.at..end], way) }
   run = List.filled_by(chunks.size, n => Entry {
     id: first + n,
     depth: chunks[n].depth + slot.depth,
@@ -114,6 +115,13 @@ fn Workbench.splice(edit self, slot: Slot, end: Size, chunks: [Chunk], exit: Exi
   proof splices_stay_in_use(
     was.entries, was.exits, @entries, @exits, slot.at, end, chunks, slot.depth, exit,
   )
+}
+
+fn Workbench.insert(edit self, slot: Slot, chunks: [Chunk]) {
+  proved require is_nested(chunks) and is_gap(@tree(), slot.at, slot.depth)
+  claim is_insertion(old self, self, slot.at, chunks, slot.depth)
+
+  @splice(slot, slot.at, chunks, exit: none)
 }
 
 fn Workbench.replace(edit self, start: Size, chunks: [Chunk], exit: Exit) {
@@ -188,10 +196,7 @@ pub fn Workbench.make(edit self, request: Edit) {
   match request {
     :remove(path) => @replace(@find(path), [], :with_removed_group)
     :replace(path, chunks) => @replace(@find(path), chunks, :with_replaced_group)
-    :insert(chunks, place) => {
-      to = @slot(place)
-      @splice(to, to.at, chunks, :with_replaced_group)
-    }
+    :insert(chunks, place) => @insert(@slot(place), chunks)
     :move(path, place) => {
       (start, to) = (@find(path), @slot(place))
       is_inside = start < to.at <= end_of(@entries, start) and to.depth > @entries[start].depth

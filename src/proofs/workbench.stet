@@ -17,11 +17,11 @@ proof fn splices_stay_in_use(
   end: Int,
   added: [Chunk],
   depth: Int,
-  exit: Exit,
+  exit: Exit?,
 ) {
   require are_in_use(was, old_exits),
     are_spliced(was, now, start, end, added, depth, old_exits.size)
-  require records_exits(old_exits, exits, was[start..end], exit)
+  require records_exits(old_exits, exits, was[start..end], exit), exit is not none or start == end
   require exits.size == old_exits.size + added.size
   require every id in old_exits.size..exits.size { exits[id] is none }
   claim are_in_use(now, exits)
