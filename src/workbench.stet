@@ -21,12 +21,15 @@ pub type Workbench {
   pub readonly added: List<Chunk>,
   entries: List<Entry>,  // the tree as it stands, in file order
   likeness: Likeness,
+  steps_made: Size,
+  added_by: List<Size>,  // for each new chunk, how many steps came before the one that added it
 
   // These are by id.
-  pub readonly exits: List<Exit?>,
+  exits: List<Exit?>,
   is_touched: List<Bool>,  // whether a move has changed the chunk, or what's inside it
 }
   claim @index.tree == @original and is_nested(@original)
+  claim @added_by.size == @added.size
   claim @exits.size == @original.size + @added.size and @is_touched.size == @exits.size
   claim are_in_use(@entries, @exits) and @likeness.is_true_of(@original, @added)
   claim is_nested(tree_of(@original, @added, @entries))
@@ -41,6 +44,8 @@ pub fn Workbench.new(original: [Chunk]) -> Workbench {
     added: [],
     entries: List.filled_by(original.size, id => Entry { id, depth: original[id].depth }),
     likeness: Likeness(original.size),
+    steps_made: 0,
+    added_by: [],
     exits: List.filled(original.size, none),
     is_touched: List.filled(original.size, false),
   }
@@ -108,6 +113,7 @@ fn Workbench.splice(edit self, slot: Slot, end: Size, chunks: [Chunk], exit: Exi
 
   @entries.replace_range(slot.at, end, run)
   @added.extend(chunks)
+  @added_by.grow_by(chunks.size, @steps_made)
   @likeness.grow_by(chunks.size)
   @exits.grow_by(chunks.size, none)
   @is_touched.grow_by(chunks.size, false)
@@ -204,6 +210,16 @@ pub fn Workbench.make(edit self, request: Edit) {
       @move(start, to)
     }
   }
+
+  @steps_made += 1
+}
+
+// Returns the earliest step, counting from 0, that added a chunk which a later step took away.
+pub fn Workbench.first_lost_addition(self) -> Size? {
+  claim (result is none) == @keeps_new_chunks()
+
+  lost = try @exits[@original.size..].find_where(exit => exit is not none)
+  @added_by[lost]
 }
 
 fn Workbench.touched_tags(self) -> List<Tag> {

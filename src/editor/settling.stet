@@ -90,6 +90,12 @@ fn explain_loss(original: [Chunk], draft: Draft, effects: Set<Effect>, at: Size)
   outermost = dropped_groups.min() else panic("a familiar chunk is only dropped with a group")
   cause = staleness.cause_of_drop(effects, draft.tree, outermost)
     else panic("no group around the outermost is dropped")
+  prove is_dropped_around(draft.tree, effects, outermost, at)
+  prove staleness.is_cause(effects, draft.tree, outermost, cause)
+  prove every other: Size {
+    if is_dropped_around(draft.tree, effects, other, at) { other >= outermost }
+  }
+
   Loss {
     chunk: path_for_user(original, draft, at),
     group: path_for_user(original, draft, outermost),

@@ -16,25 +16,6 @@ fn first_move(steps: [Step], bench: Workbench, is_lost: fn(Size) -> Bool) -> (Ch
   none
 }
 
-// Refuses the first step that adds a chunk which a later one takes away.
-fn check_new_chunks_stay(steps: [Step], bench: Workbench) {
-  proved require bench.added == new_chunks_of(steps)
-  claim succeeds == bench.keeps_new_chunks()
-
-  var start = bench.original.size
-  for done, step in steps {
-    invariant start == bench.original.size + new_chunks_of(steps[..done]).size
-    invariant every id in bench.original.size..start { bench.exits[id] is none }
-
-    end = start + step.request.new_chunks().size
-    if bench.exits[start..end].any(exit => exit is not none) {
-      fail refused(:added_then_taken, step.line)
-    }
-
-    start = end
-  }
-}
-
 spec data History { benches: List<Workbench> }
 
 // Whether a history has a fresh bench for this tree, and then what each step made of the one
@@ -140,7 +121,9 @@ fn settle_steps(bench: Workbench, draft: Draft, known: Set<Tag>, steps: [Step]) 
     fail refused(:moved_then_taken(path), line)
   }
 
-  check_new_chunks_stay(steps, bench)
+  if bench.first_lost_addition() is some(index) {
+    fail refused(:added_then_taken, steps[index].line)
+  }
 
   outcome = settle(bench.original, draft, known) catch refusal { fail refused(refusal) }
   prove every origin in 0..tree.size {
