@@ -96,6 +96,9 @@ fn Likeness.are_same_tree(
 
     Entry { id, depth } = was[at]
     if depth != entry.depth { return false }
+
+    // Chunks with the same twin are alike. `compare` would find that too, but among identical
+    // chunks nearly every pair ends here, and calling it for each makes a move a third slower.
     if @twins[id] != @twins[entry.id] and not @compare(original, added, id, entry.id) {
       return false
     }
