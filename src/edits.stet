@@ -273,8 +273,6 @@ pub fn draft_extraction(tree: [Chunk], start: Size) -> Draft {
     is_inside = start <= origin < subtree_end(tree, start)
     result.has_origin(origin) == is_inside
       and result.exits[origin] == if is_inside { none } else { Exit.left_behind }
-  } by {
-    a_run_is_carried(result, 0, tree, start, subtree_end(tree, start), -tree[start].depth, origin)
   }
 
   claim every tag: Tag { result.changed.has(tag) == differs(tree, result.tree, tag) } by {

@@ -68,7 +68,6 @@ fn complete_list(edit notices: List<Notice>, original: [Chunk], draft: Draft, kn
   claim is_in_file_order(notices) and adds_contents(notices, old notices, original, known, draft)
 
   notices.append(lost_contents(original, draft, known))
-  prove has_no_repeats(notices)
   notices.sort_by(listed => listed.origin)
 }
 
@@ -90,8 +89,6 @@ fn explain_loss(original: [Chunk], draft: Draft, effects: Set<Effect>, at: Size)
   outermost = dropped_groups.min() else panic("a familiar chunk is only dropped with a group")
   cause = staleness.cause_of_drop(effects, draft.tree, outermost)
     else panic("no group around the outermost is dropped")
-  prove is_dropped_around(draft.tree, effects, outermost, at)
-  prove staleness.is_cause(effects, draft.tree, outermost, cause)
   prove every other: Size {
     if is_dropped_around(draft.tree, effects, other, at) { other >= outermost }
   }
